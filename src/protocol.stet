@@ -1,0 +1,85 @@
+// Reads a line as a request, and writes the replies.
+import ./dike { Boundary, Stretch }
+import ./refusal { Refusal }
+import ./run { Model }
+import ./units { Position, StepLength, parse_thousandths }
+
+const max_cells = 100_000
+const max_name_size = 64
+
+// This leaves room for `max_cells` of the longest stretches.
+pub const max_line_size = 4 << 20
+
+pub type Request = join(run_name: Text, model: Model)
+
+// Returns none if the line doesn't begin with a command.
+pub fn parse_request(line: [u8]) -> Request? {
+  var words = (try line.utf8()).words()
+  command = try words.next()
+
+  // One word too many is enough to refuse the line, so the rest needn't take up memory.
+  var arguments = List<Str>()
+  while arguments.size <= max_cells + 3 and words.next() is some(word) { arguments.push(word) }
+
+  match command {
+    "join" => parse_join(arguments)
+    else => none
+  }
+}
+
+fn parse_join(arguments: [Str]) -> Request {
+  [run_name, name, step_length, _, ..] =
+    arguments else fail usage("join RUN MODEL SECONDS FROM-TO ...")
+  model = Model {
+    name: parse_name(name),
+    step_length: parse_step_length(step_length),
+    boundary: Frozen.of(parse_boundary(arguments[3..])),
+  }
+
+  :join(parse_name(run_name), model)
+}
+
+fn usage(form: Str) -> Refusal { Refusal(:bad_request, "write: {form}") }
+
+fn parse_name(word: Str) -> Text {
+  is_plain = word.bytes.all(byte => byte.is_letter() or byte.is_digit() or byte is '-' | '_' | '.')
+  if not is_plain or word.size > max_name_size {
+    fail Refusal(:bad_request, "a name is up to {max_name_size} of A-Z a-z 0-9 - _ .")
+  }
+
+  word
+}
+
+fn parse_step_length(word: Str) -> StepLength {
+  if parse_thousandths(word) is some(ms) and StepLength.of(ms) is some(length) { return length }
+  fail Refusal(:bad_request, "a time step is 0.001 to 1000000 seconds, with up to three decimals")
+}
+
+fn parse_boundary(words: [Str]) -> Boundary {
+  if words.size > max_cells {
+    fail Refusal(:limit, "a model can have {max_cells} cells at most")
+  }
+
+  var cells = List<Stretch>()
+  for cell, word in words {
+    stretch = parse_stretch(word) else {
+      form = "0 <= FROM < TO <= 1000000000 meters, with up to three decimals"
+      fail Refusal(:bad_request, "cell {cell} isn't FROM-TO, where {form}")
+    }
+
+    cells.push(stretch)
+  }
+
+  Boundary(cells) catch e {
+    fail Refusal(:bad_request, "cell {e.cell} begins before cell {e.cell - 1} ends")
+  }
+}
+
+fn parse_stretch(word: Str) -> Stretch? {
+  (start, end) = word.cut('-')
+  from = try Position.of(try parse_thousandths(start))
+  to = try Position.of(try parse_thousandths(try end))
+  if from < to { Stretch { from, to } } else { none }
+}
+
+pub fn refusal_line(refusal: Refusal) -> Text { "error {refusal.code.name} {refusal.reason}\n" }

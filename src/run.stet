@@ -1,0 +1,24 @@
+// One run: two models that exchange water.
+import ./dike { Boundary }
+import ./refusal { Refusal }
+import ./units { StepLength }
+
+// What a model declares when it joins.
+pub data Model { name: Text, step_length: StepLength, boundary: Frozen<Boundary> }
+
+// Says which of a run's models is meant, by the order in which they joined.
+pub type Side = Int where 0 <= it <= 1
+
+pub type Run { models: List<Model> = [] } where models.size <= 2
+
+pub fn Run.new() -> Run { Run {} }
+
+pub fn Run.join(edit self, take model: Model) -> Side {
+  if @models.any(other => other.name == model.name) {
+    fail Refusal(:exists, "{model.name} has already joined this run")
+  }
+
+  if @models.size == 2 { fail Refusal(:exists, "this run already has two models") }
+  @models.push(model)
+  @models.size - 1
+}

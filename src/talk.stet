@@ -1,0 +1,76 @@
+// Handles one connection: it reads each request, carries it out, and sends the reply.
+import net
+import shared_state
+import tasks
+import server/config
+import server/listener
+import ./protocol { Request, max_line_size }
+import ./refusal { Refusal }
+import ./run { Model, Side }
+import ./state { Shared }
+
+pub const options: listener.Options = listener.Options {
+  shutdown_timeout: 4s,
+  read_timeout: 60s,
+  files_per_connection: 0,
+  memory_per_connection: 1 << 20,
+  limits: tasks.Limits { cpu: :per_slice(10s), memory: 16 * max_line_size },
+}
+
+// The model that a connection speaks for.
+type Member { run_name: Text, side: Side }
+
+pub fn handle_connection(edit connection: listener.Connection) {
+  var member: Member? = none
+  loop {
+    connection.mark_idle()  // A shutdown doesn't wait for a connection that is between requests.
+    line = connection.read_line(max_line_size)
+    reply = {
+      // Anything else closes the connection, since the client may be speaking some other protocol.
+      request = protocol.parse_request(line)
+        else return connection.send(protocol.refusal_line(Refusal(:bad_request, "no such command")))
+
+      answer(edit member, request)
+    } catch Refusal(refusal) {
+      protocol.refusal_line(refusal)
+    }
+
+    // A model may compute for hours between requests. TCP keepalive drops a dead one.
+    if member is not none { connection.idle_timeout = forever }
+    connection.send(reply)
+  }
+}
+
+fn answer(edit member: Member?, request: Request) -> Text {
+  match request {
+    :join(run_name, model) => {
+      if member is not none {
+        fail Refusal(:bad_request, "this connection already has a model")
+      }
+
+      member = join(run_name, model)
+      "joined\n"
+    }
+  }
+}
+
+fn join(run_name: Str, model: Model) -> Member {
+  check_memory()
+  side = shared_state.change(Shared, (state, _) => state.join(run_name, model))
+  Member { run_name, side }
+}
+
+fn check_memory() {
+  if not config.has_memory_for_growth() { fail Refusal(:limit, "the relay is short of memory") }
+}
+
+// The listener calls this whenever a connection ends, unless handle_connection returned normally.
+pub fn send_goodbye(socket: net.Conn, reason: listener.EndReason) {
+  refusal = match reason {
+    :full => Refusal(:limit, "the relay has no room for this connection")
+    :too_long => Refusal(:limit, "a line can have {max_line_size} bytes at most")
+    :draining | :idle | :stopped(_) | :closed | :aborted => return
+  }
+
+  _ = Net.write(socket, protocol.refusal_line(refusal))
+}

@@ -1,0 +1,16 @@
+// The relay counts in whole liters, milliseconds and millimeters, so its arithmetic is exact.
+// On the wire, times are in seconds and positions in meters, with up to three decimals.
+
+// The length of a model's time step, in milliseconds.
+pub type StepLength = Int where 1 <= it <= 1_000_000_000
+
+// A place along the dike, in millimeters.
+pub type Position = Int where 0 <= it <= 1_000_000_000_000
+
+type Thousandths = Decimal(3)
+
+// Reads seconds as milliseconds, or meters as millimeters.
+pub fn parse_thousandths(word: Str) -> Int? { Thousandths.read(word)?.units }
+
+expect parse_thousandths("12.5") == 12_500
+expect parse_thousandths("0.0001") is none
