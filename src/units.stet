@@ -1,6 +1,10 @@
 // The relay counts in whole liters, milliseconds and millimeters, so its arithmetic is exact.
 // On the wire, times are in seconds and positions in meters, with up to three decimals.
 
+pub const max_liters = 1_000_000_000_000_000_000
+
+pub type Liters = Int where 0 <= it <= max_liters
+
 // The length of a model's time step, in milliseconds.
 pub type StepLength = Int where 1 <= it <= 1_000_000_000
 
