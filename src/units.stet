@@ -5,6 +5,11 @@ pub const max_liters = 1_000_000_000_000_000_000
 
 pub type Liters = Int where 0 <= it <= max_liters
 
+pub const max_time = 1_000_000_000_000_000_000
+
+// Simulated time since the run began, in milliseconds.
+pub type Time = Int where 0 <= it <= max_time
+
 // The length of a model's time step, in milliseconds.
 pub type StepLength = Int where 1 <= it <= 1_000_000_000
 
