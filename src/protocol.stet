@@ -1,7 +1,7 @@
 // Reads a line as a request, and writes the replies.
 import ./dike { Boundary, Stretch }
+import ./model { Model }
 import ./refusal { Refusal }
-import ./run { Model }
 import ./units { Position, StepLength, parse_thousandths }
 
 const max_cells = 100_000

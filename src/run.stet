@@ -1,10 +1,6 @@
 // One run: two models that exchange water.
-import ./dike { Boundary }
+import ./model { Model }
 import ./refusal { Refusal }
-import ./units { StepLength }
-
-// What a model declares when it joins.
-pub data Model { name: Text, step_length: StepLength, boundary: Frozen<Boundary> }
 
 // Says which of a run's models is meant, by the order in which they joined.
 pub type Side = Int where 0 <= it <= 1

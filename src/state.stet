@@ -1,8 +1,9 @@
 // The runs that all connections share. A change works on a draft, so if it's refused or panics, the
 // state stays as it was and the other connections carry on.
 import shared_state { SharedState, Table, Visitor }
+import ./model { Model }
 import ./refusal { Refusal }
-import ./run { Model, Run, Side }
+import ./run { Run, Side }
 
 const max_runs = 10_000
 

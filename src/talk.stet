@@ -4,9 +4,10 @@ import shared_state
 import tasks
 import server/config
 import server/listener
+import ./model { Model }
 import ./protocol { Request, max_line_size }
 import ./refusal { Refusal }
-import ./run { Model, Side }
+import ./run { Side }
 import ./state { Shared }
 
 pub const options: listener.Options = listener.Options {

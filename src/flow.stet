@@ -1,0 +1,219 @@
+// The water that goes in one direction, from a sender to a receiver. Only this module can change
+// it, so its claims hold whatever the connections do.
+import ./backlog { Backlog, portion, releases_what_was_reported }
+import ./model { Model }
+import ./refusal { Refusal }
+import ./shares { Shares, apportion, due, due_follows_the_dike }
+import ./units { Liters, Time, max_liters, max_time }
+
+pub type Flow {
+  pub readonly sender: Model,
+  pub readonly receiver: Model,
+  pub readonly backlog: Backlog,
+  pub readonly shares: Frozen<Shares>,  // where the water that the backlog has released went
+}
+  claim @backlog.reported.size == @sender.boundary.cells.size
+  claim @backlog.reported_until % @sender.step_length == 0
+  claim @backlog.released_until % @receiver.step_length == 0
+  claim @backlog.reported.sum() <= max_liters
+  claim @shares.received.sum() + @shares.stranded + @shares.rounding == @backlog.released.sum()
+  claim @shares.received.size == @receiver.boundary.cells.size
+  // Each cell has received exactly its share of all that has been released.
+  claim every cell, target in @receiver.boundary.cells {
+    @shares.received[cell]
+      == due(@backlog.released.value, @sender.boundary.cells, target, @receiver.boundary.cells)
+  }
+
+pub fn Flow.new(take sender: Model, take receiver: Model) -> Flow {
+  claim result.sent() == 0 and result.delivered() == 0 and result.backlog.reported_until == 0
+
+  backlog = Backlog(sender.boundary.cells.size)
+  shares = apportion(backlog.released.value, sender.boundary.value, receiver.boundary.value)
+  Flow { sender, receiver, backlog, shares: Frozen.of(shares) }
+}
+
+// ## Balances
+
+pub spec fn Flow.sent(self) -> Int { @backlog.reported.sum() }
+
+pub spec fn Flow.delivered(self) -> Int { @shares.received.sum() }
+
+// What's held is `queued`, `rounding` and `stranded`.
+pub data Balance { sent: Int, delivered: Int, queued: Int, rounding: Int, stranded: Int }
+
+pub fn Balance.held(self) -> Int { @queued + @rounding + @stranded }
+
+pub fn Flow.balance(self) -> Balance {
+  // **Conservation.** Every liter that was sent has been delivered or is held, and no debt is
+  // hidden among the amounts that are held.
+  claim result.sent == @sent() and result.delivered == @delivered()
+  claim result.sent == result.delivered + result.held()
+  claim result.queued >= 0 and result.rounding >= 0 and result.stranded >= 0
+  claim if @backlog.released_until == @backlog.reported_until { result.queued == 0 }
+
+  proof releases_what_was_reported(@backlog)
+  sent = total(@backlog.reported.value)
+  Balance {
+    sent,
+    delivered: total(@shares.received),
+    queued: sent - total(@backlog.released.value),
+    rounding: @shares.rounding,
+    stranded: @shares.stranded,
+  }
+}
+
+fn total(volumes: [Liters]) -> Int { volumes.sum(liters => Int(liters)) }
+
+// ## Reporting
+
+pub fn Flow.next_report(self) -> Int { @backlog.reported_until / @sender.step_length }
+
+// Adds the water that left each of the sender's cells during its next step.
+pub fn Flow.report(edit self, step: Int, liters: [Liters]) {
+  spec from = old @backlog.reported_until
+  spec to = from + old @sender.step_length
+
+  claim succeeds
+    == (step * @sender.step_length == from
+      and liters.size == @sender.boundary.cells.size
+      and old @sent() + liters.sum() <= max_liters
+      and to <= max_time)
+  claim if fails { self == old self }
+  claim @shares == old @shares
+  claim if succeeds {
+    @sent() == old @sent() + liters.sum() and @backlog.reported_until == to
+  }
+
+  // The water stays with the cell that it was reported for, spread evenly over the step.
+  claim if succeeds {
+    every cell in 0..liters.size {
+      every time: Time {
+        if time % @receiver.step_length == 0 or time >= to {
+          @backlog.sent_by(cell, time)
+            == (old @backlog).sent_by(cell, time) + portion(liters[cell], from, to, time)
+        }
+      }
+    }
+  }
+
+  @check_report(step, liters)
+  @backlog.add(liters, @backlog.reported_until + @sender.step_length, @receiver.step_length)
+}
+
+fn Flow.check_report(self, step: Int, liters: [Liters]) {
+  if step != @next_report() {
+    fail Refusal(:out_of_step, "the next step to report is {@next_report()}")
+  }
+
+  if liters.size != @sender.boundary.cells.size {
+    volumes = @sender.boundary.cells.size.with_noun("volume", "volumes")
+    fail Refusal(:bad_request, "a report needs {volumes}, one for each cell")
+  }
+
+  var room = max_liters - total(@backlog.reported.value)
+  for cell, volume in liters {
+    invariant room >= 0 and room == max_liters - @sent() - liters[..cell].sum()
+
+    if volume > room {
+      fail Refusal(:limit, "a model can send {max_liters} liters in all")
+    }
+
+    room -= volume
+  }
+
+  if @backlog.reported_until > max_time - @sender.step_length {
+    fail Refusal(:limit, "a run can last {max_time / 1000} seconds at most")
+  }
+}
+
+// ## Delivering
+
+// The water that enters each of the receiver's cells during one of its steps.
+pub data Input { step: Int, from: Time, to: Time, liters: List<Int> }
+
+pub fn Flow.next_input(self) -> Int { @backlog.released_until / @receiver.step_length }
+
+// The sender has to have reported this far before the next input is known.
+pub fn Flow.needed_until(self) -> Int { @backlog.released_until + @receiver.step_length }
+
+pub fn Flow.is_input_known(self) -> Bool { @needed_until() <= @backlog.reported_until }
+
+// Hands over the input for the receiver's next step, or returns none if it isn't known yet.
+pub fn Flow.deliver(edit self) -> Input? {
+  spec step_end = old @backlog.released_until + old @receiver.step_length
+
+  claim (result is none) == (@backlog.reported_until < step_end)
+  claim if result is none { self == old self }
+  claim @backlog.reported == old @backlog.reported
+  claim @backlog.reported_until == old @backlog.reported_until
+
+  // **Never early.** The sender has reported the whole period. It begins where the last one ended.
+  claim if result is some(input) {
+    input.to <= @backlog.reported_until
+      and input.from == old @backlog.released_until
+      and input.from == input.step * @receiver.step_length
+      and input.to == step_end
+      and input.to == @backlog.released_until
+  }
+
+  // **Conservation.** What counts as delivered is exactly what's handed over.
+  claim if result is some(input) {
+    @delivered() == old @delivered() + input.liters.sum()
+      and input.liters.size == @receiver.boundary.cells.size
+      and every cell, liters in input.liters {
+        liters >= 0 and @shares.received[cell] == old @shares.received[cell] + liters
+      }
+  }
+
+  // **On time.** What has been released is what had left each cell by the end of the period.
+  claim if result is some(input) {
+    every cell, liters in @backlog.released.value {
+      liters == (old @backlog).sent_by(cell, input.to)
+    }
+  }
+
+  claim every cell in 0..@backlog.reported.size {
+    every time: Time {
+      if time >= @backlog.released_until {
+        @backlog.sent_by(cell, time) == (old @backlog).sent_by(cell, time)
+      }
+    }
+  }
+
+  // **Only next door.** A cell gets water only if some left an overlapping cell in the period.
+  claim if result is some(input) {
+    every cell, target in @receiver.boundary.cells {
+      input.liters[cell] == 0 or any other, source in @sender.boundary.cells {
+        @backlog.released[other] > old @backlog.released[other]
+          and source.from < target.to
+          and target.from < source.to
+      }
+    }
+  }
+
+  if not @is_input_known() { return none }
+  step = @next_input()
+  from = @backlog.released_until
+  to = Time(@needed_until())
+
+  spec earlier = @backlog.released.value
+  @backlog.release(to)
+  shares = apportion(@backlog.released.value, @sender.boundary.value, @receiver.boundary.value)
+  liters =
+    List.filled_by(shares.received.size, cell => shares.received[cell] - @shares.received[cell])
+  prove every cell, target in @receiver.boundary.cells {
+    liters[cell] == 0
+      or liters[cell] > 0 and any other, source in @sender.boundary.cells {
+        @backlog.released[other] > earlier[other]
+          and source.from < target.to
+          and target.from < source.to
+      }
+  } by {
+    due_follows_the_dike(
+      earlier, @backlog.released.value, @sender.boundary.cells, target, @receiver.boundary.cells,
+    )
+  }
+
+  @shares = Frozen.of(shares)
+  Input { step, from, to, liters }
+}

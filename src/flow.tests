@@ -1,0 +1,109 @@
+import ./dike { Boundary, Stretch }
+import ./helpers { model }
+import ./units { Position }
+
+test "an input is known only once its whole step has been reported" {
+  var flow = Flow(model("river", 2, [0, 10]), model("fields", 5, [0, 5, 10]))
+  flow.report(0, [10])
+  flow.report(1, [20])
+  expect flow.deliver() is none
+  flow.report(2, [43])
+  expect flow.deliver() == Input { step: 0, from: 0, to: 5, liters: [25, 25] }
+  expect flow.balance() == Balance { sent: 73, delivered: 50, queued: 22, rounding: 1, stranded: 0 }
+  expect flow.deliver() is none
+}
+
+test "a trickle is shared evenly, however long it lasts" {
+  var flow = Flow(model("river", 1, [0, 3]), model("fields", 1, [0, 1, 2, 3]))
+  for step in 0..3000 {
+    flow.report(step, [1])
+    _ = flow.deliver()
+  }
+
+  expect flow.shares.received == [1000, 1000, 1000]
+}
+
+test "a report that's refused isn't counted" {
+  var flow = Flow(model("river", 1, [0, 1, 2]), model("fields", 1, [0, 2]))
+  flow.report(0, [5, 0])
+  expect flow.report(0, [5, 0]) fails Refusal { code: :out_of_step, .. }
+  expect flow.report(2, [5, 0]) fails Refusal { code: :out_of_step, .. }
+  expect flow.report(1, [5]) fails Refusal { code: :bad_request, .. }
+  expect flow.report(1, [max_liters - 5, 1]) fails Refusal { code: :limit, .. }
+  flow.report(1, [max_liters - 6, 1])
+  expect flow.balance().sent == max_liters
+}
+
+// ## A plain model
+// It keeps every report, walks through time one millisecond at a time, and compares cells one
+// millimeter at a time.
+
+type Small = Int where 1 <= it <= 7
+data Cell { gap: Bool, length: Small }
+data Layout { step_length: Small, first: Cell, second: Cell?, third: Cell? }
+type Action = report([u16; 3]) | deliver
+
+fn Layout.to_model(self) -> Model {
+  var cells = List<Stretch>(), at: Position = 0
+  for slot in [some(@first), @second, @third] {
+    cell = slot else continue
+    if cell.gap { at += 3 }
+    cells.push(Stretch { from: at, to: at + cell.length })
+    at += cell.length
+  }
+
+  boundary = Boundary(cells) catch _ { panic("the cells are in order") }
+  Model { name: "m", step_length: @step_length, boundary: Frozen.of(boundary) }
+}
+
+// What each of the receiver's cells should have had by `time`.
+fn plain_totals(sender: Model, receiver: Model, reports: [List<Liters>], time: Int) -> List<Int> {
+  var totals = List.filled(receiver.boundary.cells.size, 0)
+  for cell, source in sender.boundary.cells {
+    var scaled = 0
+    for moment in 0..time { scaled += reports[moment / sender.step_length][cell] }
+
+    var beside = List<Int>()
+    for place in source.from..source.to {
+      for index, target in receiver.boundary.cells {
+        if target.from <= place < target.to { beside.push(index) }
+      }
+    }
+
+    for index in Set.of(beside) {
+      totals[index] += scaled / sender.step_length * beside.count(i => i == index) / beside.size
+    }
+  }
+
+  totals
+}
+
+test "a flow agrees with the plain model" (from: Layout, to: Layout, actions: List<Action>) {
+  sender = from.to_model()
+  receiver = to.to_model()
+  var flow = Flow(sender, receiver), reports = List<List<Liters>>(), steps_taken = 0
+  var totals = List.filled(receiver.boundary.cells.size, 0)
+  for action in actions {
+    match action {
+      :report(volumes) => {
+        liters = volumes[..sender.boundary.cells.size].map(volume => Liters(volume))
+        flow.report(reports.size, liters)
+        reports.push(liters)
+      }
+      :deliver => {
+        end = (steps_taken + 1) * to.step_length
+        delivery = flow.deliver()
+        expect (delivery is none) == (end > reports.size * from.step_length)
+        input = delivery else continue
+        expect input.step == steps_taken and input.to == end
+        steps_taken += 1
+        for cell, liters in input.liters { totals[cell] += liters }
+        expect totals == plain_totals(sender, receiver, reports, end)
+      }
+    }
+
+    balance = flow.balance()
+    expect balance.sent == reports.sum(liters => liters.sum(volume => Int(volume)))
+    expect balance.delivered == totals.sum() and balance.held() == balance.sent - totals.sum()
+  }
+}
