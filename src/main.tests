@@ -1,7 +1,7 @@
 // These tests run the real main on a simulated network and clock, so a wait takes no time and a
 // race can be repeated.
 import tasks
-import server/scenarios { checkpoint, send_sigterm, write_bytes }
+import server/scenarios { checkpoint, send_sigterm, wait, write_bytes, write_bytes_until }
 
 fn with_relay(scenario: fn()) {
   scenarios.run(main, settings: ["--listen", "127.0.0.1:8090"], scenario)
@@ -10,8 +10,19 @@ fn with_relay(scenario: fn()) {
 // Sends a line on the named connection, which stays open, and returns what arrives within a second.
 fn ask(connection: Str, line: Str) -> Text { exchange(connection, "{line}\n") }
 
+fn receive(connection: Str) -> Text { exchange(connection, "") }
+
 fn exchange(connection: Str, text: Str) -> Text {
   write_bytes(connection, text, 1s).bytes().utf8_lossy().trim_suffix("\n")
+}
+
+// The river has short steps and two cells, and the fields have long steps and three.
+fn with_rhine(scenario: fn()) {
+  with_relay(() => {
+    expect ask("river", "join rhine river 60 0-100 100-200") == "joined"
+    expect ask("fields", "join rhine fields 150 0-50 50-150 150-200") == "joined"
+    scenario()
+  })
 }
 
 // ## Joining
@@ -58,6 +69,89 @@ test "a bad declaration is refused, and can be corrected" with scenarios {
   })
 }
 
+// ## Exchanging water
+
+test "water goes both ways, across cells and steps" with scenarios {
+  with_rhine(() => {
+    expect ask("river", "report 0 600 0\nreport 1 600 100\nreport 2 400 200")
+      == "reported 0\nreported 1\nreported 2"
+    expect ask("fields", "take 0") == "input 0 0 150 700 800 100"
+    expect ask("fields", "report 0 50 100 0") == "reported 0"
+    expect ask("river", "take 0\ntake 1") == "input 0 0 60 40 20\ninput 1 60 120 40 20"
+  })
+}
+
+test "a model is held back, however long it takes, until its whole step is reported"
+    with scenarios {
+  with_rhine(() => {
+    expect ask("fields", "report 0 0 0 0\ntake 0") == "reported 0"
+    expect ask("river", "report 0 2 0\nreport 1 2 0") == "reported 0\nreported 1"
+    wait(3h)
+    expect receive("fields") == ""
+    expect ask("river", "report 2 0 0") == "reported 2"
+    expect receive("fields") == "input 0 0 150 2 2 0"
+  })
+}
+
+test "the first model is held back until its partner joins" with scenarios {
+  with_relay(() => {
+    expect ask("a", "join r a 1 0-1\nreport 0 9") == "joined"
+    expect ask("b", "join r b 0.5 0-1\ntake 0") == "joined\ninput 0 0 0.5 4"
+    expect receive("a") == "reported 0"
+  })
+}
+
+test "a bad move is refused and changes nothing" with scenarios {
+  with_rhine(() => {
+    expect ask("stranger", "take 0") == "error bad_request join a run first"
+    expect ask("fields", "report 1 1 1 1") == "error out_of_step the next step to report is 0"
+    expect ask("fields", "report 0 1 1")
+      == "error bad_request a report needs 3 volumes, one for each cell"
+    for volume in ["-1", "1.5", "1e3", "1000000000000000001", "99999999999999999999"] {
+      expect ask("fields", "report 0 1 1 {volume}").starts_with("error bad_request a volume is")
+    }
+
+    expect ask("river", "take -1") == "error bad_request steps are numbered from 0"
+    expect ask("river", "take 1") == "error out_of_step the next step to take is 0"
+    expect ask("fields", "report 0 5 0 0") == "reported 0"
+    expect ask("fields", "report 0 5 0 0") == "error out_of_step the next step to report is 1"
+    expect ask("river", "take 0") == "input 0 0 60 2 0"
+  })
+}
+
+// Sends all the lines at once, and returns the replies to them.
+fn play(connection: Str, lines: [Text]) -> List<Text> {
+  reply = write_bytes_until(
+    connection,
+    "{lines.join("\n")}\n",
+    10s,
+    sofar => sofar.bytes().count(byte => byte == '\n') >= lines.size,
+  )
+  reply.bytes().utf8_lossy().lines().map(line => Text(line))
+}
+
+test "models that run at once get the same inputs in any order, and runs don't mix" with scenarios {
+  with_relay(() => {
+    replies = simulate(only: [], () => tasks.map_index(4, i => {
+      run = i / 2 + 1
+      lines: List<Text> = if i % 2 == 0 {
+        ["join {run} a 1 0-2", "report 0 {run}0", "report 1 {run}00", "take 0", "take 1"]
+      } else {
+        ["join {run} b 2 0-1 1-2", "take 0", "report 0 {run} {run}"]
+      }
+
+      play("{i}", lines).filter(line => line.starts_with("input")).join(", ")
+    }))
+
+    expect replies == [
+      "input 0 0 1 0, input 1 1 2 2",
+      "input 0 0 2 55 55",
+      "input 0 0 1 2, input 1 1 2 2",
+      "input 0 0 2 110 110",
+    ]
+  })
+}
+
 // ## Connections
 
 test "a line that isn't a command closes the connection" with scenarios {
@@ -75,5 +169,15 @@ test "a shutdown doesn't wait for a model that's computing" with scenarios {
     send_sigterm()
     expect since.exit_codes() == [0]
     expect checkpoint().at - since.at < 1000
+  })
+}
+
+test "a shutdown ends a wait" with scenarios {
+  with_rhine(() => {
+    expect ask("fields", "take 0") == ""
+    since = checkpoint()
+    send_sigterm()
+    expect since.exit_codes() == [0]
+    expect checkpoint().at - since.at < 2000
   })
 }

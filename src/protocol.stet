@@ -1,8 +1,10 @@
 // Reads a line as a request, and writes the replies.
 import ./dike { Boundary, Stretch }
+import ./flow { Input }
 import ./model { Model }
 import ./refusal { Refusal }
-import ./units { Position, StepLength, parse_thousandths }
+import ./run { Move }
+import ./units { Liters, Position, StepLength, max_liters, parse_thousandths, seconds }
 
 const max_cells = 100_000
 const max_name_size = 64
@@ -10,7 +12,9 @@ const max_name_size = 64
 // This leaves room for `max_cells` of the longest stretches.
 pub const max_line_size = 4 << 20
 
-pub type Request = join(run_name: Text, model: Model)
+pub type Request = join(run_name: Text, model: Model) | move(Move)
+
+// ## Requests
 
 // Returns none if the line doesn't begin with a command.
 pub fn parse_request(line: [u8]) -> Request? {
@@ -23,6 +27,11 @@ pub fn parse_request(line: [u8]) -> Request? {
 
   match command {
     "join" => parse_join(arguments)
+    "report" => :move(parse_report(arguments))
+    "take" => {
+      [step] = arguments else fail usage("take STEP")
+      :move(:take_input(parse_step(step)))
+    }
     else => none
   }
 }
@@ -39,6 +48,11 @@ fn parse_join(arguments: [Str]) -> Request {
   :join(parse_name(run_name), model)
 }
 
+fn parse_report(arguments: [Str]) -> Move {
+  [step, _, ..] = arguments else fail usage("report STEP LITERS ...")
+  :report(parse_step(step), arguments[1..].map(parse_liters))
+}
+
 fn usage(form: Str) -> Refusal { Refusal(:bad_request, "write: {form}") }
 
 fn parse_name(word: Str) -> Text {
@@ -48,6 +62,16 @@ fn parse_name(word: Str) -> Text {
   }
 
   word
+}
+
+fn parse_step(word: Str) -> Int {
+  if word.to_int() is some(step) and step >= 0 { return step }
+  fail Refusal(:bad_request, "steps are numbered from 0")
+}
+
+fn parse_liters(word: Str) -> Liters {
+  if word.to_int() is some(number) and Liters.of(number) is some(liters) { return liters }
+  fail Refusal(:bad_request, "a volume is a whole number of liters, from 0 to {max_liters}")
 }
 
 fn parse_step_length(word: Str) -> StepLength {
@@ -80,6 +104,14 @@ fn parse_stretch(word: Str) -> Stretch? {
   from = try Position.of(try parse_thousandths(start))
   to = try Position.of(try parse_thousandths(try end))
   if from < to { Stretch { from, to } } else { none }
+}
+
+// ## Replies
+
+pub fn input_line(input: Input) -> Text {
+  var line = "input {input.step} {seconds(input.from)} {seconds(input.to)}"
+  for liters in input.liters { line.add(" {liters}") }
+  line + "\n"
 }
 
 pub fn refusal_line(refusal: Refusal) -> Text { "error {refusal.code.name} {refusal.reason}\n" }

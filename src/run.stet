@@ -1,20 +1,97 @@
-// One run: two models that exchange water.
+// One run: two models that exchange water, and what each is waiting for.
+import ./flow { Flow, Input }
 import ./model { Model }
 import ./refusal { Refusal }
+import ./units { Liters }
 
 // Says which of a run's models is meant, by the order in which they joined.
 pub type Side = Int where 0 <= it <= 1
 
-pub type Run { models: List<Model> = [] } where models.size <= 2
+pub fn other(side: Side) -> Side { 1 - side }
+
+// What a model can ask of its run.
+pub type Move = report(step: Int, liters: List<Liters>) | take_input(step: Int)
+
+pub type Outcome = reported(step: Int) | input(Input) | refused(Refusal) | held(Need)
+
+// What a model is held back for.
+pub type Need = partner | input
+
+pub data Seat { model: Model, need: Need? = none }
+
+pub type Run {
+  pub readonly seats: List<Seat> = [],
+  pub readonly flows: List<Flow> = [],  // by the side that sends
+}
+  claim @seats.size <= 2 and @flows.size == if @seats.size == 2 { 2 } else { 0 }
+  claim every side, flow in @flows {
+    flow.sender == @seats[side].model and flow.receiver == @seats[1 - side].model
+  }
 
 pub fn Run.new() -> Run { Run {} }
 
+// ## Joining
+
 pub fn Run.join(edit self, take model: Model) -> Side {
-  if @models.any(other => other.name == model.name) {
+  if @seats.any(seat => seat.model.name == model.name) {
     fail Refusal(:exists, "{model.name} has already joined this run")
   }
 
-  if @models.size == 2 { fail Refusal(:exists, "this run already has two models") }
-  @models.push(model)
-  @models.size - 1
+  if @seats.size == 2 { fail Refusal(:exists, "this run already has two models") }
+  if @seats.first() is some(first) {
+    @flows = [Flow(first.model, model), Flow(model, first.model)]
+  }
+
+  @seats.push(Seat { model })
+  @seats.size - 1
+}
+
+// ## Exchanging water
+
+// Makes the move if it can be made now. If it's held, try it again once `is_held` is false.
+pub fn Run.attempt(edit self, side: Side, move: Move) -> Outcome {
+  require side < @seats.size
+
+  // An input comes from the partner, which has reported all of its period.
+  claim if result is :input(input) { input.to <= @flows[1 - side].backlog.reported_until }
+
+  // A model is held back only for something that it still lacks.
+  claim (result is :held(_)) == @is_held(side)
+
+  outcome = make_move(edit @flows, side, move) catch refusal { :refused(refusal) }
+  @seats[side].need = if outcome is :held(need) { need } else { none }
+  outcome
+}
+
+inline fn make_move(edit flows: List<Flow>, side: Side, move: Move) -> Outcome {
+  if flows.is_empty() { return :held(:partner) }
+  match move {
+    :report(step, liters) => {
+      flows[side].report(step, liters)
+      :reported(step)
+    }
+    :take_input(step) => {
+      edit inflow = flows[other(side)]
+      if step != inflow.next_input() {
+        fail Refusal(:out_of_step, "the next step to take is {inflow.next_input()}")
+      }
+
+      :input(inflow.deliver() else return :held(:input))
+    }
+  }
+}
+
+// ## Waiting
+
+pub fn Run.is_held(self, side: Side) -> Bool {
+  need = @seats[side].need else return false
+  lacks(@flows, side, need)
+}
+
+fn lacks(flows: [Flow], side: Side, need: Need) -> Bool {
+  if flows.is_empty() { return true }
+  match need {
+    :partner => false
+    :input => not flows[other(side)].is_input_known()
+  }
 }

@@ -1,11 +1,13 @@
 // The runs that all connections share. A change works on a draft, so if it's refused or panics, the
 // state stays as it was and the other connections carry on.
-import shared_state { SharedState, Table, Visitor }
+import shared_state { SharedState, Table, Tx, Visitor }
+import tasks
 import ./model { Model }
 import ./refusal { Refusal }
-import ./run { Run, Side }
+import ./run { Move, Outcome, Run, Side }
 
 const max_runs = 10_000
+const any_run_changed = tasks.Notify.new()
 
 pub shared port Shared = SharedState<State>
 
@@ -15,11 +17,22 @@ fn State.visit_tables(edit self, edit visitor: Visitor) { @runs.visit(edit visit
 
 pub fn new() -> SharedState<State> { shared_state.new(State {}, State.visit_tables) }
 
+// This is woken whenever a model that's held back may be able to go on.
+pub fn run_changed(run_name: Str) -> tasks.Notify { any_run_changed.derive_from_text(run_name) }
+
 // The first model to name a run creates it.
-pub fn State.join(edit self, run_name: Str, take model: Model) -> Side {
+pub fn State.join(edit self, edit tx: Tx, run_name: Str, take model: Model) -> Side {
   if @runs.size() >= max_runs and not @runs.has(run_name) {
     fail Refusal(:limit, "the relay already has {max_runs} runs")
   }
 
+  tx.wake_all(run_changed(run_name))
   @runs.get_or_insert(run_name, Run()).join(model)
 }
+
+pub fn State.attempt(edit self, edit tx: Tx, run_name: Str, side: Side, move: Move) -> Outcome {
+  tx.wake_all(run_changed(run_name))
+  @runs.at_to_edit(run_name).attempt(side, move)
+}
+
+pub fn State.is_held(self, run_name: Str, side: Side) -> Bool { @runs.at(run_name).is_held(side) }

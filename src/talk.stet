@@ -7,8 +7,8 @@ import server/listener
 import ./model { Model }
 import ./protocol { Request, max_line_size }
 import ./refusal { Refusal }
-import ./run { Side }
-import ./state { Shared }
+import ./run { Move, Side }
+import ./state { Shared, run_changed }
 
 pub const options: listener.Options = listener.Options {
   shutdown_timeout: 4s,
@@ -31,7 +31,7 @@ pub fn handle_connection(edit connection: listener.Connection) {
       request = protocol.parse_request(line)
         else return connection.send(protocol.refusal_line(Refusal(:bad_request, "no such command")))
 
-      answer(edit member, request)
+      answer(edit connection, edit member, request)
     } catch Refusal(refusal) {
       protocol.refusal_line(refusal)
     }
@@ -42,7 +42,7 @@ pub fn handle_connection(edit connection: listener.Connection) {
   }
 }
 
-fn answer(edit member: Member?, request: Request) -> Text {
+fn answer(edit connection: listener.Connection, edit member: Member?, request: Request) -> Text {
   match request {
     :join(run_name, model) => {
       if member is not none {
@@ -52,13 +52,52 @@ fn answer(edit member: Member?, request: Request) -> Text {
       member = join(run_name, model)
       "joined\n"
     }
+    :move(move) => {
+      if member is some(mover) { return make_move(edit connection, mover, move) }
+      fail Refusal(:bad_request, "join a run first")
+    }
   }
 }
 
 fn join(run_name: Str, model: Model) -> Member {
   check_memory()
-  side = shared_state.change(Shared, (state, _) => state.join(run_name, model))
+  side = shared_state.change(Shared, (state, tx) => state.join(edit tx, run_name, model))
   Member { run_name, side }
+}
+
+// Returns the reply, after holding the model back for as long as it has to.
+fn make_move(edit connection: listener.Connection, member: Member, move: Move) -> Text {
+  if move is :report(_, _) { check_memory() }
+  loop {
+    outcome = shared_state.change(
+      Shared,
+      (state, tx) => state.attempt(edit tx, member.run_name, member.side, move),
+    )
+    match outcome {
+      :reported(step) => return "reported {step}\n"
+      :input(input) => return protocol.input_line(input)
+      :refused(refusal) => fail refusal
+      :held(_) => hold_back(edit connection, member)
+    }
+  }
+}
+
+fn hold_back(edit connection: listener.Connection, member: Member) {
+  connection.flush()
+  loop {
+    // A shutdown doesn't interrupt this wait, so it's made a second at a time.
+    waited = connection.wait_for(
+      run_changed(member.run_name),
+      1s,
+      () => shared_state.read(Shared, state => not state.is_held(member.run_name, member.side)),
+    )
+
+    match waited {
+      :condition_met => return
+      :peer_closed => fail listener.EndReason.closed
+      :timed_out => if listener.is_draining() { fail listener.EndReason.draining }
+    }
+  }
 }
 
 fn check_memory() {

@@ -21,5 +21,9 @@ type Thousandths = Decimal(3)
 // Reads seconds as milliseconds, or meters as millimeters.
 pub fn parse_thousandths(word: Str) -> Int? { Thousandths.read(word)?.units }
 
+// The reverse of `parse_thousandths`, for a time.
+pub fn seconds(ms: Int) -> Text { Thousandths.units(ms).text().without_trailing_zeros() }
+
+expect seconds(0) == "0" and seconds(60_000) == "60" and seconds(1_050) == "1.05"
 expect parse_thousandths("12.5") == 12_500
 expect parse_thousandths("0.0001") is none
