@@ -152,6 +152,27 @@ test "models that run at once get the same inputs in any order, and runs don't m
   })
 }
 
+// ## Balances
+
+test "anyone can see where each model is, and where the water is" with scenarios {
+  with_relay(() => {
+    expect ask("onlooker", "status r") == "error unknown there's no run named r"
+    expect ask("a", "join r river 60 0-90 500-600\nreport 0 200 14") == "joined"
+    expect ask("onlooker", "status r")
+      == "model river reported=0 taken=0 state=waiting_for_partner\nend"
+
+    expect ask("b", "join r fields 30 0-30 30-60 60-90\ntake 0") == "joined\ninput 0 0 30 33 33 33"
+    expect ask("a", "take 0") == "reported 0"
+    expect ask("onlooker", "status r") == """
+      model river reported=60 taken=0 state=waiting_for_input
+      model fields reported=0 taken=30 state=running
+      flow river fields sent=214 delivered=99 held=115 queued=107 rounding=1 stranded=7
+      flow fields river sent=0 delivered=0 held=0 queued=0 rounding=0 stranded=0
+      end
+      """
+  })
+}
+
 // ## Connections
 
 test "a line that isn't a command closes the connection" with scenarios {

@@ -12,7 +12,7 @@ const max_name_size = 64
 // This leaves room for `max_cells` of the longest stretches.
 pub const max_line_size = 4 << 20
 
-pub type Request = join(run_name: Text, model: Model) | move(Move)
+pub type Request = join(run_name: Text, model: Model) | move(Move) | status(run_name: Text)
 
 // ## Requests
 
@@ -31,6 +31,10 @@ pub fn parse_request(line: [u8]) -> Request? {
     "take" => {
       [step] = arguments else fail usage("take STEP")
       :move(:take_input(parse_step(step)))
+    }
+    "status" => {
+      [run_name] = arguments else fail usage("status RUN")
+      :status(parse_name(run_name))
     }
     else => none
   }
@@ -113,5 +117,7 @@ pub fn input_line(input: Input) -> Text {
   for liters in input.liters { line.add(" {liters}") }
   line + "\n"
 }
+
+pub fn listing(lines: [Text]) -> Text { "{lines.join("\n")}\nend\n" }
 
 pub fn refusal_line(refusal: Refusal) -> Text { "error {refusal.code.name} {refusal.reason}\n" }

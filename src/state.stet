@@ -5,6 +5,7 @@ import tasks
 import ./model { Model }
 import ./refusal { Refusal }
 import ./run { Move, Outcome, Run, Side }
+import ./status
 
 const max_runs = 10_000
 const any_run_changed = tasks.Notify.new()
@@ -36,3 +37,9 @@ pub fn State.attempt(edit self, edit tx: Tx, run_name: Str, side: Side, move: Mo
 }
 
 pub fn State.is_held(self, run_name: Str, side: Side) -> Bool { @runs.at(run_name).is_held(side) }
+
+pub fn State.status(self, run_name: Str) -> List<Text> {
+  status.lines(@runs.get(run_name) else fail no_such_run(run_name))
+}
+
+fn no_such_run(run_name: Str) -> Refusal { Refusal(:unknown, "there's no run named {run_name}") }

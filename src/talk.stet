@@ -56,6 +56,8 @@ fn answer(edit connection: listener.Connection, edit member: Member?, request: R
       if member is some(mover) { return make_move(edit connection, mover, move) }
       fail Refusal(:bad_request, "join a run first")
     }
+    :status(run_name) =>
+      protocol.listing(shared_state.read(Shared, state => state.status(run_name)))
   }
 }
 

@@ -1,0 +1,31 @@
+// Writes a run's progress and its running balances.
+import ./flow { Flow }
+import ./run { Run, Side, other }
+import ./units { seconds }
+
+pub fn lines(run: Run) -> List<Text> {
+  List.filled_by(run.seats.size, side => model_line(run, side)) + run.flows.map(flow_line)
+}
+
+fn model_line(run: Run, side: Side) -> Text {
+  (reported, taken) = if run.flows.is_empty() {
+    (0, 0)
+  } else {
+    (run.flows[side].backlog.reported_until, run.flows[other(side)].backlog.released_until)
+  }
+
+  progress = "reported={seconds(reported)} taken={seconds(taken)}"
+  "model {run.seats[side].model.name} {progress} state={activity(run, side)}"
+}
+
+fn activity(run: Run, side: Side) -> Text {
+  if run.is_held(side) and run.seats[side].need is some(need) { return "waiting_for_{need.name}" }
+  "running"
+}
+
+fn flow_line(flow: Flow) -> Text {
+  balance = flow.balance()
+  totals = "sent={balance.sent} delivered={balance.delivered} held={balance.held()}"
+  parts = "queued={balance.queued} rounding={balance.rounding} stranded={balance.stranded}"
+  "flow {flow.sender.name} {flow.receiver.name} {totals} {parts}"
+}
