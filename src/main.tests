@@ -173,6 +173,53 @@ test "anyone can see where each model is, and where the water is" with scenarios
   })
 }
 
+// ## Circular waits
+
+const first_circle = "fields waits for input up to 150 s, but river has reported up to 0 s; "
+  + "river waits for input up to 60 s, but fields has reported up to 0 s. To go on, "
+  + "fields has to report 1 more step, or river has to report 3 more steps before taking input."
+
+test "a circular wait is explained to both models, and they can go on after it" with scenarios {
+  with_rhine(() => {
+    expect ask("river", "take 0") == ""
+    expect ask("fields", "take 0") == "error circular_wait {first_circle}"
+    expect receive("river") == "error circular_wait {first_circle}"
+    expect ask("onlooker", "status rhine").ends_with("\ncircular_wait {first_circle}\nend")
+
+    expect ask("river", "take 0") == ""
+    expect ask("fields", "report 0 5 0 0") == "reported 0"
+    expect receive("river") == "input 0 0 60 2 0"
+    expect not ask("onlooker", "status rhine").contains("circular_wait")
+  })
+}
+
+test "both are told of a circular wait, even if one of them breaks it at once" with scenarios {
+  with_rhine(() => {
+    replies = simulate(only: [], () => tasks.map(["river", "fields"], name => {
+      play(name, ["take 0", if name == "river" { "report 0 0 0" } else { "report 0 0 0 0" }])
+    }))
+
+    for lines in replies {
+      expect lines == ["error circular_wait {first_circle}", "reported 0"]
+    }
+  })
+}
+
+test "a wait whose input has just been reported isn't part of a circle" with scenarios {
+  with_relay(() => {
+    replies = simulate(
+      only: [],
+      () => tasks.all(
+        () => play("a", ["join r a 1 0-1", "report 0 1", "take 0", "report 1 2", "take 1"]),
+        () => play("b", ["join r b 1 0-1", "take 0", "report 0 3", "take 1", "report 1 4"]),
+      ),
+    )
+
+    expect replies.0 == ["joined", "reported 0", "input 0 0 1 3", "reported 1", "input 1 1 2 4"]
+    expect replies.1 == ["joined", "input 0 0 1 1", "reported 0", "input 1 1 2 2", "reported 1"]
+  })
+}
+
 // ## Connections
 
 test "a line that isn't a command closes the connection" with scenarios {

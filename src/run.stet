@@ -2,7 +2,7 @@
 import ./flow { Flow, Input }
 import ./model { Model }
 import ./refusal { Refusal }
-import ./units { Liters }
+import ./units { Liters, seconds }
 
 // Says which of a run's models is meant, by the order in which they joined.
 pub type Side = Int where 0 <= it <= 1
@@ -17,16 +17,23 @@ pub type Outcome = reported(step: Int) | input(Input) | refused(Refusal) | held(
 // What a model is held back for.
 pub type Need = partner | input
 
-pub data Seat { model: Model, need: Need? = none }
+pub data Seat {
+  model: Model,
+  need: Need? = none,
+  circle: Text? = none,  // explains the circular wait that ended its wait, until it has been told
+}
 
 pub type Run {
   pub readonly seats: List<Seat> = [],
   pub readonly flows: List<Flow> = [],  // by the side that sends
+  pub readonly circle: Text? = none,    // explains the last circular wait, until a model moves on
 }
   claim @seats.size <= 2 and @flows.size == if @seats.size == 2 { 2 } else { 0 }
   claim every side, flow in @flows {
     flow.sender == @seats[side].model and flow.receiver == @seats[1 - side].model
   }
+  // **No deadlock.** The two models are never both held back.
+  claim @seats.size < 2 or not (is_lacking(@seats, @flows, 0) and is_lacking(@seats, @flows, 1))
 
 pub fn Run.new() -> Run { Run {} }
 
@@ -58,8 +65,28 @@ pub fn Run.attempt(edit self, side: Side, move: Move) -> Outcome {
   // A model is held back only for something that it still lacks.
   claim (result is :held(_)) == @is_held(side)
 
-  outcome = make_move(edit @flows, side, move) catch refusal { :refused(refusal) }
-  @seats[side].need = if outcome is :held(need) { need } else { none }
+  if @seats[side].circle.take() is some(circle) {
+    @seats[side].need = none
+    return :refused(Refusal(:circular_wait, circle))
+  }
+
+  @seats[side].need = none
+  outcome = make_move(edit @flows, side, move) catch refusal { return :refused(refusal) }
+  :held(need) = outcome else {
+    @circle = none
+    return outcome
+  }
+
+  // Both models are told of a circular wait, so what they see doesn't depend on who asked last.
+  if @seats.size == 2 and is_lacking(@seats, @flows, other(side)) {
+    circle = explain_circle(@flows)
+    @circle = circle
+    @seats[other(side)].need = none
+    @seats[other(side)].circle = circle
+    return :refused(Refusal(:circular_wait, circle))
+  }
+
+  @seats[side].need = need
   outcome
 }
 
@@ -83,15 +110,31 @@ inline fn make_move(edit flows: List<Flow>, side: Side, move: Move) -> Outcome {
 
 // ## Waiting
 
-pub fn Run.is_held(self, side: Side) -> Bool {
-  need = @seats[side].need else return false
-  lacks(@flows, side, need)
-}
+pub fn Run.is_held(self, side: Side) -> Bool { is_lacking(@seats, @flows, side) }
 
-fn lacks(flows: [Flow], side: Side, need: Need) -> Bool {
+// A model that has been woken keeps its `need` until it tries again, so that alone says too little.
+fn is_lacking(seats: [Seat], flows: [Flow], side: Side) -> Bool {
+  need = seats[side].need else return false
   if flows.is_empty() { return true }
   match need {
     :partner => false
     :input => not flows[other(side)].is_input_known()
   }
+}
+
+// The models are named in alphabetical order, so the words don't depend on who joined first.
+fn explain_circle(flows: [Flow]) -> Text {
+  waits = flows.map(explain_input_wait).sorted()
+  cures = flows.map(explain_missing_reports).sorted()
+  "{waits.join("; ")}. To go on, {cures.join(", or ")} before taking input."
+}
+
+fn explain_input_wait(flow: Flow) -> Text {
+  wanted = "{flow.receiver.name} waits for input up to {seconds(flow.needed_until())} s"
+  "{wanted}, but {flow.sender.name} has reported up to {seconds(flow.backlog.reported_until)} s"
+}
+
+fn explain_missing_reports(flow: Flow) -> Text {
+  steps = (flow.needed_until() - flow.backlog.reported_until).ceil_div(flow.sender.step_length)
+  "{flow.sender.name} has to report {steps.with_noun("more step", "more steps")}"
 }

@@ -4,7 +4,9 @@ import ./run { Run, Side, other }
 import ./units { seconds }
 
 pub fn lines(run: Run) -> List<Text> {
-  List.filled_by(run.seats.size, side => model_line(run, side)) + run.flows.map(flow_line)
+  var all = List.filled_by(run.seats.size, side => model_line(run, side)) + run.flows.map(flow_line)
+  if run.circle is some(circle) { all.push("circular_wait {circle}") }
+  all
 }
 
 fn model_line(run: Run, side: Side) -> Text {
