@@ -10,11 +10,13 @@ pub type Flow {
   pub readonly sender: Model,
   pub readonly receiver: Model,
   pub readonly backlog: Backlog,
-  pub readonly shares: Frozen<Shares>,  // where the water that the backlog has released went
+  pub readonly shares: Frozen<Shares>,     // where the water that the backlog has released went
+  pub readonly is_finished: Bool = false,  // the sender has made its last report
 }
   claim @backlog.reported.size == @sender.boundary.cells.size
   claim @backlog.reported_until % @sender.step_length == 0
   claim @backlog.released_until % @receiver.step_length == 0
+    or (@is_finished and @backlog.released_until == @backlog.reported_until)
   claim @backlog.reported.sum() <= max_liters
   claim @shares.received.sum() + @shares.stranded + @shares.rounding == @backlog.released.sum()
   claim @shares.received.size == @receiver.boundary.cells.size
@@ -74,7 +76,8 @@ pub fn Flow.report(edit self, step: Int, liters: [Liters]) {
   spec to = from + old @sender.step_length
 
   claim succeeds
-    == (step * @sender.step_length == from
+    == (not @is_finished
+      and step * @sender.step_length == from
       and liters.size == @sender.boundary.cells.size
       and old @sent() + liters.sum() <= max_liters
       and to <= max_time)
@@ -100,11 +103,28 @@ pub fn Flow.report(edit self, step: Int, liters: [Liters]) {
   @backlog.add(liters, @backlog.reported_until + @sender.step_length, @receiver.step_length)
 }
 
-fn Flow.check_report(self, step: Int, liters: [Liters]) {
+// The sender says how many steps it has reported, so that it can't overlook one that was refused.
+pub fn Flow.finish(edit self, steps: Int) {
+  claim succeeds == (steps * @sender.step_length == @backlog.reported_until)
+  claim @is_finished == (succeeds or old @is_finished)
+  claim @backlog == old @backlog and @shares == old @shares
+
+  @check_next_report(steps)
+  @is_finished = true
+}
+
+fn Flow.check_next_report(self, step: Int) {
   if step != @next_report() {
     fail Refusal(:out_of_step, "the next step to report is {@next_report()}")
   }
+}
 
+fn Flow.check_report(self, step: Int, liters: [Liters]) {
+  if @is_finished {
+    fail Refusal(:ended, "{@sender.name} has finished reporting")
+  }
+
+  @check_next_report(step)
   if liters.size != @sender.boundary.cells.size {
     volumes = @sender.boundary.cells.size.with_noun("volume", "volumes")
     fail Refusal(:bad_request, "a report needs {volumes}, one for each cell")
@@ -131,18 +151,32 @@ fn Flow.check_report(self, step: Int, liters: [Liters]) {
 // The water that enters each of the receiver's cells during one of its steps.
 pub data Input { step: Int, from: Time, to: Time, liters: List<Int> }
 
-pub fn Flow.next_input(self) -> Int { @backlog.released_until / @receiver.step_length }
+pub fn Flow.next_input(self) -> Int { @backlog.released_until.ceil_div(@receiver.step_length) }
 
 // The sender has to have reported this far before the next input is known.
 pub fn Flow.needed_until(self) -> Int { @backlog.released_until + @receiver.step_length }
 
-pub fn Flow.is_input_known(self) -> Bool { @needed_until() <= @backlog.reported_until }
+pub fn Flow.is_input_pending(self) -> Bool {
+  not @is_finished and @backlog.reported_until < @needed_until()
+}
 
-// Hands over the input for the receiver's next step, or returns none if it isn't known yet.
+// There will be no more input.
+pub fn Flow.has_ended(self) -> Bool {
+  @is_finished and @backlog.released_until == @backlog.reported_until
+}
+
+// Hands over the input for the receiver's next step, or returns none if that's pending or the flow
+// has ended. If the sender finished partway through the step, the input's period stops there.
 pub fn Flow.deliver(edit self) -> Input? {
   spec step_end = old @backlog.released_until + old @receiver.step_length
 
-  claim (result is none) == (@backlog.reported_until < step_end)
+  claim (result is none)
+    == if @is_finished {
+      @backlog.reported_until == old @backlog.released_until
+    } else {
+      @backlog.reported_until < step_end
+    }
+
   claim if result is none { self == old self }
   claim @backlog.reported == old @backlog.reported
   claim @backlog.reported_until == old @backlog.reported_until
@@ -152,7 +186,7 @@ pub fn Flow.deliver(edit self) -> Input? {
     input.to <= @backlog.reported_until
       and input.from == old @backlog.released_until
       and input.from == input.step * @receiver.step_length
-      and input.to == step_end
+      and input.to == min(step_end, @backlog.reported_until)
       and input.to == @backlog.released_until
   }
 
@@ -191,10 +225,10 @@ pub fn Flow.deliver(edit self) -> Input? {
     }
   }
 
-  if not @is_input_known() { return none }
+  if @is_input_pending() or @has_ended() { return none }
   step = @next_input()
   from = @backlog.released_until
-  to = Time(@needed_until())
+  to = Time(min(@needed_until(), @backlog.reported_until))
 
   spec earlier = @backlog.released.value
   @backlog.release(to)

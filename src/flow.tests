@@ -106,4 +106,12 @@ test "a flow agrees with the plain model" (from: Layout, to: Layout, actions: Li
     expect balance.sent == reports.sum(liters => liters.sum(volume => Int(volume)))
     expect balance.delivered == totals.sum() and balance.held() == balance.sent - totals.sum()
   }
+
+  flow.finish(reports.size)
+  while flow.deliver() is some(input) {
+    for cell, liters in input.liters { totals[cell] += liters }
+  }
+
+  expect totals == plain_totals(sender, receiver, reports, reports.size * from.step_length)
+  expect flow.balance().queued == 0
 }

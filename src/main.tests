@@ -152,6 +152,31 @@ test "models that run at once get the same inputs in any order, and runs don't m
   })
 }
 
+// ## Finishing
+
+test "the last input stops where the partner finished" with scenarios {
+  with_rhine(() => {
+    expect ask("fields", "take 0") == ""
+    expect ask("river", "report 0 10 20\nfinish 2")
+      == "reported 0\nerror out_of_step the next step to report is 1"
+    expect receive("fields") == ""
+    expect ask("river", "finish 1") == "finished"
+    expect receive("fields") == "input 0 0 60 5 15 10"
+    expect ask("fields", "take 1") == "error ended river finished at 60 s, so there's no more input"
+  })
+}
+
+test "a model that has finished can take input, but can't report" with scenarios {
+  with_rhine(() => {
+    expect ask("river", "finish 0\nreport 0 1 1")
+      == "finished\nerror ended river has finished reporting"
+    expect ask("fields", "report 0 5 0 0") == "reported 0"
+    expect ask("river", "take 0") == "input 0 0 60 2 0"
+    expect ask("river", "status rhine")
+      .starts_with("model river reported=0 taken=60 state=finished")
+  })
+}
+
 // ## Balances
 
 test "anyone can see where each model is, and where the water is" with scenarios {

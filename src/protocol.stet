@@ -32,6 +32,10 @@ pub fn parse_request(line: [u8]) -> Request? {
       [step] = arguments else fail usage("take STEP")
       :move(:take_input(parse_step(step)))
     }
+    "finish" => {
+      [steps] = arguments else fail usage("finish STEPS")
+      :move(:finish(parse_step(steps)))
+    }
     "status" => {
       [run_name] = arguments else fail usage("status RUN")
       :status(parse_name(run_name))

@@ -10,9 +10,9 @@ pub type Side = Int where 0 <= it <= 1
 pub fn other(side: Side) -> Side { 1 - side }
 
 // What a model can ask of its run.
-pub type Move = report(step: Int, liters: List<Liters>) | take_input(step: Int)
+pub type Move = report(step: Int, liters: List<Liters>) | take_input(step: Int) | finish(steps: Int)
 
-pub type Outcome = reported(step: Int) | input(Input) | refused(Refusal) | held(Need)
+pub type Outcome = reported(step: Int) | input(Input) | finished | refused(Refusal) | held(Need)
 
 // What a model is held back for.
 pub type Need = partner | input
@@ -103,7 +103,16 @@ inline fn make_move(edit flows: List<Flow>, side: Side, move: Move) -> Outcome {
         fail Refusal(:out_of_step, "the next step to take is {inflow.next_input()}")
       }
 
+      if inflow.has_ended() {
+        end = seconds(inflow.backlog.reported_until)
+        fail Refusal(:ended, "{inflow.sender.name} finished at {end} s, so there's no more input")
+      }
+
       :input(inflow.deliver() else return :held(:input))
+    }
+    :finish(steps) => {
+      flows[side].finish(steps)
+      :finished
     }
   }
 }
@@ -118,7 +127,7 @@ fn is_lacking(seats: [Seat], flows: [Flow], side: Side) -> Bool {
   if flows.is_empty() { return true }
   match need {
     :partner => false
-    :input => not flows[other(side)].is_input_known()
+    :input => flows[other(side)].is_input_pending()
   }
 }
 

@@ -22,7 +22,7 @@ fn model_line(run: Run, side: Side) -> Text {
 
 fn activity(run: Run, side: Side) -> Text {
   if run.is_held(side) and run.seats[side].need is some(need) { return "waiting_for_{need.name}" }
-  "running"
+  if run.flows.get(side) is some(flow) and flow.is_finished { "finished" } else { "running" }
 }
 
 fn flow_line(flow: Flow) -> Text {

@@ -78,6 +78,7 @@ fn make_move(edit connection: listener.Connection, member: Member, move: Move) -
     match outcome {
       :reported(step) => return "reported {step}\n"
       :input(input) => return protocol.input_line(input)
+      :finished => return "finished\n"
       :refused(refusal) => fail refusal
       :held(_) => hold_back(edit connection, member)
     }
