@@ -6,6 +6,10 @@ import ./refusal { Refusal }
 import ./shares { Shares, apportion, due, due_follows_the_dike }
 import ./units { Liters, Time, max_liters, max_time }
 
+// These bound the memory that a backlog can take, which is up to two parcels for each step of lead.
+const max_lead_steps = 1000
+const max_lead_volumes = 5_000_000
+
 pub type Flow {
   pub readonly sender: Model,
   pub readonly receiver: Model,
@@ -70,6 +74,17 @@ fn total(volumes: [Liters]) -> Int { volumes.sum(liters => Int(liters)) }
 
 pub fn Flow.next_report(self) -> Int { @backlog.reported_until / @sender.step_length }
 
+// The sender has to wait while it's this far ahead of the receiver, counting in the longer of their
+// steps.
+pub fn Flow.is_full(self) -> Bool {
+  // The limit can't cause a deadlock, since a receiver can always take from a full flow.
+  claim if result { not @is_input_pending() and not @has_ended() }
+
+  steps = (max_lead_volumes / max(@sender.boundary.cells.size, 1)).clamp(1, max_lead_steps)
+  lead = @backlog.reported_until - @backlog.released_until
+  not @is_finished and lead >= steps * max(@sender.step_length, @receiver.step_length)
+}
+
 // Adds the water that left each of the sender's cells during its next step.
 pub fn Flow.report(edit self, step: Int, liters: [Liters]) {
   spec from = old @backlog.reported_until
@@ -119,7 +134,7 @@ fn Flow.check_next_report(self, step: Int) {
   }
 }
 
-fn Flow.check_report(self, step: Int, liters: [Liters]) {
+pub fn Flow.check_report(self, step: Int, liters: [Liters]) {
   if @is_finished {
     fail Refusal(:ended, "{@sender.name} has finished reporting")
   }

@@ -34,6 +34,14 @@ test "a report that's refused isn't counted" {
   expect flow.balance().sent == max_liters
 }
 
+test "a sender with many cells gets a shorter lead" {
+  var flow =
+    Flow(model("river", 1, List.filled_by(100_001, i => Position(i))), model("fields", 1, [0, 1]))
+  liters = List.filled(100_000, Liters(1))
+  while not flow.is_full() { flow.report(flow.next_report(), liters) }
+  expect flow.next_report() == 50
+}
+
 // ## A plain model
 // It keeps every report, walks through time one millisecond at a time, and compares cells one
 // millimeter at a time.

@@ -245,6 +245,40 @@ test "a wait whose input has just been reported isn't part of a circle" with sce
   })
 }
 
+// ## Running ahead
+
+fn report_ones(connection: Str, steps: Size) {
+  replies = play(connection, List.filled_by(steps, step => "report {step} 1"))
+  expect replies == List.filled_by(steps, step => "reported {step}")
+}
+
+test "a model that's 1,000 of the longer steps ahead waits for its partner" with scenarios {
+  with_relay(() => {
+    expect ask("a", "join r a 1 0-1") == "joined" and ask("b", "join r b 2 0-1") == "joined"
+    report_ones("a", 2000)
+    expect ask("a", "report 7 1") == "error out_of_step the next step to report is 2000"
+    expect ask("a", "report 2000 1") == ""
+    expect ask("b", "status r").starts_with("model a reported=2000 taken=0 state=waiting_for_room")
+    expect ask("b", "take 0") == "input 0 0 2 2"
+    expect receive("a") == "reported 2000"
+  })
+}
+
+test "two models that only report end in a circular wait" with scenarios {
+  with_relay(() => {
+    expect ask("a", "join r a 1 0-1") == "joined" and ask("b", "join r b 1 0-1") == "joined"
+    report_ones("a", 1000)
+    report_ones("b", 1000)
+    expect ask("a", "report 1000 1") == ""
+    told = "error circular_wait a waits for room to report past 1000 s, but b has taken up to 0 s; "
+      + "b waits for room to report past 1000 s, but a has taken up to 0 s. "
+      + "To go on, one of them has to take input before reporting."
+    expect ask("b", "report 1000 1") == told and receive("a") == told
+    expect ask("b", "take 0") == "input 0 0 1 1"
+    expect ask("a", "report 1000 1") == "reported 1000"
+  })
+}
+
 // ## Connections
 
 test "a line that isn't a command closes the connection" with scenarios {

@@ -14,8 +14,8 @@ pub type Move = report(step: Int, liters: List<Liters>) | take_input(step: Int) 
 
 pub type Outcome = reported(step: Int) | input(Input) | finished | refused(Refusal) | held(Need)
 
-// What a model is held back for.
-pub type Need = partner | input
+// What a model is held back for. It needs `room` to report if it's too far ahead of its partner.
+pub type Need = partner | input | room
 
 pub data Seat {
   model: Model,
@@ -79,7 +79,7 @@ pub fn Run.attempt(edit self, side: Side, move: Move) -> Outcome {
 
   // Both models are told of a circular wait, so what they see doesn't depend on who asked last.
   if @seats.size == 2 and is_lacking(@seats, @flows, other(side)) {
-    circle = explain_circle(@flows)
+    circle = explain_circle(@flows, need)
     @circle = circle
     @seats[other(side)].need = none
     @seats[other(side)].circle = circle
@@ -94,6 +94,11 @@ inline fn make_move(edit flows: List<Flow>, side: Side, move: Move) -> Outcome {
   if flows.is_empty() { return :held(:partner) }
   match move {
     :report(step, liters) => {
+      if flows[side].is_full() {
+        flows[side].check_report(step, liters)  // A mistake is refused at once.
+        return :held(:room)
+      }
+
       flows[side].report(step, liters)
       :reported(step)
     }
@@ -128,14 +133,27 @@ fn is_lacking(seats: [Seat], flows: [Flow], side: Side) -> Bool {
   match need {
     :partner => false
     :input => flows[other(side)].is_input_pending()
+    :room => flows[side].is_full()
   }
 }
 
-// The models are named in alphabetical order, so the words don't depend on who joined first.
-fn explain_circle(flows: [Flow]) -> Text {
+// Both models have the same need, since a flow is never both full and pending. They're named in
+// alphabetical order, so that the words don't depend on who joined first.
+fn explain_circle(flows: [Flow], need: Need) -> Text {
+  if need is :room {
+    waits = flows.map(explain_room_wait).sorted()
+    return "{waits.join("; ")}. To go on, one of them has to take input before reporting."
+  }
+
   waits = flows.map(explain_input_wait).sorted()
   cures = flows.map(explain_missing_reports).sorted()
   "{waits.join("; ")}. To go on, {cures.join(", or ")} before taking input."
+}
+
+fn explain_room_wait(flow: Flow) -> Text {
+  ahead =
+    "{flow.sender.name} waits for room to report past {seconds(flow.backlog.reported_until)} s"
+  "{ahead}, but {flow.receiver.name} has taken up to {seconds(flow.backlog.released_until)} s"
 }
 
 fn explain_input_wait(flow: Flow) -> Text {
