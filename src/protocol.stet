@@ -12,7 +12,11 @@ const max_name_size = 64
 // This leaves room for `max_cells` of the longest stretches.
 pub const max_line_size = 4 << 20
 
-pub type Request = join(run_name: Text, model: Model) | move(Move) | status(run_name: Text)
+pub type Request =
+  | join(run_name: Text, model: Model)
+  | move(Move)
+  | status(run_name: Text)
+  | drop(run_name: Text)
 
 // ## Requests
 
@@ -39,6 +43,10 @@ pub fn parse_request(line: [u8]) -> Request? {
     "status" => {
       [run_name] = arguments else fail usage("status RUN")
       :status(parse_name(run_name))
+    }
+    "drop" => {
+      [run_name] = arguments else fail usage("drop RUN")
+      :drop(parse_name(run_name))
     }
     else => none
   }

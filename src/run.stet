@@ -4,6 +4,9 @@ import ./model { Model }
 import ./refusal { Refusal }
 import ./units { Liters, seconds }
 
+// A model whose partner has been disconnected for this long is told so, and not held back.
+const absence_grace = 60s
+
 // Says which of a run's models is meant, by the order in which they joined.
 pub type Side = Int where 0 <= it <= 1
 
@@ -21,6 +24,7 @@ pub data Seat {
   model: Model,
   need: Need? = none,
   circle: Text? = none,  // explains the circular wait that ended its wait, until it has been told
+  left_at: MonotonicTime? = none,  // none while it's connected
 }
 
 pub type Run {
@@ -53,10 +57,31 @@ pub fn Run.join(edit self, take model: Model) -> Side {
   @seats.size - 1
 }
 
+// ## Leaving
+
+pub fn Run.leave(edit self, side: Side, now: MonotonicTime) {
+  require side < @seats.size
+  claim @flows == old @flows
+
+  @seats[side].need = none
+  @seats[side].circle = none
+  @seats[side].left_at = now
+}
+
+// When the last model left, or none if one is connected.
+pub fn Run.empty_since(self) -> MonotonicTime? {
+  if @seats.any(seat => seat.left_at is none) { return none }
+  @seats.filter_map(seat => seat.left_at).max()
+}
+
+fn Run.is_partner_absent(self, side: Side, now: MonotonicTime) -> Bool {
+  @seats.get(other(side))?.left_at is some(left_at) and now - left_at >= absence_grace
+}
+
 // ## Exchanging water
 
-// Makes the move if it can be made now. If it's held, try it again once `is_held` is false.
-pub fn Run.attempt(edit self, side: Side, move: Move) -> Outcome {
+// Makes the move if it can be made now. If it's held, try it again once `is_due`.
+pub fn Run.attempt(edit self, side: Side, move: Move, now: MonotonicTime) -> Outcome {
   require side < @seats.size
 
   // An input comes from the partner, which has reported all of its period.
@@ -84,6 +109,11 @@ pub fn Run.attempt(edit self, side: Side, move: Move) -> Outcome {
     @seats[other(side)].need = none
     @seats[other(side)].circle = circle
     return :refused(Refusal(:circular_wait, circle))
+  }
+
+  if @is_partner_absent(side, now) {
+    partner = @seats[other(side)].model.name
+    return :refused(Refusal(:absent, "this has to wait for {partner}, which has disconnected"))
   }
 
   @seats[side].need = need
@@ -125,6 +155,11 @@ inline fn make_move(edit flows: List<Flow>, side: Side, move: Move) -> Outcome {
 // ## Waiting
 
 pub fn Run.is_held(self, side: Side) -> Bool { is_lacking(@seats, @flows, side) }
+
+// Whether a move that was held would now have another outcome.
+pub fn Run.is_due(self, side: Side, now: MonotonicTime) -> Bool {
+  not @is_held(side) or @is_partner_absent(side, now)
+}
 
 // A model that has been woken keeps its `need` until it tries again, so that alone says too little.
 fn is_lacking(seats: [Seat], flows: [Flow], side: Side) -> Bool {

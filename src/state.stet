@@ -8,6 +8,7 @@ import ./run { Move, Outcome, Run, Side }
 import ./status
 
 const max_runs = 10_000
+const empty_run_lifetime = 1h
 const any_run_changed = tasks.Notify.new()
 
 pub shared port Shared = SharedState<State>
@@ -33,10 +34,43 @@ pub fn State.join(edit self, edit tx: Tx, run_name: Str, take model: Model) -> S
 
 pub fn State.attempt(edit self, edit tx: Tx, run_name: Str, side: Side, move: Move) -> Outcome {
   tx.wake_all(run_changed(run_name))
-  @runs.at_to_edit(run_name).attempt(side, move)
+  @runs.at_to_edit(run_name).attempt(side, move, Clock.monotonic())
 }
 
-pub fn State.is_held(self, run_name: Str, side: Side) -> Bool { @runs.at(run_name).is_held(side) }
+pub fn State.is_due(self, run_name: Str, side: Side) -> Bool {
+  @runs.at(run_name).is_due(side, Clock.monotonic())
+}
+
+pub fn State.leave(edit self, run_name: Str, side: Side) {
+  edit run = @runs.get_to_edit(run_name) else return  // A cleanup may run twice.
+  run.leave(side, Clock.monotonic())
+
+  // A run that never had two models has no water to keep.
+  if run.flows.is_empty() { @runs.remove(run_name) }
+}
+
+// Forgets a run that both models have left, and returns its last status.
+pub fn State.drop(edit self, edit tx: Tx, run_name: Str) -> List<Text> {
+  run = @runs.get(run_name) else fail no_such_run(run_name)
+  if run.empty_since() is none { fail Refusal(:in_use, "a model is connected to {run_name}") }
+  @forget(edit tx, run_name)
+}
+
+pub fn State.forget_old_runs(edit self, edit tx: Tx) {
+  now = Clock.monotonic()
+  names = @runs.keys_where(
+    (_, run) => run.empty_since() is some(since) and now - since >= empty_run_lifetime
+  )
+  for run_name in names { _ = @forget(edit tx, run_name) }
+}
+
+// The balances are logged, so that there's a record of any water that was still held.
+fn State.forget(edit self, edit tx: Tx, run_name: Str) -> List<Text> {
+  lines = status.lines(@runs.at(run_name))
+  tx.log_after_commit("forgot run {run_name}: {lines.join("; ")}")
+  @runs.remove(run_name)
+  lines
+}
 
 pub fn State.status(self, run_name: Str) -> List<Text> {
   status.lines(@runs.get(run_name) else fail no_such_run(run_name))

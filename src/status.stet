@@ -21,6 +21,7 @@ fn model_line(run: Run, side: Side) -> Text {
 }
 
 fn activity(run: Run, side: Side) -> Text {
+  if run.seats[side].left_at is not none { return "disconnected" }
   if run.is_held(side) and run.seats[side].need is some(need) { return "waiting_for_{need.name}" }
   if run.flows.get(side) is some(flow) and flow.is_finished { "finished" } else { "running" }
 }

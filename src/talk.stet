@@ -18,8 +18,12 @@ pub const options: listener.Options = listener.Options {
   limits: tasks.Limits { cpu: :per_slice(10s), memory: 16 * max_line_size },
 }
 
-// The model that a connection speaks for.
-type Member { run_name: Text, side: Side }
+// The model that a connection speaks for. It leaves its run however the connection ends.
+unique type Member { run_name: Text, side: Side } cleanup leave(run_name, side)
+
+fn leave(run_name: Str, side: Side) {
+  shared_state.change(Shared, (state, _) => state.leave(run_name, side))
+}
 
 pub fn handle_connection(edit connection: listener.Connection) {
   var member: Member? = none
@@ -58,6 +62,8 @@ fn answer(edit connection: listener.Connection, edit member: Member?, request: R
     }
     :status(run_name) =>
       protocol.listing(shared_state.read(Shared, state => state.status(run_name)))
+    :drop(run_name) =>
+      protocol.listing(shared_state.change(Shared, (state, tx) => state.drop(edit tx, run_name)))
   }
 }
 
@@ -88,11 +94,11 @@ fn make_move(edit connection: listener.Connection, member: Member, move: Move) -
 fn hold_back(edit connection: listener.Connection, member: Member) {
   connection.flush()
   loop {
-    // A shutdown doesn't interrupt this wait, so it's made a second at a time.
+    // Nothing wakes this wait for a shutdown or for a partner's absence, so it looks every second.
     waited = connection.wait_for(
       run_changed(member.run_name),
       1s,
-      () => shared_state.read(Shared, state => not state.is_held(member.run_name, member.side)),
+      () => shared_state.read(Shared, state => state.is_due(member.run_name, member.side)),
     )
 
     match waited {
@@ -105,6 +111,16 @@ fn hold_back(edit connection: listener.Connection, member: Member) {
 
 fn check_memory() {
   if not config.has_memory_for_growth() { fail Refusal(:limit, "the relay is short of memory") }
+}
+
+pub fn forget_old_runs() {
+  while tasks.sleep(1m) is :woke {
+    tasks.isolated(
+      () => shared_state.change(Shared, (state, tx) => state.forget_old_runs(edit tx))
+    ) catch why {
+      Log.line("couldn't forget old runs: {why}")
+    }
+  }
 }
 
 // The listener calls this whenever a connection ends, unless handle_connection returned normally.
