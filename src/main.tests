@@ -349,6 +349,48 @@ test "a run is forgotten an hour after its last model left, and its balances are
   })
 }
 
+// ## Resuming
+
+test "a model resumes where it was, and its partner goes on waiting" with scenarios {
+  with_rhine(() => {
+    expect ask("new", "resume meuse river") == "error unknown there's no run named meuse"
+    expect ask("new", "resume rhine town") == "error unknown this run has no model named town"
+    expect ask("new", "resume rhine river") == "error in_use river is still connected"
+    expect ask("fields", "take 0") == ""
+    expect ask("river", "report 0 2 0\nreport 1 2 0") == "reported 0\nreported 1"
+    expect exchange("river", "report 2 4 1") == ""  // This line never gets its end.
+    disconnect("river")
+    expect ask("new", "resume rhine river") == "resumed report=2 take=0"
+    wait(5m)
+    expect ask("new", "report 2 4 100") == "reported 2"
+    expect receive("fields") == "input 0 0 150 3 28 25"
+  })
+}
+
+test "an input that may have been lost is repeated once, and counted once" with scenarios {
+  with_rhine(() => {
+    expect ask("fields", "report 0 50 0 0") == "reported 0"
+    expect ask("river", "take 0\ntake 0")
+      == "input 0 0 60 20 0\nerror out_of_step the next step to take is 1"
+    disconnect("river")
+    expect ask("river", "resume rhine river\ntake 0\ntake 0")
+      == "resumed report=0 take=1\ninput 0 0 60 20 0\nerror out_of_step the next step to take is 1"
+    expect ask("river", "status rhine").contains("fields river sent=50 delivered=20 held=30")
+
+    disconnect("river")
+    expect ask("river", "resume rhine river\ntake 1\ntake 1")
+      == "resumed report=0 take=1\ninput 1 60 120 20 0\nerror out_of_step the next step to take is 2"
+  })
+}
+
+test "of two connections that resume a model at once, one gets it" with scenarios {
+  with_rhine(() => {
+    disconnect("river")
+    replies = simulate(only: [], () => tasks.map_index(2, i => ask("{i}", "resume rhine river")))
+    expect replies.sorted() == ["error in_use river is still connected", "resumed report=0 take=0"]
+  })
+}
+
 // ## Connections
 
 test "a line that isn't a command closes the connection" with scenarios {

@@ -14,6 +14,7 @@ pub const max_line_size = 4 << 20
 
 pub type Request =
   | join(run_name: Text, model: Model)
+  | resume(run_name: Text, model_name: Text)
   | move(Move)
   | status(run_name: Text)
   | drop(run_name: Text)
@@ -31,6 +32,10 @@ pub fn parse_request(line: [u8]) -> Request? {
 
   match command {
     "join" => parse_join(arguments)
+    "resume" => {
+      [run_name, model_name] = arguments else fail usage("resume RUN MODEL")
+      :resume(parse_name(run_name), parse_name(model_name))
+    }
     "report" => :move(parse_report(arguments))
     "take" => {
       [step] = arguments else fail usage("take STEP")

@@ -25,6 +25,8 @@ pub data Seat {
   need: Need? = none,
   circle: Text? = none,  // explains the circular wait that ended its wait, until it has been told
   left_at: MonotonicTime? = none,  // none while it's connected
+  last_input: Frozen<Input>? = none,
+  may_repeat: Bool = false,  // It has resumed, so it may never have read `last_input`.
 }
 
 pub type Run {
@@ -35,6 +37,11 @@ pub type Run {
   claim @seats.size <= 2 and @flows.size == if @seats.size == 2 { 2 } else { 0 }
   claim every side, flow in @flows {
     flow.sender == @seats[side].model and flow.receiver == @seats[1 - side].model
+  }
+  claim every side, seat in @seats {
+    if seat.last_input is some(input) {
+      @flows.size == 2 and input.to <= @flows[1 - side].backlog.reported_until
+    }
   }
   // **No deadlock.** The two models are never both held back.
   claim @seats.size < 2 or not (is_lacking(@seats, @flows, 0) and is_lacking(@seats, @flows, 1))
@@ -57,7 +64,7 @@ pub fn Run.join(edit self, take model: Model) -> Side {
   @seats.size - 1
 }
 
-// ## Leaving
+// ## Leaving and resuming
 
 pub fn Run.leave(edit self, side: Side, now: MonotonicTime) {
   require side < @seats.size
@@ -66,6 +73,24 @@ pub fn Run.leave(edit self, side: Side, now: MonotonicTime) {
   @seats[side].need = none
   @seats[side].circle = none
   @seats[side].left_at = now
+}
+
+// Where a model that resumes has got to.
+pub data Progress { side: Side, next_report: Int, next_input: Int }
+
+pub fn Run.resume(edit self, name: Str) -> Progress {
+  claim @flows == old @flows
+
+  side = @seats.find_where(seat => seat.model.name == name)
+    else fail Refusal(:unknown, "this run has no model named {name}")
+  if @seats[side].left_at is none { fail Refusal(:in_use, "{name} is still connected") }
+  @seats[side].left_at = none
+  @seats[side].may_repeat = true
+  Progress {
+    side,
+    next_report: @flows[side].next_report(),
+    next_input: @flows[other(side)].next_input(),
+  }
 }
 
 // When the last model left, or none if one is connected.
@@ -90,14 +115,13 @@ pub fn Run.attempt(edit self, side: Side, move: Move, now: MonotonicTime) -> Out
   // A model is held back only for something that it still lacks.
   claim (result is :held(_)) == @is_held(side)
 
-  if @seats[side].circle.take() is some(circle) {
-    @seats[side].need = none
-    return :refused(Refusal(:circular_wait, circle))
-  }
-
   @seats[side].need = none
+  if @seats[side].circle.take() is some(circle) { return :refused(Refusal(:circular_wait, circle)) }
+  if @seats[side].repeat_input(move) is some(input) { return :input(input) }
+
   outcome = make_move(edit @flows, side, move) catch refusal { return :refused(refusal) }
   :held(need) = outcome else {
+    if outcome is :input(input) { @seats[side].remember(input) }
     @circle = none
     return outcome
   }
@@ -118,6 +142,20 @@ pub fn Run.attempt(edit self, side: Side, move: Move, now: MonotonicTime) -> Out
 
   @seats[side].need = need
   outcome
+}
+
+// An input is repeated only once, and only after a resume. Otherwise a model that forgot to count
+// its steps would pour in the same water again.
+fn Seat.repeat_input(edit self, move: Move) -> Input? {
+  input = try @last_input
+  if not (@may_repeat and move is :take_input(step) and step == input.step) { return none }
+  @may_repeat = false
+  input.value
+}
+
+fn Seat.remember(edit self, input: Input) {
+  @last_input = Frozen.of(input)
+  @may_repeat = false
 }
 
 inline fn make_move(edit flows: List<Flow>, side: Side, move: Move) -> Outcome {

@@ -4,7 +4,7 @@ import shared_state { SharedState, Table, Tx, Visitor }
 import tasks
 import ./model { Model }
 import ./refusal { Refusal }
-import ./run { Move, Outcome, Run, Side }
+import ./run { Move, Outcome, Progress, Run, Side }
 import ./status
 
 const max_runs = 10_000
@@ -47,6 +47,11 @@ pub fn State.leave(edit self, run_name: Str, side: Side) {
 
   // A run that never had two models has no water to keep.
   if run.flows.is_empty() { @runs.remove(run_name) }
+}
+
+pub fn State.resume(edit self, run_name: Str, model_name: Str) -> Progress {
+  edit run = @runs.get_to_edit(run_name) else fail no_such_run(run_name)
+  run.resume(model_name)
 }
 
 // Forgets a run that both models have left, and returns its last status.

@@ -49,12 +49,15 @@ pub fn handle_connection(edit connection: listener.Connection) {
 fn answer(edit connection: listener.Connection, edit member: Member?, request: Request) -> Text {
   match request {
     :join(run_name, model) => {
-      if member is not none {
-        fail Refusal(:bad_request, "this connection already has a model")
-      }
-
+      check_no_model(member)
       member = join(run_name, model)
       "joined\n"
+    }
+    :resume(run_name, model_name) => {
+      check_no_model(member)
+      progress = shared_state.change(Shared, (state, _) => state.resume(run_name, model_name))
+      member = Member { run_name, side: progress.side }
+      "resumed report={progress.next_report} take={progress.next_input}\n"
     }
     :move(move) => {
       if member is some(mover) { return make_move(edit connection, mover, move) }
@@ -64,6 +67,12 @@ fn answer(edit connection: listener.Connection, edit member: Member?, request: R
       protocol.listing(shared_state.read(Shared, state => state.status(run_name)))
     :drop(run_name) =>
       protocol.listing(shared_state.change(Shared, (state, tx) => state.drop(edit tx, run_name)))
+  }
+}
+
+fn check_no_model(member: Member?) {
+  if member is not none {
+    fail Refusal(:bad_request, "this connection already has a model")
   }
 }
 
