@@ -1,0 +1,142 @@
+#!/usr/bin/env python3
+"""Runs the built relay at its largest sizes, and with many runs at once."""
+import os
+import random
+import socket
+import subprocess
+import time
+from concurrent.futures import ThreadPoolExecutor
+
+PORT = int(os.environ["PORT"])
+MAX_CELLS = 100_000
+
+
+class Client:
+    def __init__(self):
+        self.socket = socket.create_connection(("127.0.0.1", PORT), timeout=120)
+        self.replies = self.socket.makefile()
+
+    def send(self, *words):
+        self.socket.sendall((" ".join(map(str, words)) + "\n").encode())
+
+    def read(self):
+        return self.replies.readline().split()
+
+    def ask(self, *words):
+        self.send(*words)
+        return self.read()
+
+    def report(self, step, liters):
+        assert self.ask("report", step, *liters) == ["reported", str(step)]
+
+    def take(self, step):
+        reply = self.ask("take", step)
+        assert reply[:2] == ["input", str(step)], reply[:20]
+        return [int(word) for word in reply[4:]]
+
+    def balance(self, run, sender):
+        self.send("status", run)
+        lines = list(iter(self.read, ["end"]))
+        [line] = [line for line in lines if line[:2] == ["flow", sender]]
+        return {key: int(value) for key, value in (word.split("=") for word in line[3:])}
+
+
+def join(run, name, step, cells):
+    client = Client()
+    assert client.ask("join", run, name, step, *cells) == ["joined"]
+    return client
+
+
+def longest_cells(count, start):
+    return [f"{start + 2 * i}.001-{start + 2 * i + 2}.001" for i in range(count)]
+
+
+def most_cells_with_a_full_backlog():
+    # Each of the river's cells overlaps two of the fields' equally, apart from its first.
+    river = join("big", "river", 1, longest_cells(MAX_CELLS, 999_000_000))
+    fields = join("big", "fields", 1, longest_cells(MAX_CELLS, 999_000_001))
+    volume = 10**18 // MAX_CELLS // 50
+    for step in range(50):
+        river.report(step, [volume] * MAX_CELLS)
+    assert river.ask("report", 50, *[1] * MAX_CELLS)[:2] == ["error", "limit"]
+    river.send("report", 50, *[0] * MAX_CELLS)
+    expected = [volume * 3 // 2] + [volume] * (MAX_CELLS - 2) + [volume // 2]
+    for step in range(50):
+        assert fields.take(step) == expected
+    assert river.read() == ["reported", "50"]
+    balance = fields.balance("big", "river")
+    assert balance["sent"] == balance["delivered"] == 10**18 and balance["held"] == 0
+
+
+def one_cell_beside_the_most():
+    one = join("fan", "one", 1, [f"0-{2 * MAX_CELLS + 1}"])
+    many = join("fan", "many", 1, longest_cells(MAX_CELLS, 0))
+    for step in range(1000):
+        one.report(step, [300])
+    many.report(0, [3] * MAX_CELLS)
+    assert one.take(0) == [3 * MAX_CELLS]
+    assert many.take(0) == [0] * MAX_CELLS
+    assert many.balance("fan", "one")["rounding"] == 300
+
+
+def beyond_the_limits():
+    client = Client()
+    assert client.ask("join", "r", "m", 1, *longest_cells(MAX_CELLS + 1, 0))[:2] == ["error", "limit"]
+    assert client.ask("report", 0, "1 " * 2_000_000)[:2] == ["error", "bad_request"]
+    assert client.ask("report", 0, "1 " * 2_100_000)[:2] == ["error", "limit"]
+    assert client.read() == []
+
+
+def many_runs_at_once():
+    runs, duration = 50, 2100
+
+    def simulate(number):
+        run, is_river = f"run{number // 2}", number % 2 == 0
+        name, step, width = ("river", 7, 100) if is_river else ("fields", 30, 70)
+        cells = [f"{start}-{start + width}" for start in range(0, 700, width)]
+        client = join(run, name, step, cells)
+        rng = random.Random(number)
+        sent = received = 0
+        for index in range(duration // step):
+            liters = [rng.randrange(1000) for _ in cells]
+            sent += sum(liters)
+            # The fields' report covers the river's next steps, so only the river takes first.
+            if is_river:
+                received += sum(client.take(index))
+            client.report(index, liters)
+            if not is_river and index > 0:
+                received += sum(client.take(index - 1))
+        if not is_river:
+            received += sum(client.take(duration // step - 1))
+        return sent, received
+
+    with ThreadPoolExecutor(2 * runs) as pool:
+        totals = list(pool.map(simulate, range(2 * runs)))
+    onlooker = Client()
+    for number, (sent, _) in enumerate(totals):
+        balance = onlooker.balance(f"run{number // 2}", "fields" if number % 2 else "river")
+        received = totals[number ^ 1][1]
+        assert balance["sent"] == sent and balance["delivered"] == received
+        assert balance["held"] == balance["rounding"] == sent - received < 16
+
+
+def main():
+    command = [os.environ["PROGRAM"], "--listen", f"127.0.0.1:{PORT}"]
+    with subprocess.Popen(command, stdout=subprocess.PIPE) as relay:
+        try:
+            assert relay.stdout.readline().startswith(b"listening")
+            for check in [
+                most_cells_with_a_full_backlog,
+                one_cell_beside_the_most,
+                beyond_the_limits,
+                many_runs_at_once,
+            ]:
+                start = time.monotonic()
+                check()
+                print(f"{check.__name__}: {time.monotonic() - start:.1f} s")
+        finally:
+            relay.terminate()
+    assert relay.returncode == 0
+
+
+main()
