@@ -112,6 +112,32 @@ pub fn Run.attempt(edit self, side: Side, move: Move, now: MonotonicTime) -> Out
   // An input comes from the partner, which has reported all of its period.
   claim if result is :input(input) { input.to <= @flows[1 - side].backlog.reported_until }
 
+  // A model's outflow grows by just what it's told was reported, and its inflow's deliveries by
+  // just what it's handed, unless that's a repeat.
+  claim if @flows.size == 2 {
+    @flows[side].sent()
+        == old @flows[side].sent()
+          + if result is :reported(_) and move is :report(_, liters) { liters.sum() } else { 0 }
+      and @flows[side].delivered() == old @flows[side].delivered()
+      and @flows[1 - side].sent() == old @flows[1 - side].sent()
+  }
+
+  claim if @flows.size == 2 and not old @seats[side].may_repeat {
+    @flows[1 - side].delivered()
+      == old @flows[1 - side].delivered()
+        + if result is :input(input) { input.liters.sum() } else { 0 }
+  }
+
+  // A model gets its next input if that has been reported, once it's been told of any circular
+  // wait.
+  claim if @flows.size == 2 and old @seats[side].circle is none and move is :take_input(step) {
+    if step == (old @flows[1 - side]).next_input()
+        and (step + 1) * @seats[side].model.step_length
+          <= old @flows[1 - side].backlog.reported_until {
+      result is :input(_)
+    }
+  }
+
   // A model is held back only for something that it still lacks.
   claim (result is :held(_)) == @is_held(side)
 
