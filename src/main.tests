@@ -245,6 +245,18 @@ test "a wait whose input has just been reported isn't part of a circle" with sce
   })
 }
 
+test "reporting first in just one model isn't enough where the steps don't line up" with scenarios {
+  with_relay(() => {
+    expect ask("a", "join r a 2 0-1") == "joined"
+    expect ask("b", "join r b 3 0-1\nreport 0 0\ntake 0") == "joined\nreported 0"
+    expect ask("a", "take 0\nreport 0 0") == "input 0 0 2 0\nreported 0"
+    expect ask("a", "take 1")
+      == "error circular_wait a waits for input up to 4 s, but b has reported up to 3 s; "
+        + "b waits for input up to 3 s, but a has reported up to 2 s. To go on, "
+        + "a has to report 1 more step, or b has to report 1 more step before taking input."
+  })
+}
+
 // ## Running ahead
 
 fn report_ones(connection: Str, steps: Size) {

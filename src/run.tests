@@ -1,0 +1,20 @@
+import ./helpers { model }
+
+type Short = Int where 1 <= it <= 12
+
+test "models that report each step before they take it never wait in a circle" (
+  first: Short,
+  second: Short,
+  turns: List<Side>,
+) {
+  var run = Run(), moves_made = [0, 0]
+  _ = run.join(model("a", first, [0, 1]))
+  _ = run.join(model("b", second, [0, 1]))
+  for side in turns {
+    step = moves_made[side] / 2
+    move: Move = if moves_made[side] % 2 == 0 { :report(step, [1]) } else { :take_input(step) }
+    outcome = run.attempt(side, move, Clock.monotonic())
+    expect outcome is not :refused(_)
+    if outcome is not :held(_) { moves_made[side] += 1 }
+  }
+}
