@@ -13,3 +13,17 @@
 4. Each cell gets its fair share at the right time. Rounding never builds up in favor of one cell, however long the run.
 5. I'm held back only while there's something to wait for. If my partner and I wait for each other, we're both told why.
 6. The same reports give the same inputs, whichever model runs faster.
+
+## Other rules
+- Water flows both ways, each with its own balance. A volume is never negative, so water that returns is reported by the model that it leaves.
+- A model's `report`, `take` and `finish` wait until its partner has joined, with no time limit.
+- A report waits while its model is 1,000 steps ahead of what its partner has taken, counting in the longer of their steps. With over 5,000 cells, that's 5,000,000 divided by the number of cells. If both wait in this way, it's a circular wait.
+- Fractions of liters that are left when a run ends stay held. Handing them out at `finish` would make an input depend on which model was faster.
+- `status` shows the last circular wait until either model gets a request through.
+- A model's state is `running`, `waiting_for_partner`, `waiting_for_input`, `waiting_for_room`, `finished` or `disconnected`.
+- Only the last input can be repeated, once for each `resume`. So a model that wants to survive a lost connection reads each input before it asks for the next.
+- A model that closes its sending side while it's held back counts as disconnected, and the request that was held is dropped.
+- A run is forgotten an hour after both models have left, and its balances go to the log. If its first model leaves before a partner joins, it's forgotten at once.
+- A connection with a model may be silent for any time between requests. Any other is closed after a minute.
+- A name is 1 to 64 of `A-Z a-z 0-9 - _ .`, and case matters.
+- The limits are 10,000 runs, 100,000 cells for a model, 4 MiB for a line, a step of 0.001 to 1,000,000 s, places from 0 to 1,000,000,000 m, 10^18 liters in each direction, and 10^15 s for a run. A line that's too long closes its connection.

@@ -1,3 +1,77 @@
 # Flood Model Coupler
 
-A TCP relay that passes water between a river simulation and a lowland simulation, whose time steps and boundary cells differ.
+A TCP relay that passes water between a river simulation and a lowland simulation, whose time steps and boundary cells differ. It shares each reported volume among the partner's cells and steps, holds a model back until its input is known, keeps running balances and explains circular waits.
+
+    stet build
+    tmp/main --listen 127.0.0.1:9000
+    python3 examples/breach.py 127.0.0.1 9000    # two toy models, in another terminal
+
+There's no sign-in, so listen only on a network that you trust. Runs are kept in memory.
+
+## An example
+The river has steps of 60 s and two cells. The fields have steps of 150 s and three.
+
+    river>  join rhine river 60 0-100 100-200
+    river<  joined
+    fields> join rhine fields 150 0-50 50-150 150-200
+    fields< joined
+    fields> take 0
+    river>  report 0 600 0
+    river<  reported 0
+    river>  report 1 600 100
+    river<  reported 1
+    river>  report 2 402 200
+    river<  reported 2
+    fields< input 0 0 150 700 800 100
+    fields> status rhine
+    fields< model river reported=180 taken=0 state=running
+    fields< model fields reported=0 taken=150 state=running
+    fields< flow river fields sent=1902 delivered=1600 held=302 queued=301 rounding=1 stranded=0
+    fields< flow fields river sent=0 delivered=0 held=0 queued=0 rounding=0 stranded=0
+    fields< end
+
+The fields got no answer until the river had reported past 150 s. Half of the river's third step is queued for their next one.
+
+## The protocol
+A request is one line of words, and replies come in order. Volumes are whole liters. Times are in seconds and places in meters along the dike, with up to three decimals. Both models start at time 0, and number their steps from 0.
+
+| Request | Reply | |
+|-|-|-|
+| `join RUN MODEL SECONDS FROM-TO ...` | `joined` | Declares a time step, and a stretch for each cell. List the cells in order along the dike. They may leave gaps, but not overlap. The two models that name the same run are partners. |
+| `report STEP LITERS ...` | `reported STEP` | The water that left each cell during the step. Report every step, even if it's all zeros. |
+| `take STEP` | `input STEP FROM TO LITERS ...` | The water that enters each cell during the step. The reply waits until the partner has reported all of it. |
+| `finish STEPS` | `finished` | Says that this model has reported STEPS steps, and will report no more. It can still take. Its partner's last input stops at that time, so its TO may be early. |
+| `status RUN` | lines, then `end` | Each model's progress and each direction's balance. Any connection may ask. |
+| `resume RUN MODEL` | `resumed report=N take=M` | Takes up a model that was disconnected, and gives its next steps. If you never read input M-1, take it again. |
+| `drop RUN` | as for `status` | Forgets a run that both models have left, so that its name can be used again. |
+
+A refused request changes no balance, and gets `error CODE explanation`:
+
+| Code | Meaning |
+|-|-|
+| `bad_request` | The line is malformed. If it isn't a command at all, the connection is closed. |
+| `out_of_step` | That isn't the next step. |
+| `circular_wait` | Each model was waiting for the other. Both are told who needs what, and what would let them go on. |
+| `ended` | The model that sends this water has finished. |
+| `absent` | The request has to wait for a partner that has been disconnected for a minute. You may ask again. |
+| `exists`, `unknown`, `in_use` | The run or model is already there, isn't there, or is still connected. |
+| `limit` | It's beyond a limit in NOTES.md, or the relay is short of memory. |
+
+There's never a circular wait if both models report each step and then take its input, as in examples/breach.py. If both take first, neither can start. If just one does, they can still get stuck where their steps don't line up.
+
+## How water is shared
+A report's water flows evenly through its step. It goes to the cells that overlap its stretch, in proportion to the overlap. Shares are taken of each cell's total since the run began, and rounded down, so rounding errors don't add up. What isn't delivered is held:
+- `queued` water belongs to a time that the partner hasn't taken yet.
+- `rounding` is the fractions of liters that aren't whole yet. It's under one liter for each pair of cells that overlap.
+- `stranded` water came from a cell that none of the partner's overlaps.
+
+## What's proved
+These hold for all steps, cells and volumes, in the code that keeps a run:
+- Every liter sent is delivered or held. "Sent" grows by exactly what's reported, and "delivered" by exactly what's handed over, apart from an input that's repeated after `resume`. No input and no held amount is negative.
+- An input covers only a period that the partner has reported. Each new one begins where the last ended, and a model that asks for a step that has been reported gets it.
+- A cell gets water only if some left an overlapping cell in that period. It gets exactly its share by the rule above.
+- The two models are never both held back.
+
+**Checked at run time:** indexes and the ranges of numbers. A bug there would close one connection and leave the run as it was.
+
+**Only tested:** reading requests and writing replies, waking a model that's held back, the words that explain a circular wait, that reporting first avoids one, that a repeated input is the same and comes only once, leaving and forgetting runs, and the largest sizes. The shares are also compared with a plain model, in random orders of reports and takes.
