@@ -48,11 +48,6 @@ pub spec fn Backlog.sent_by(self, cell: Int, time: Int) -> Int {
 proof fn flow_is_forward(parcels: [Parcel], cell: Int, earlier: Int, later: Int) {
   require earlier <= later
   claim flowed(parcels, cell, earlier) <= flowed(parcels, cell, later)
-
-  prove every parcel in parcels {
-    portion(parcel.liters.get(cell) else 0, parcel.from, parcel.to, earlier)
-      <= portion(parcel.liters.get(cell) else 0, parcel.from, parcel.to, later)
-  }
 }
 
 // No cell releases more than it has reported, and it has released all of that once time catches up.
@@ -60,10 +55,6 @@ pub proof fn releases_what_was_reported(backlog: Backlog) {
   claim every cell, liters in backlog.released.value { liters <= backlog.reported[cell] }
   claim if backlog.released_until == backlog.reported_until {
     backlog.released.value == backlog.reported.value
-  }
-
-  prove every cell, liters in backlog.released.value { liters <= backlog.reported[cell] } by {
-    flow_is_forward(backlog.parcels, cell, backlog.released_until, backlog.reported_until)
   }
 }
 

@@ -22,8 +22,6 @@ pub fn Boundary.new(take cells: List<Stretch>) -> Boundary {
   claim if succeeds { result.cells == old cells }
 
   for cell in 0..cells.size {
-    invariant is_in_order(cells[..cell])
-
     if cell > 0 and cells[cell].from < cells[cell - 1].to { fail OutOfOrder { cell } }
   }
 

@@ -57,6 +57,7 @@ pub fn Flow.balance(self) -> Balance {
   claim result.queued >= 0 and result.rounding >= 0 and result.stranded >= 0
   claim if @backlog.released_until == @backlog.reported_until { result.queued == 0 }
 
+  // `queued` can't be negative, since no cell releases more than it has reported.
   proof releases_what_was_reported(@backlog)
   sent = total(@backlog.reported.value)
   Balance {

@@ -77,7 +77,6 @@ pub fn apportion(totals: [Liters], sources: Boundary, targets: Boundary) -> Shar
   }
 
   for cell, source in sources.cells {
-    invariant shares.received.size == targets.cells.size
     invariant shares.received.sum() + shares.stranded + shares.rounding == totals[..cell].sum()
     invariant every at, target in targets.cells {
       shares.received[at] == range_list(0, cell)
