@@ -68,7 +68,7 @@ A report's water flows evenly through its step. It goes to the cells that overla
 ## What's proved
 These hold for all steps, cells and volumes, in the code that keeps a run:
 - Every liter sent is delivered or held. "Sent" grows by exactly what's reported, and "delivered" by exactly what's handed over, apart from an input that's repeated after `resume`. No input and no held amount is negative.
-- An input covers only a period that the partner has reported. Each new one begins where the last ended, and a model that asks for a step that has been reported gets it.
+- An input covers only a period that the partner has reported. Each new one begins where the last ended, and a model that asks for a step that has been reported gets it, unless a circular wait had already ended that request.
 - A cell gets water only if some left an overlapping cell in that period. It gets exactly its share by the rule above.
 - The two models are never both held back.
 

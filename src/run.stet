@@ -122,7 +122,19 @@ pub fn Run.attempt(edit self, side: Side, move: Move, now: MonotonicTime) -> Out
       and @flows[1 - side].sent() == old @flows[1 - side].sent()
   }
 
-  claim if @flows.size == 2 and not old @seats[side].may_repeat {
+  claim if result is :input(input) and not (old @seats[side]).could_repeat(input) {
+    input.from == old @flows[1 - side].backlog.released_until
+      and input.to == @flows[1 - side].backlog.released_until
+      and input.liters.size == @flows[1 - side].shares.received.size
+      and every cell, liters in input.liters {
+        liters >= 0
+          and @flows[1 - side].shares.received[cell]
+            == old @flows[1 - side].shares.received[cell] + liters
+      }
+  }
+
+  claim if @flows.size == 2
+      and not (result is :input(input) and (old @seats[side]).could_repeat(input)) {
     @flows[1 - side].delivered()
       == old @flows[1 - side].delivered()
         + if result is :input(input) { input.liters.sum() } else { 0 }
@@ -168,6 +180,10 @@ pub fn Run.attempt(edit self, side: Side, move: Move, now: MonotonicTime) -> Out
 
   @seats[side].need = need
   outcome
+}
+
+spec fn Seat.could_repeat(self, input: Input) -> Bool {
+  @may_repeat and @last_input is some(last) and last.value == input
 }
 
 // An input is repeated only once, and only after a resume. Otherwise a model that forgot to count
