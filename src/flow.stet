@@ -1,6 +1,11 @@
 // The water that goes in one direction, from a sender to a receiver. Only this module can change
 // it, so its claims hold whatever the connections do.
 import ./backlog { Backlog, portion, releases_what_was_reported }
+import ./dike { Stretch }
+import ./ledger {
+  Reports, has_flowed, later_reports_change_nothing, outflow, outflow_after_report,
+  outflow_needs_a_report, owed,
+}
 import ./model { Model }
 import ./refusal { Refusal }
 import ./shares { Shares, apportion, due, due_follows_the_dike }
@@ -16,6 +21,7 @@ pub type Flow {
   pub readonly backlog: Backlog,
   pub readonly shares: Frozen<Shares>,     // where the water that the backlog has released went
   pub readonly is_finished: Bool = false,  // the sender has made its last report
+  pub readonly reports: ProofOnly<Reports> = proof_only([]),
 }
   claim @backlog.reported.size == @sender.boundary.cells.size
   claim @backlog.reported_until % @sender.step_length == 0
@@ -28,6 +34,19 @@ pub type Flow {
   claim every cell, target in @receiver.boundary.cells {
     @shares.received[cell]
       == due(@backlog.released.value, @sender.boundary.cells, target, @receiver.boundary.cells)
+  }
+  // The backlog keeps only totals and merged parcels, but they tell the same story as the reports.
+  claim @backlog.reported_until == @reports.size * @sender.step_length
+  claim every cell, liters in @backlog.released.value {
+    liters == outflow(@reports, @sender.step_length, cell, @backlog.released_until)
+  }
+  claim every cell in 0..@backlog.reported.size {
+    every time: Time {
+      if time >= @backlog.released_until
+          and (time % @receiver.step_length == 0 or time >= @backlog.reported_until) {
+        @backlog.sent_by(cell, time) == outflow(@reports, @sender.step_length, cell, time)
+      }
+    }
   }
 
 pub fn Flow.new(take sender: Model, take receiver: Model) -> Flow {
@@ -103,6 +122,8 @@ pub fn Flow.report(edit self, step: Int, liters: [Liters]) {
     @sent() == old @sent() + liters.sum() and @backlog.reported_until == to
   }
 
+  claim if succeeds { @reports == old @reports + [liters] }
+
   // The water stays with the cell that it was reported for, spread evenly over the step.
   claim if succeeds {
     every cell in 0..liters.size {
@@ -116,7 +137,9 @@ pub fn Flow.report(edit self, step: Int, liters: [Liters]) {
   }
 
   @check_report(step, liters)
+  proof outflow_after_report(@reports, liters, @sender.step_length)
   @backlog.add(liters, @backlog.reported_until + @sender.step_length, @receiver.step_length)
+  @reports = proof_only(@reports + [liters])
 }
 
 // The sender says how many steps it has reported, so that it can't overlook one that was refused.
@@ -167,6 +190,24 @@ pub fn Flow.check_report(self, step: Int, liters: [Liters]) {
 // The water that enters each of the receiver's cells during one of its steps.
 pub data Input { step: Int, from: Time, to: Time, liters: List<Int> }
 
+pub spec fn Flow.owed_by(self, target: Stretch, time: Int) -> Int {
+  owed(@reports, @sender, target, @receiver.boundary.cells, time)
+}
+
+// Whether this is the right input for its step, going by the reports alone.
+pub spec fn Flow.owes(self, input: Input) -> Bool {
+  step_end = (input.step + 1) * @receiver.step_length
+  reported_until = @reports.size * @sender.step_length
+  input.from == input.step * @receiver.step_length
+    and input.from < input.to
+    and input.to == min(step_end, reported_until)
+    and (input.to == step_end or @is_finished)
+    and input.liters.size == @receiver.boundary.cells.size
+    and every cell, target in @receiver.boundary.cells {
+      input.liters[cell] == @owed_by(target, input.to) - @owed_by(target, input.from)
+    }
+}
+
 pub fn Flow.next_input(self) -> Int { @backlog.released_until.ceil_div(@receiver.step_length) }
 
 // The sender has to have reported this far before the next input is known.
@@ -196,6 +237,9 @@ pub fn Flow.deliver(edit self) -> Input? {
   claim if result is none { self == old self }
   claim @backlog.reported == old @backlog.reported
   claim @backlog.reported_until == old @backlog.reported_until
+
+  claim @reports == old @reports
+  claim if result is some(input) { @owes(input) }
 
   // **Never early.** The sender has reported the whole period. It begins where the last one ended.
   claim if result is some(input) {
@@ -266,4 +310,44 @@ pub fn Flow.deliver(edit self) -> Input? {
 
   @shares = Frozen.of(shares)
   Input { step, from, to, liters }
+}
+
+// ## What follows for every input
+
+// **Either pace.** Two flows between the same models owe the same input for a step, if they got
+// the same reports, though one may have got further with them.
+pub proof fn same_reports_give_same_input(slow: Flow, fast: Flow, first: Input, second: Input) {
+  require slow.sender == fast.sender and slow.receiver == fast.receiver
+  require slow.reports.is_prefix_of(fast.reports)
+  require if slow.is_finished { slow.reports == fast.reports }
+  require slow.owes(first) and fast.owes(second) and first.step == second.step
+
+  claim first == second
+
+  spec targets = slow.receiver.boundary.cells
+  later_reports_change_nothing(slow.reports, fast.reports, slow.sender, targets, first.from)
+  later_reports_change_nothing(slow.reports, fast.reports, slow.sender, targets, first.to)
+}
+
+// **Only next door.** A cell is owed water only if some was reported for an overlapping cell, in a
+// step that overlaps the input's period.
+pub proof fn water_comes_from_next_door(flow: Flow, input: Input) {
+  require flow.owes(input)
+
+  claim every cell, target in flow.receiver.boundary.cells {
+    input.liters[cell] == 0 or any other, source in flow.sender.boundary.cells {
+      source.from < target.to
+        and target.from < source.to
+        and has_flowed(flow.reports, flow.sender.step_length, other, input.from, input.to)
+    }
+  }
+
+  spec step_length = flow.sender.step_length
+  prove every other in 0..flow.sender.boundary.cells.size {
+    outflow(flow.reports, step_length, other, input.from)
+        == outflow(flow.reports, step_length, other, input.to)
+      or has_flowed(flow.reports, step_length, other, input.from, input.to)
+  } by {
+    outflow_needs_a_report(flow.reports, step_length, other, input.from, input.to)
+  }
 }
