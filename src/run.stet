@@ -43,14 +43,42 @@ pub type Run {
       @flows.size == 2 and input.to <= @flows[1 - side].backlog.reported_until
     }
   }
+  // No later method can get around what `join` and `attempt` claim.
+  claim every method except [join, attempt] { @flows == old @flows }
+  claim every method except [join] {
+    @seats.size == old @seats.size
+      and every side, seat in @seats { seat.model == old @seats[side].model }
+  }
   // **No deadlock.** The two models are never both held back.
   claim @seats.size < 2 or not (is_lacking(@seats, @flows, 0) and is_lacking(@seats, @flows, 1))
 
-pub fn Run.new() -> Run { Run {} }
+pub fn Run.new() -> Run {
+  claim result.seats.is_empty()
+
+  Run {}
+}
 
 // ## Joining
 
 pub fn Run.join(edit self, take model: Model) -> Side {
+  claim succeeds
+    == (old @seats.size < 2 and every seat in old @seats { seat.model.name != old model.name })
+  claim if fails { self == old self }
+  claim if succeeds {
+    result == old @seats.size and @seats == old @seats + [Seat { model: old model }]
+  }
+
+  // A run begins with no water, and nothing reported, taken or finished.
+  claim if succeeds {
+    every flow in @flows {
+      flow.sent() == 0
+        and flow.delivered() == 0
+        and flow.reports.is_empty()
+        and flow.backlog.released_until == 0
+        and not flow.is_finished
+    }
+  }
+
   if @seats.any(seat => seat.model.name == model.name) {
     fail Refusal(:exists, "{model.name} has already joined this run")
   }
@@ -108,6 +136,43 @@ fn Run.is_partner_absent(self, side: Side, now: MonotonicTime) -> Bool {
 // Makes the move if it can be made now. If it's held, try it again once `is_due`.
 pub fn Run.attempt(edit self, side: Side, move: Move, now: MonotonicTime) -> Outcome {
   require side < @seats.size
+
+  // The outcome answers the move that was made.
+  claim match result {
+    :reported(step) => move is :report(asked, _)
+      and step == asked == old @flows[side].reports.size
+      and not old @flows[side].is_finished
+    :input(input) => move is :take_input(step) and input.step == step
+    :finished => move is :finish(steps) and steps == @flows[side].reports.size
+    :refused(_) | :held(_) => @flows == old @flows
+  }
+
+  // **Only its own word.** A report is booked just as it was made, cell by cell. Nothing else adds
+  // a report or ends a flow, and a model can do neither for its partner.
+  claim if @flows.size == 2 {
+    if result is :reported(_) and move is :report(_, liters) {
+      @flows[side].reports == old @flows[side].reports + [liters]
+    } else {
+      @flows[side].reports == old @flows[side].reports
+    }
+  }
+
+  claim if @flows.size == 2 {
+    @flows[side].is_finished == (old @flows[side].is_finished or result is :finished)
+      and @flows[1 - side].reports == old @flows[1 - side].reports
+      and @flows[1 - side].is_finished == old @flows[1 - side].is_finished
+  }
+
+  // No period is passed over, even a dry one, unless its input is handed to the receiver.
+  claim if @flows.size == 2 {
+    @flows[side].backlog.released_until == old @flows[side].backlog.released_until
+      and (result is :input(_) or @flows[1 - side] == old @flows[1 - side])
+  }
+
+  // **On time.** Each cell is handed just what the partner's reports owe it for the step.
+  claim if result is :input(input) and not (old @seats[side]).could_repeat(input) {
+    @flows[1 - side].owes(input)
+  }
 
   // An input comes from the partner, which has reported all of its period.
   claim if result is :input(input) { input.to <= @flows[1 - side].backlog.reported_until }
