@@ -8,7 +8,9 @@ import ./ledger {
 }
 import ./model { Model }
 import ./refusal { Refusal }
-import ./shares { Shares, apportion, due, due_follows_the_dike }
+import ./shares {
+  Shares, apportion, due, due_follows_the_dike, neighbors, overlapping_pairs, with_nowhere_to_go,
+}
 import ./units { Liters, Time, max_liters, max_time }
 
 // These bound the memory that a backlog can take, which is up to two parcels for each step of lead.
@@ -35,8 +37,13 @@ pub type Flow {
     @shares.received[cell]
       == due(@backlog.released.value, @sender.boundary.cells, target, @receiver.boundary.cells)
   }
+  claim @shares.stranded
+    == with_nowhere_to_go(@backlog.released.value, @sender.boundary.cells, @receiver.boundary.cells)
+  claim @shares.rounding == 0
+    or @shares.rounding < overlapping_pairs(@sender.boundary.cells, @receiver.boundary.cells)
   // The backlog keeps only totals and merged parcels, but they tell the same story as the reports.
   claim @backlog.reported_until == @reports.size * @sender.step_length
+  claim @backlog.reported.sum() == @reports.sum(liters => liters.sum())
   claim every cell, liters in @backlog.released.value {
     liters == outflow(@reports, @sender.step_length, cell, @backlog.released_until)
   }
@@ -68,13 +75,31 @@ pub data Balance { sent: Int, delivered: Int, queued: Int, rounding: Int, strand
 
 pub fn Balance.held(self) -> Int { @queued + @rounding + @stranded }
 
+// How much had left one of the sender's cells by the time that the receiver has taken up to.
+pub spec fn Flow.released_from(self, cell: Int) -> Int {
+  outflow(@reports, @sender.step_length, cell, @backlog.released_until)
+}
+
 pub fn Flow.balance(self) -> Balance {
+  spec sources = @sender.boundary.cells
+  spec targets = @receiver.boundary.cells
+
   // **Conservation.** Every liter that was sent has been delivered or is held, and no debt is
   // hidden among the amounts that are held.
   claim result.sent == @sent() and result.delivered == @delivered()
+  claim result.sent == @reports.sum(liters => liters.sum())
   claim result.sent == result.delivered + result.held()
+  claim result.sent == result.delivered + result.queued + result.rounding + result.stranded
   claim result.queued >= 0 and result.rounding >= 0 and result.stranded >= 0
   claim if @backlog.released_until == @backlog.reported_until { result.queued == 0 }
+
+  // **Held for a reason.** Water is queued only until the receiver's steps reach it. After that,
+  // it's stranded if no cell overlaps the one that it left, or else it's a fraction of a liter.
+  claim result.queued == result.sent - range_list(0, sources.size).sum(cell => @released_from(cell))
+  claim result.stranded
+    == range_list(0, sources.size)
+      .sum(cell => if neighbors(sources[cell], targets) == 0 { @released_from(cell) } else { 0 })
+  claim result.rounding == 0 or result.rounding < overlapping_pairs(sources, targets)
 
   // `queued` can't be negative, since no cell releases more than it has reported.
   proof releases_what_was_reported(@backlog)

@@ -26,6 +26,21 @@ pub spec fn due(totals: [Liters], sources: [Stretch], target: Stretch, targets: 
     .sum(cell => share(totals[cell], sources[cell], target, targets))
 }
 
+// How many targets have some length of the dike in common with the source.
+pub spec fn neighbors(source: Stretch, targets: [Stretch]) -> Int {
+  targets.count(target => source.from < target.to and target.from < source.to)
+}
+
+pub spec fn overlapping_pairs(sources: [Stretch], targets: [Stretch]) -> Int {
+  sources.sum(source => neighbors(source, targets))
+}
+
+// The water from the sources that have no neighbor.
+pub spec fn with_nowhere_to_go(totals: [Liters], sources: [Stretch], targets: [Stretch]) -> Int {
+  range_list(0, min(totals.size, sources.size))
+    .sum(cell => if neighbors(sources[cell], targets) == 0 { totals[cell] } else { 0 })
+}
+
 // A target is never due less because more was sent. If it's due more, then more was sent from a
 // stretch that has a point of the dike in common with it.
 pub proof fn due_follows_the_dike(
@@ -70,6 +85,9 @@ pub fn apportion(totals: [Liters], sources: Boundary, targets: Boundary) -> Shar
     result.received[cell] == due(totals, sources.cells, target, targets.cells)
   }
 
+  claim result.stranded == with_nowhere_to_go(totals, sources.cells, targets.cells)
+  claim result.rounding == 0 or result.rounding < overlapping_pairs(sources.cells, targets.cells)
+
   var shares = Shares {
     received: List.filled(targets.cells.size, Liters(0)),
     stranded: 0,
@@ -82,6 +100,16 @@ pub fn apportion(totals: [Liters], sources: Boundary, targets: Boundary) -> Shar
       shares.received[at] == range_list(0, cell)
         .sum(each => share(totals[each], sources.cells[each], target, targets.cells))
     }
+
+    invariant shares.stranded
+      == range_list(0, cell).sum(each => if neighbors(sources.cells[each], targets.cells) == 0 {
+        totals[each]
+      } else {
+        0
+      })
+
+    invariant shares.rounding == 0
+      or shares.rounding < overlapping_pairs(sources.cells[..cell], targets.cells)
 
     shares.pour(totals[cell], source, targets)
   }
@@ -100,11 +128,11 @@ fn Shares.pour(edit self, liters: Liters, source: Stretch, targets: Boundary) {
   }
 
   // Water is stranded only if it has nowhere to go.
-  spec neighbors = targets.cells.count(target => overlap(source, target) > 0)
-  claim @stranded == old @stranded + if neighbors == 0 { liters } else { 0 }
+  spec beside = neighbors(source, targets.cells)
+  claim @stranded == old @stranded + if beside == 0 { liters } else { 0 }
 
   // Rounding holds back less than a liter for each cell that the source overlaps.
-  claim old @rounding <= @rounding <= old @rounding + max(neighbors - 1, 0)
+  claim old @rounding <= @rounding <= old @rounding + max(beside - 1, 0)
 
   (first, end) = overlapping(source, targets)
   if first == end {
@@ -133,10 +161,10 @@ fn Shares.pour(edit self, liters: Liters, source: Stretch, targets: Boundary) {
     poured += part
   }
 
-  prove neighbors == end - first by {
-    prove targets.cells[..first].count(target => overlap(source, target) > 0) == 0
-    prove targets.cells[first..end].count(target => overlap(source, target) > 0) == end - first
-    prove targets.cells[end..].count(target => overlap(source, target) > 0) == 0
+  prove beside == end - first by {
+    prove neighbors(source, targets.cells[..first]) == 0
+    prove neighbors(source, targets.cells[first..end]) == end - first
+    prove neighbors(source, targets.cells[end..]) == 0
   }
 
   prove 0 <= (liters - poured) * whole <= (end - first) * (whole - 1)

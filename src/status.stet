@@ -4,6 +4,9 @@ import ./run { Run, Side, other }
 import ./units { seconds }
 
 pub fn lines(run: Run) -> List<Text> {
+  claim result.size >= run.seats.size + run.flows.size
+  claim every side, flow in run.flows { result[run.seats.size + side] == flow_line(flow) }
+
   var all = List.filled_by(run.seats.size, side => model_line(run, side)) + run.flows.map(flow_line)
   if run.circle is some(circle) { all.push("circular_wait {circle}") }
   all
@@ -27,8 +30,25 @@ fn activity(run: Run, side: Side) -> Text {
 }
 
 fn flow_line(flow: Flow) -> Text {
+  spec shown = flow.balance()
+
+  // Each figure is printed under its own name, so the claims of `Flow.balance` hold of the line.
+  claim result.bytes
+    == "flow ".bytes
+      + flow.sender.name.bytes
+      + " ".bytes
+      + flow.receiver.name.bytes
+      + figure("sent", shown.sent)
+      + figure("delivered", shown.delivered)
+      + figure("held", shown.sent - shown.delivered)
+      + figure("queued", shown.queued)
+      + figure("rounding", shown.rounding)
+      + figure("stranded", shown.stranded)
+
   balance = flow.balance()
   totals = "sent={balance.sent} delivered={balance.delivered} held={balance.held()}"
   parts = "queued={balance.queued} rounding={balance.rounding} stranded={balance.stranded}"
   "flow {flow.sender.name} {flow.receiver.name} {totals} {parts}"
 }
+
+spec fn figure(name: [u8], liters: Int) -> [u8] { [' '] + name + ['='] + signed_decimal(liters) }
