@@ -148,6 +148,9 @@ pub fn Flow.report(edit self, step: Int, liters: [Liters]) {
   }
 
   claim if succeeds { @reports == old @reports + [liters] }
+  claim every input: Input {
+    if (old self).owes(input) { @owes(input) }
+  }
 
   // The water stays with the cell that it was reported for, spread evenly over the step.
   claim if succeeds {
@@ -164,7 +167,17 @@ pub fn Flow.report(edit self, step: Int, liters: [Liters]) {
   @check_report(step, liters)
   proof outflow_after_report(@reports, liters, @sender.step_length)
   @backlog.add(liters, @backlog.reported_until + @sender.step_length, @receiver.step_length)
+  spec earlier = @reports
   @reports = proof_only(@reports + [liters])
+  prove every time: Time {
+    if time <= from {
+      every target in @receiver.boundary.cells {
+        @owed_by(target, time) == owed(earlier, @sender, target, @receiver.boundary.cells, time)
+      }
+    }
+  } by {
+    later_reports_change_nothing(earlier, @reports, @sender, @receiver.boundary.cells, time)
+  }
 }
 
 // The sender says how many steps it has reported, so that it can't overlook one that was refused.

@@ -35,12 +35,17 @@ pub type Run {
   pub readonly circle: Text? = none,    // explains the last circular wait, until a model moves on
 }
   claim @seats.size <= 2 and @flows.size == if @seats.size == 2 { 2 } else { 0 }
+  claim @seats.size < 2 or @seats[0].model.name != @seats[1].model.name
   claim every side, flow in @flows {
     flow.sender == @seats[side].model and flow.receiver == @seats[1 - side].model
   }
+  // The input that's kept for a repeat is the latest one, and it's still the right one.
   claim every side, seat in @seats {
-    if seat.last_input is some(input) {
-      @flows.size == 2 and input.to <= @flows[1 - side].backlog.reported_until
+    match seat.last_input {
+      some(input) => @flows.size == 2
+        and input.to == @flows[1 - side].backlog.released_until
+        and @flows[1 - side].owes(input.value)
+      none => @flows.is_empty() or @flows[1 - side].backlog.released_until == 0
     }
   }
   // No later method can get around what `join` and `attempt` claim.
@@ -48,6 +53,19 @@ pub type Run {
   claim every method except [join] {
     @seats.size == old @seats.size
       and every side, seat in @seats { seat.model == old @seats[side].model }
+  }
+  // Only `resume` allows a repeat, and only `attempt` uses that up or changes what's kept.
+  claim every method except [resume] {
+    every side, seat in @seats {
+      if seat.may_repeat { side < old @seats.size and old @seats[side].may_repeat }
+    }
+  }
+  claim every method except [attempt] {
+    every side, seat in old @seats {
+      side < @seats.size
+        and @seats[side].last_input == seat.last_input
+        and (@seats[side].may_repeat or not seat.may_repeat)
+    }
   }
   // **No deadlock.** The two models are never both held back.
   claim @seats.size < 2 or not (is_lacking(@seats, @flows, 0) and is_lacking(@seats, @flows, 1))
@@ -108,6 +126,25 @@ pub data Progress { side: Side, next_report: Int, next_input: Int }
 
 pub fn Run.resume(edit self, name: Str) -> Progress {
   claim @flows == old @flows
+  claim fails == every seat in old @seats { seat.model.name != name or seat.left_at is none }
+  claim if fails { self == old self }
+
+  // It takes up the model that was named, which had left, and allows a repeat for that one alone.
+  claim if succeeds {
+    result.side < @seats.size
+      and @seats[result.side].model.name == name
+      and old @seats[result.side].left_at is not none
+      and @seats == (old @seats).with_item_at(result.side, Seat {
+        ..old @seats[result.side],
+        left_at: none,
+        may_repeat: true,
+      })
+  }
+
+  claim if succeeds {
+    result.next_report == @flows[result.side].reports.size
+      and result.next_input == (@seats[result.side].last_input.map(input => input.step + 1) else 0)
+  }
 
   side = @seats.find_where(seat => seat.model.name == name)
     else fail Refusal(:unknown, "this run has no model named {name}")
@@ -170,8 +207,29 @@ pub fn Run.attempt(edit self, side: Side, move: Move, now: MonotonicTime) -> Out
   }
 
   // **On time.** Each cell is handed just what the partner's reports owe it for the step.
-  claim if result is :input(input) and not (old @seats[side]).could_repeat(input) {
-    @flows[1 - side].owes(input)
+  claim if result is :input(input) { @flows[1 - side].owes(input) }
+
+  // **Never twice.** An input for a period that was already taken is the last one, unchanged. It
+  // needs a `resume` since that was handed over, and it isn't counted again.
+  claim if result is :input(input) and input.from < old @flows[1 - side].backlog.released_until {
+    (old @seats[side]).could_repeat(input) and @flows == old @flows
+  }
+
+  // Any input uses up the right to a repeat. Nothing else does, nor any move of the partner.
+  claim every each, seat in @seats {
+    if each == side and result is :input(input) {
+      not seat.may_repeat and seat.last_input is some(kept) and kept.value == input
+    } else {
+      seat.may_repeat == old @seats[each].may_repeat
+        and seat.last_input == old @seats[each].last_input
+    }
+  }
+
+  // A model that has resumed does get its last input again.
+  claim if old @seats[side].may_repeat and old @seats[side].circle is none {
+    if old @seats[side].last_input is some(last) and move == :take_input(last.step) {
+      result is :input(input) and input == last.value
+    }
   }
 
   // An input comes from the partner, which has reported all of its period.
