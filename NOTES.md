@@ -19,7 +19,7 @@
 - A model's `report`, `take` and `finish` wait until its partner has joined, with no time limit.
 - A report waits while its model is 1,000 steps ahead of what its partner has taken, counting in the longer of their steps. With over 5,000 cells, that's 5,000,000 divided by the number of cells. If both wait in this way, it's a circular wait.
 - Fractions of liters that are left when a run ends stay held. Handing them out at `finish` would make an input depend on which model was faster.
-- `status` shows the last circular wait until either model gets a request through.
+- `status` shows the last circular wait until either model gets a `report`, `take` or `finish` through.
 - A model's state is `running`, `waiting_for_partner`, `waiting_for_input`, `waiting_for_room`, `finished` or `disconnected`.
 - Only the last input can be repeated, once for each `resume`. So a model that wants to survive a lost connection reads each input before it asks for the next.
 - A model that closes its sending side while it's held back counts as disconnected, and the request that was held is dropped.

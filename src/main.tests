@@ -395,6 +395,17 @@ test "an input that may have been lost is repeated once, and counted once" with 
   })
 }
 
+test "a repeated input clears a circular wait from the status, like any other" with scenarios {
+  with_rhine(() => {
+    expect ask("fields", "report 0 50 0 0\ntake 0") == "reported 0"
+    expect ask("river", "take 0\ntake 1\ntake 2").contains("error circular_wait")
+    disconnect("river")
+    expect ask("river", "resume rhine river\nstatus rhine").contains("circular_wait")
+    expect ask("river", "take 1") == "input 1 60 120 20 0"
+    expect not ask("river", "status rhine").contains("circular_wait")
+  })
+}
+
 test "of two connections that resume a model at once, one gets it" with scenarios {
   with_rhine(() => {
     disconnect("river")

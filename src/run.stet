@@ -32,7 +32,7 @@ pub data Seat {
 pub type Run {
   pub readonly seats: List<Seat> = [],
   pub readonly flows: List<Flow> = [],  // by the side that sends
-  pub readonly circle: Text? = none,    // explains the last circular wait, until a model moves on
+  pub readonly circle: Text? = none,    // explains the last circular wait, until a move is made
 }
   claim @seats.size <= 2 and @flows.size == if @seats.size == 2 { 2 } else { 0 }
   claim @seats.size < 2 or @seats[0].model.name != @seats[1].model.name
@@ -278,7 +278,10 @@ pub fn Run.attempt(edit self, side: Side, move: Move, now: MonotonicTime) -> Out
 
   @seats[side].need = none
   if @seats[side].circle.take() is some(circle) { return :refused(Refusal(:circular_wait, circle)) }
-  if @seats[side].repeat_input(move) is some(input) { return :input(input) }
+  if @seats[side].repeat_input(move) is some(input) {
+    @circle = none
+    return :input(input)
+  }
 
   outcome = make_move(edit @flows, side, move) catch refusal { return :refused(refusal) }
   :held(need) = outcome else {
