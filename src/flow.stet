@@ -122,12 +122,30 @@ pub fn Flow.next_report(self) -> Int { @backlog.reported_until / @sender.step_le
 // The sender has to wait while it's this far ahead of the receiver, counting in the longer of their
 // steps.
 pub fn Flow.is_full(self) -> Bool {
+  claim result == @is_too_far_ahead()
+
   // The limit can't cause a deadlock, since a receiver can always take from a full flow.
   claim if result { not @is_input_pending() and not @has_ended() }
 
   steps = (max_lead_volumes / max(@sender.boundary.cells.size, 1)).clamp(1, max_lead_steps)
   lead = @backlog.reported_until - @backlog.released_until
   not @is_finished and lead >= steps * max(@sender.step_length, @receiver.step_length)
+}
+
+// The numbers are those of NOTES.md, so that a slip in the constants is caught.
+pub spec fn Flow.is_too_far_ahead(self) -> Bool {
+  cells = @sender.boundary.cells.size
+  steps = if cells > 5000 { max(5_000_000 / cells, 1) } else { 1000 }
+  lead = @reports.size * @sender.step_length - @backlog.released_until
+  not @is_finished and lead >= steps * @sender.step_length and lead >= steps * @receiver.step_length
+}
+
+pub spec fn Flow.is_valid_report(self, step: Int, liters: [Liters]) -> Bool {
+  not @is_finished
+    and step == @reports.size
+    and liters.size == @sender.boundary.cells.size
+    and @sent() + liters.sum() <= max_liters
+    and (step + 1) * @sender.step_length <= max_time
 }
 
 // Adds the water that left each of the sender's cells during its next step.
@@ -197,6 +215,8 @@ fn Flow.check_next_report(self, step: Int) {
 }
 
 pub fn Flow.check_report(self, step: Int, liters: [Liters]) {
+  claim succeeds == @is_valid_report(step, liters)
+
   if @is_finished {
     fail Refusal(:ended, "{@sender.name} has finished reporting")
   }
@@ -251,7 +271,15 @@ pub fn Flow.next_input(self) -> Int { @backlog.released_until.ceil_div(@receiver
 // The sender has to have reported this far before the next input is known.
 pub fn Flow.needed_until(self) -> Int { @backlog.released_until + @receiver.step_length }
 
+// The sender is yet to report some of the receiver's next step.
+pub spec fn Flow.lacks_reports(self) -> Bool {
+  not @is_finished
+    and @reports.size * @sender.step_length < @backlog.released_until + @receiver.step_length
+}
+
 pub fn Flow.is_input_pending(self) -> Bool {
+  claim result == @lacks_reports()
+
   not @is_finished and @backlog.reported_until < @needed_until()
 }
 

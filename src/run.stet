@@ -67,8 +67,10 @@ pub type Run {
         and (@seats[side].may_repeat or not seat.may_repeat)
     }
   }
+  // A model that has a circular wait to be told of isn't held back.
+  claim every seat in @seats { seat.circle is none or seat.need is none }
   // **No deadlock.** The two models are never both held back.
-  claim @seats.size < 2 or not (is_lacking(@seats, @flows, 0) and is_lacking(@seats, @flows, 1))
+  claim @seats.size < 2 or not (is_waiting(@seats, @flows, 0) and is_waiting(@seats, @flows, 1))
 
 pub fn Run.new() -> Run {
   claim result.seats.is_empty()
@@ -115,6 +117,14 @@ pub fn Run.join(edit self, take model: Model) -> Side {
 pub fn Run.leave(edit self, side: Side, now: MonotonicTime) {
   require side < @seats.size
   claim @flows == old @flows
+
+  // Its wait is over, and its partner's is left alone.
+  claim @seats == (old @seats).with_item_at(side, Seat {
+    ..old @seats[side],
+    need: none,
+    circle: none,
+    left_at: now,
+  })
 
   @seats[side].need = none
   @seats[side].circle = none
@@ -173,6 +183,13 @@ fn Run.is_partner_absent(self, side: Side, now: MonotonicTime) -> Bool {
 // Makes the move if it can be made now. If it's held, try it again once `is_due`.
 pub fn Run.attempt(edit self, side: Side, move: Move, now: MonotonicTime) -> Outcome {
   require side < @seats.size
+
+  spec untold = old @seats[side].circle
+  spec lack = lack_for(old @flows, side, move)
+  spec closes_circle = untold is none
+    and lack is not none
+    and old @seats.size == 2
+    and is_waiting(old @seats, old @flows, 1 - side)
 
   // The outcome answers the move that was made.
   claim match result {
@@ -273,8 +290,35 @@ pub fn Run.attempt(edit self, side: Side, move: Move, now: MonotonicTime) -> Out
     }
   }
 
+  // No move is refused or held back if it's in order and lacks nothing.
+  claim if untold is none and lack is none and is_in_order(old @flows, side, move) {
+    result is :reported(_) | :input(_) | :finished
+  }
+
   // A model is held back only for something that it still lacks.
   claim (result is :held(_)) == @is_held(side)
+  claim if result is :held(need) { lack == need and @seats[side].need == need }
+  claim (result is :held(_) | :refused(Refusal { code: :absent, .. }))
+    == (untold is none and lack is not none and not closes_circle)
+  claim if result is :held(_) { not has_absent_partner(@seats, side, now) }
+  claim if result is :refused(Refusal { code: :absent, .. }) {
+    has_absent_partner(@seats, side, now)
+  }
+
+  // **Both are told.** A circular wait is declared just when there is one. The partner is given the
+  // same words at its next attempt, and `status` shows them until a move is made.
+  claim (result is :refused(Refusal { code: :circular_wait, .. }))
+    == (closes_circle or untold is not none)
+  claim if untold is some(words) { result is :refused(refusal) and refusal.reason == words }
+  claim @seats[side].circle is none and @seats[side].left_at == old @seats[side].left_at
+  claim if closes_circle {
+    result is :refused(refusal)
+      and @circle == refusal.reason
+      and @seats[1 - side] == Seat { ..old @seats[1 - side], need: none, circle: refusal.reason }
+  } else {
+    (@seats.size < 2 or @seats[1 - side] == old @seats[1 - side])
+      and @circle == if result is :refused(_) | :held(_) { old @circle } else { none }
+  }
 
   @seats[side].need = none
   if @seats[side].circle.take() is some(circle) { return :refused(Refusal(:circular_wait, circle)) }
@@ -289,6 +333,9 @@ pub fn Run.attempt(edit self, side: Side, move: Move, now: MonotonicTime) -> Out
     @circle = none
     return outcome
   }
+
+  // This step saves the claims on waiting a long search.
+  prove lack == need by { cases move }
 
   // Both models are told of a circular wait, so what they see doesn't depend on who asked last.
   if @seats.size == 2 and is_lacking(@seats, @flows, other(side)) {
@@ -360,10 +407,52 @@ inline fn make_move(edit flows: List<Flow>, side: Side, move: Move) -> Outcome {
 
 // ## Waiting
 
-pub fn Run.is_held(self, side: Side) -> Bool { is_lacking(@seats, @flows, side) }
+// Whether it's the model's turn for this move, and the move is within the limits.
+spec fn is_in_order(flows: [Flow], side: Side, move: Move) -> Bool {
+  if flows.size < 2 { return false }
+  inflow = flows[1 - side]
+  match move {
+    :report(step, liters) => flows[side].is_valid_report(step, liters)
+    :take_input(step) => step * inflow.receiver.step_length == inflow.backlog.released_until
+      and (not inflow.is_finished or inflow.backlog.released_until < inflow.backlog.reported_until)
+    :finish(steps) => steps == flows[side].reports.size
+  }
+}
+
+// What a move has to wait for, if anything.
+spec fn lack_for(flows: [Flow], side: Side, move: Move) -> Need? {
+  if flows.size < 2 { return :partner }
+  if not is_in_order(flows, side, move) { return none }
+  if move is :report(_, _) and flows[side].is_too_far_ahead() { return :room }
+  if move is :take_input(_) and flows[1 - side].lacks_reports() { return :input }
+  none
+}
+
+// The model was held back, and what it was held back for still hasn't come.
+spec fn is_waiting(seats: [Seat], flows: [Flow], side: Side) -> Bool {
+  match seats.get(side)?.need {
+    none => false
+    some(_) if flows.size < 2 => true
+    some(:partner) => false
+    some(:input) => flows[1 - side].lacks_reports()
+    some(:room) => flows[side].is_too_far_ahead()
+  }
+}
+
+spec fn has_absent_partner(seats: [Seat], side: Side, now: MonotonicTime) -> Bool {
+  seats.size == 2 and seats[1 - side].left_at is some(left_at) and now - left_at >= 60s
+}
+
+pub fn Run.is_held(self, side: Side) -> Bool {
+  claim result == is_waiting(@seats, @flows, side)
+
+  is_lacking(@seats, @flows, side)
+}
 
 // Whether a move that was held would now have another outcome.
 pub fn Run.is_due(self, side: Side, now: MonotonicTime) -> Bool {
+  claim result == (not is_waiting(@seats, @flows, side) or has_absent_partner(@seats, side, now))
+
   not @is_held(side) or @is_partner_absent(side, now)
 }
 
@@ -381,6 +470,10 @@ fn is_lacking(seats: [Seat], flows: [Flow], side: Side) -> Bool {
 // Both models have the same need, since a flow is never both full and pending. They're named in
 // alphabetical order, so that the words don't depend on who joined first.
 fn explain_circle(flows: [Flow], need: Need) -> Text {
+  proved require every flow in flows {
+    if need is :room { flow.is_too_far_ahead() } else { flow.lacks_reports() }
+  }
+
   if need is :room {
     waits = flows.map(explain_room_wait).sorted()
     return "{waits.join("; ")}. To go on, one of them has to take input before reporting."
