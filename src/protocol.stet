@@ -70,6 +70,14 @@ fn parse_join(arguments: [Str]) -> Request {
 }
 
 fn parse_report(arguments: [Str]) -> Move {
+  // Each word is read as the volume of the cell in its place.
+  claim if succeeds {
+    result is :report(step, liters)
+      and arguments.size == liters.size + 1
+      and parsed_int(arguments[0]) == step
+      and every cell, volume in liters { parsed_int(arguments[cell + 1]) == volume }
+  }
+
   [step, _, ..] = arguments else fail usage("report STEP LITERS ...")
   :report(parse_step(step), arguments[1..].map(parse_liters))
 }
@@ -129,9 +137,30 @@ fn parse_stretch(word: Str) -> Stretch? {
 
 // ## Replies
 
+spec fn spaced(volumes: [Int]) -> [u8] {
+  volumes.flat_map(liters => [' '] + signed_decimal(liters))
+}
+
 pub fn input_line(input: Input) -> Text {
+  // The line has each cell's volume, in order.
+  claim result.bytes
+    == "input ".bytes
+      + signed_decimal(input.step)
+      + [' ']
+      + seconds(input.from).bytes
+      + [' ']
+      + seconds(input.to).bytes
+      + spaced(input.liters)
+      + ['\n']
+
   var line = "input {input.step} {seconds(input.from)} {seconds(input.to)}"
-  for liters in input.liters { line.add(" {liters}") }
+  spec heading = line.bytes
+  for cell, liters in input.liters {
+    invariant line.bytes == heading + spaced(input.liters[..cell])
+
+    line.add(" {liters}")
+  }
+
   line + "\n"
 }
 

@@ -170,6 +170,10 @@ pub fn Run.resume(edit self, name: Str) -> Progress {
 
 // When the last model left, or none if one is connected.
 pub fn Run.empty_since(self) -> MonotonicTime? {
+  claim if result is some(since) {
+    every seat in @seats { seat.left_at is some(left_at) and left_at <= since }
+  }
+
   if @seats.any(seat => seat.left_at is none) { return none }
   @seats.filter_map(seat => seat.left_at).max()
 }

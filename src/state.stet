@@ -22,8 +22,19 @@ pub fn new() -> SharedState<State> { shared_state.new(State {}, State.visit_tabl
 // This is woken whenever a model that's held back may be able to go on.
 pub fn run_changed(run_name: Str) -> tasks.Notify { any_run_changed.derive_from_text(run_name) }
 
+// Every run that had two models is still there, with its water as it was.
+spec fn keeps_water(before: State, after: State) -> Bool {
+  every name: Text {
+    if before.runs.get(name) is some(run) and not run.flows.is_empty() {
+      after.runs.get(name) is some(kept) and kept.flows == run.flows
+    }
+  }
+}
+
 // The first model to name a run creates it.
 pub fn State.join(edit self, edit tx: Tx, run_name: Str, take model: Model) -> Side {
+  claim keeps_water(old self, self)
+
   if @runs.size() >= max_runs and not @runs.has(run_name) {
     fail Refusal(:limit, "the relay already has {max_runs} runs")
   }
@@ -33,6 +44,11 @@ pub fn State.join(edit self, edit tx: Tx, run_name: Str, take model: Model) -> S
 }
 
 pub fn State.attempt(edit self, edit tx: Tx, run_name: Str, side: Side, move: Move) -> Outcome {
+  // The move is tried once, as it was made, and on no other run.
+  claim before Run.attempt(_, mover, tried, _) { mover == side and tried == move }
+  claim Run.attempt.calls.size == 1 and last Run.attempt returned outcome and outcome == result
+  claim every name: Text { name == run_name or @runs.get(name) == (old @runs).get(name) }
+
   tx.wake_all(run_changed(run_name))
   @runs.at_to_edit(run_name).attempt(side, move, Clock.monotonic())
 }
@@ -42,6 +58,8 @@ pub fn State.is_due(self, run_name: Str, side: Side) -> Bool {
 }
 
 pub fn State.leave(edit self, run_name: Str, side: Side) {
+  claim keeps_water(old self, self)
+
   edit run = @runs.get_to_edit(run_name) else return  // A cleanup may run twice.
   run.leave(side, Clock.monotonic())
 
@@ -50,12 +68,20 @@ pub fn State.leave(edit self, run_name: Str, side: Side) {
 }
 
 pub fn State.resume(edit self, run_name: Str, model_name: Str) -> Progress {
+  claim keeps_water(old self, self)
+
   edit run = @runs.get_to_edit(run_name) else fail no_such_run(run_name)
   run.resume(model_name)
 }
 
 // Forgets a run that both models have left, and returns its last status.
 pub fn State.drop(edit self, edit tx: Tx, run_name: Str) -> List<Text> {
+  claim if succeeds {
+    (old @runs).get(run_name) is some(run) and every seat in run.seats { seat.left_at is not none }
+  }
+
+  claim every name: Text { name == run_name or @runs.get(name) == (old @runs).get(name) }
+
   run = @runs.get(run_name) else fail no_such_run(run_name)
   if run.empty_since() is none { fail Refusal(:in_use, "a model is connected to {run_name}") }
   @forget(edit tx, run_name)
