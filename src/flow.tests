@@ -1,5 +1,5 @@
-import ./dike { Boundary, Stretch }
 import ./helpers { model }
+import ./plain { Layout, plain_totals }
 import ./units { Position }
 
 test "an input is known only once its whole step has been reported" {
@@ -42,49 +42,9 @@ test "a sender with many cells gets a shorter lead" {
   expect flow.next_report() == 50
 }
 
-// ## A plain model
-// It keeps every report, walks through time one millisecond at a time, and compares cells one
-// millimeter at a time.
+// ## Against the plain model
 
-type Small = Int where 1 <= it <= 7
-data Cell { gap: Bool, length: Small }
-data Layout { step_length: Small, first: Cell, second: Cell?, third: Cell? }
 type Action = report([u16; 3]) | deliver
-
-fn Layout.to_model(self) -> Model {
-  var cells = List<Stretch>(), at: Position = 0
-  for slot in [some(@first), @second, @third] {
-    cell = slot else continue
-    if cell.gap { at += 3 }
-    cells.push(Stretch { from: at, to: at + cell.length })
-    at += cell.length
-  }
-
-  boundary = Boundary(cells) catch _ { panic("the cells are in order") }
-  Model { name: "m", step_length: @step_length, boundary: Frozen.of(boundary) }
-}
-
-// What each of the receiver's cells should have had by `time`.
-fn plain_totals(sender: Model, receiver: Model, reports: [List<Liters>], time: Int) -> List<Int> {
-  var totals = List.filled(receiver.boundary.cells.size, 0)
-  for cell, source in sender.boundary.cells {
-    var scaled = 0
-    for moment in 0..time { scaled += reports[moment / sender.step_length][cell] }
-
-    var beside = List<Int>()
-    for place in source.from..source.to {
-      for index, target in receiver.boundary.cells {
-        if target.from <= place < target.to { beside.push(index) }
-      }
-    }
-
-    for index in Set.of(beside) {
-      totals[index] += scaled / sender.step_length * beside.count(i => i == index) / beside.size
-    }
-  }
-
-  totals
-}
 
 test "a flow agrees with the plain model" (from: Layout, to: Layout, actions: List<Action>) {
   sender = from.to_model()

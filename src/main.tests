@@ -1,7 +1,10 @@
 // These tests run the real main on a simulated network and clock, so a wait takes no time and a
 // race can be repeated.
+import random
 import tasks
 import server/scenarios { checkpoint, close, send_sigterm, wait, write_bytes, write_bytes_until }
+import ./plain { Layout, PlainRun, Player }
+import ./units { Liters }
 
 fn with_relay(scenario: fn()) {
   scenarios.run(main, settings: ["--listen", "127.0.0.1:8090"], scenario)
@@ -441,5 +444,80 @@ test "a shutdown ends a wait" with scenarios {
     send_sigterm()
     expect since.exit_codes() == [0]
     expect checkpoint().at - since.at < 2000
+  })
+}
+
+// ## Against the plain model
+
+// A reply has to come at once, and not when a wait next looks up by itself.
+fn exchange_quickly(connection: Str, text: Str) -> Text {
+  write_bytes(connection, text, 50ms).bytes().utf8_lossy().trim_suffix("\n")
+}
+
+// Has one model do something, and returns what it sends. Most turns are fair reports and takes, so
+// that a run gets somewhere before its models finish.
+fn take_turn(edit run: PlainRun, side: Int, edit rng: random.Rng) -> Text {
+  player = run.players[side]
+  roll = rng.below(40)
+  if not player.is_connected {
+    run.resume(side)
+    return "resume r {player.name}\n"
+  }
+
+  if roll < 4 {
+    run.leave(side)
+    close(player.name)
+    return ""
+  }
+
+  if player.is_waiting { return "" }
+  if roll == 4 {
+    run.finish(side)
+    return "finish {player.reports.size}\n"
+  }
+
+  slip = rng.choice([-1, -1, 1, 0, 0, 0, 0, 0, 0, 0]) else panic("there are choices")
+  if roll < 22 {
+    step = max(player.reports.size + slip, 0)
+    liters =
+      List.filled_by(player.model.boundary.cells.size, _ => Liters(rng.below(3) * rng.below(500)))
+    run.report(side, step, liters)
+    return "report {step} {liters.map(volume => "{volume}").join(" ")}\n"
+  }
+
+  step = max(player.steps_taken + if player.may_repeat { slip - rng.below(2) } else { slip }, 0)
+  run.take_input(side, step)
+  "take {step}\n"
+}
+
+test "every reply and status agrees with the plain model" (a: Layout, b: Layout, seed: u32)
+    with scenarios {
+  set_time_limit(120s)
+  with_relay(() => {
+    var rng = random.new(seed)
+    var run = PlainRun {
+      players: [
+        Player { name: "a", model: a.to_model() },
+        Player { name: "b", model: b.to_model() },
+      ],
+    }
+
+    for player in run.players {
+      expect ask(player.name, "join r {player.declaration()}") == "joined"
+    }
+
+    for _ in 0..60 {
+      mover = rng.below(2)
+      request = take_turn(edit run, mover, edit rng)
+      for side in [mover, 1 - mover] {
+        edit player = run.players[side]
+        if not player.is_connected { continue }
+        heard = exchange_quickly(player.name, if side == mover { request } else { "" })
+        expect heard == player.unread.join("\n")
+        player.unread.clear()
+      }
+
+      expect exchange_quickly("onlooker", "status r\n") == run.status()
+    }
   })
 }

@@ -1,0 +1,240 @@
+// A plain model of the relay, for tests to compare it with. It keeps every report, walks through
+// time one millisecond at a time, and compares cells one millimeter at a time.
+import ./dike { Boundary, Stretch }
+import ./model { Model }
+import ./units { Liters, Position }
+
+// ## Sharing water
+
+pub type Small = Int where 1 <= it <= 7
+pub data Cell { gap: Bool, length: Small }
+pub data Layout { step_length: Small, first: Cell, second: Cell?, third: Cell? }
+
+pub fn Layout.to_model(self) -> Model {
+  var cells = List<Stretch>(), at: Position = 0
+  for slot in [some(@first), @second, @third] {
+    cell = slot else continue
+    if cell.gap { at += 3 }
+    cells.push(Stretch { from: at, to: at + cell.length })
+    at += cell.length
+  }
+
+  boundary = Boundary(cells) catch _ { panic("the cells are in order") }
+  Model { name: "m", step_length: @step_length, boundary: Frozen.of(boundary) }
+}
+
+// What had left one of the sender's cells by `time`.
+fn plain_outflow(sender: Model, reports: [List<Liters>], cell: Int, time: Int) -> Int {
+  var scaled = 0
+  for moment in 0..time { scaled += reports[moment / sender.step_length][cell] }
+  scaled / sender.step_length
+}
+
+// The receiver's cell at each millimeter of the source that has one.
+fn cells_beside(source: Stretch, receiver: Model) -> List<Int> {
+  var beside = List<Int>()
+  for place in source.from..source.to {
+    for index, target in receiver.boundary.cells {
+      if target.from <= place < target.to { beside.push(index) }
+    }
+  }
+
+  beside
+}
+
+// What each of the receiver's cells should have had by `time`.
+pub fn plain_totals(
+  sender: Model,
+  receiver: Model,
+  reports: [List<Liters>],
+  time: Int,
+) -> List<Int> {
+  var totals = List.filled(receiver.boundary.cells.size, 0)
+  for cell, source in sender.boundary.cells {
+    liters = plain_outflow(sender, reports, cell, time)
+    beside = cells_beside(source, receiver)
+    for index in Set.of(beside) {
+      totals[index] += liters * beside.count(i => i == index) / beside.size
+    }
+  }
+
+  totals
+}
+
+// ## A run, as its models hear it
+// It's for runs too short to meet a limit, or to give up on a model that has disconnected.
+
+pub data Player {
+  name: Text,
+  model: Model,
+  reports: List<List<Liters>> = [],
+  steps_taken: Int = 0,
+  is_finished: Bool = false,
+  is_connected: Bool = true,
+  is_waiting: Bool = false,
+  may_repeat: Bool = false,
+  unread: List<Text> = [],  // the replies that it should have been sent
+}
+
+pub data PlainRun { players: List<Player>, circle: Text? = none }
+
+fn decimal(thousandths: Int) -> Text {
+  "{thousandths / 1000}.{(thousandths % 1000).zero_pad(3)}".without_trailing_zeros()
+}
+
+pub fn Player.declaration(self) -> Text {
+  cells = @model.boundary.cells.map(cell => "{decimal(cell.from)}-{decimal(cell.to)}")
+  "{@name} {decimal(@model.step_length)} {cells.join(" ")}"
+}
+
+fn Player.reported_until(self) -> Int { @reports.size * @model.step_length }
+
+fn Player.wanted_until(self) -> Int { (@steps_taken + 1) * @model.step_length }
+
+fn PlainRun.taken_until(self, side: Int) -> Int {
+  player = @players[side]
+  min(player.steps_taken * player.model.step_length, @players[1 - side].reported_until())
+}
+
+fn PlainRun.tell(edit self, side: Int, take line: Text) {
+  if not line.starts_with("error") { @circle = none }
+  @players[side].unread.push(line)
+}
+
+pub fn PlainRun.report(edit self, side: Int, step: Int, liters: [Liters]) {
+  next = @players[side].reports.size
+  if @players[side].is_finished {
+    return @tell(side, "error ended {@players[side].name} has finished reporting")
+  }
+
+  if step != next {
+    return @tell(side, "error out_of_step the next step to report is {next}")
+  }
+
+  @players[side].reports.push(copy liters)
+  @tell(side, "reported {step}")
+  @answer_wait(1 - side)
+}
+
+pub fn PlainRun.finish(edit self, side: Int) {
+  @players[side].is_finished = true
+  @tell(side, "finished")
+  @answer_wait(1 - side)
+}
+
+pub fn PlainRun.take_input(edit self, side: Int, step: Int) {
+  next = @players[side].steps_taken
+  if step == next - 1 and @players[side].may_repeat { return @hand_over(side, step) }
+  if step != next {
+    return @tell(side, "error out_of_step the next step to take is {next}")
+  }
+
+  @players[side].is_waiting = true
+  @answer_wait(side)
+  if @players.all(player => player.is_waiting) {
+    circle = "{@wait_of(0)}; {@wait_of(1)}. To go on, {@cure_by(0)}, or {@cure_by(1)}"
+      + " before taking input."
+    @circle = circle
+    for edit player in @players {
+      player.is_waiting = false
+      player.unread.push("error circular_wait {circle}")
+    }
+  }
+}
+
+pub fn PlainRun.leave(edit self, side: Int) {
+  @players[side].is_connected = false
+  @players[side].is_waiting = false
+}
+
+pub fn PlainRun.resume(edit self, side: Int) {
+  edit player = @players[side]
+  player.is_connected = true
+  player.may_repeat = true
+  player.unread.push("resumed report={player.reports.size} take={player.steps_taken}")
+}
+
+fn PlainRun.answer_wait(edit self, side: Int) {
+  partner = @players[1 - side]
+  end = partner.reported_until()
+  is_known = partner.is_finished or end >= @players[side].wanted_until()
+  if not (@players[side].is_waiting and is_known) { return }
+  @players[side].is_waiting = false
+  if @taken_until(side) == end {
+    reason = "{partner.name} finished at {decimal(end)} s, so there's no more input"
+    return @tell(side, "error ended {reason}")
+  }
+
+  @hand_over(side, @players[side].steps_taken)
+  @players[side].steps_taken += 1
+}
+
+fn PlainRun.received_by(self, side: Int, time: Int) -> List<Int> {
+  plain_totals(@players[1 - side].model, @players[side].model, @players[1 - side].reports, time)
+}
+
+fn PlainRun.hand_over(edit self, side: Int, step: Int) {
+  from = step * @players[side].model.step_length
+  to = min(from + @players[side].model.step_length, @players[1 - side].reported_until())
+  earlier = @received_by(side, from)
+  var line = "input {step} {decimal(from)} {decimal(to)}"
+  for cell, total in @received_by(side, to) { line.add(" {total - earlier[cell]}") }
+  @players[side].may_repeat = false
+  @tell(side, line)
+}
+
+fn PlainRun.wait_of(self, side: Int) -> Text {
+  player = @players[side]
+  partner = @players[1 - side]
+  "{player.name} waits for input up to {decimal(player.wanted_until())} s, "
+    + "but {partner.name} has reported up to {decimal(partner.reported_until())} s"
+}
+
+fn PlainRun.cure_by(self, side: Int) -> Text {
+  player = @players[side]
+  var more = 0
+  while (player.reports.size + more) * player.model.step_length
+      < @players[1 - side].wanted_until() {
+    more += 1
+  }
+
+  "{player.name} has to report {more} more {if more == 1 { "step" } else { "steps" }}"
+}
+
+pub fn PlainRun.status(self) -> Text {
+  var lines = [0, 1].map(side => @model_line(side)) + [0, 1].map(side => @flow_line(side))
+  if @circle is some(circle) { lines.push("circular_wait {circle}") }
+  "{lines.join("\n")}\nend"
+}
+
+table activity(is_connected: Bool, is_waiting: Bool, is_finished: Bool) -> Str {
+  false | _    | _    => "disconnected"
+  _     | true | _    => "waiting_for_input"
+  _     | _    | true => "finished"
+  _     | _    | _    => "running"
+}
+
+fn PlainRun.model_line(self, side: Int) -> Text {
+  player = @players[side]
+  "model {player.name} reported={decimal(player.reported_until())} "
+    + "taken={decimal(@taken_until(side))} "
+    + "state={activity(player.is_connected, player.is_waiting, player.is_finished)}"
+}
+
+fn PlainRun.flow_line(self, side: Int) -> Text {
+  sender = @players[side]
+  receiver = @players[1 - side]
+  time = @taken_until(1 - side)
+  sent = sender.reports.sum(liters => liters.sum(volume => Int(volume)))
+  delivered = @received_by(1 - side, time).sum()
+  var queued = sent, stranded = 0
+  for cell, source in sender.model.boundary.cells {
+    liters = plain_outflow(sender.model, sender.reports, cell, time)
+    queued -= liters
+    if cells_beside(source, receiver.model).is_empty() { stranded += liters }
+  }
+
+  held = sent - delivered
+  "flow {sender.name} {receiver.name} sent={sent} delivered={delivered} held={held} "
+    + "queued={queued} rounding={held - queued - stranded} stranded={stranded}"
+}
