@@ -1,4 +1,6 @@
 fn Backlog.release_totals(edit self, time: Time) -> List<Liters> {
+  require @released_until <= time <= @reported_until
+
   @release(time)
   @released.value
 }

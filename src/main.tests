@@ -19,6 +19,11 @@ fn exchange(connection: Str, text: Str) -> Text {
   write_bytes(connection, text, 1s).bytes().utf8_lossy().trim_suffix("\n")
 }
 
+// A reply has to come at once, and not when a wait next looks up by itself.
+fn exchange_quickly(connection: Str, text: Str) -> Text {
+  write_bytes(connection, text, 50ms).bytes().utf8_lossy().trim_suffix("\n")
+}
+
 // The river has short steps and two cells, and the fields have long steps and three.
 fn with_rhine(scenario: fn()) {
   with_relay(() => {
@@ -39,6 +44,14 @@ test "a run has two models with different names" with scenarios {
     expect ask("b", "join rhine fields 0.5 20-30 90-120") == "joined"
     expect ask("c", "join rhine town 60 0-100") == "error exists this run already has two models"
     expect ask("c", "join meuse river 60 0-100") == "joined"
+  })
+}
+
+test "a name can have 64 characters, and its case matters" with scenarios {
+  with_relay(() => {
+    run = "Az09-_.".pad_end(64, 'x')
+    expect ask("a", "join {run} m 1 0-1") == "joined" and ask("b", "join {run} M 1 0-1") == "joined"
+    expect ask("c", "status {run.lower_ascii()}").starts_with("error unknown")
   })
 }
 
@@ -101,6 +114,14 @@ test "the first model is held back until its partner joins" with scenarios {
     expect ask("a", "join r a 1 0-1\nreport 0 9") == "joined"
     expect ask("b", "join r b 0.5 0-1\ntake 0") == "joined\ninput 0 0 0.5 4"
     expect receive("a") == "reported 0"
+  })
+}
+
+test "the first model goes on as soon as its partner joins" with scenarios {
+  with_relay(() => {
+    expect exchange_quickly("a", "join r a 1 0-1\nreport 0 9\n") == "joined"
+    expect exchange_quickly("b", "join r b 1 0-1\n") == "joined"
+    expect exchange_quickly("a", "") == "reported 0"
   })
 }
 
@@ -417,7 +438,118 @@ test "of two connections that resume a model at once, one gets it" with scenario
   })
 }
 
+// Runs a model of one cell for four steps, as README.md advises, and returns the inputs that it
+// read. After each request numbered in `losses`, its connection is lost with the reply unread.
+fn play_with_losses(name: Str, liters: Int, losses: [Int]) -> List<Text> {
+  var inputs = List<Text>(), reported = 0, requests = 0
+  while inputs.size < 4 {
+    step = inputs.size
+    request = if reported == step { "report {step} {liters * (step + 1)}" } else { "take {step}" }
+    if losses.has(requests) {
+      _ = exchange_quickly(name, "{request}\n")
+      disconnect(name)
+      resumed = ask(name, "resume r {name}")
+      if resumed.starts_with("resumed report={step + 1} ") { reported = step + 1 }
+    } else {
+      [reply] = play(name, [request]) else panic("there's one reply")
+      if reported == step { reported += 1 } else { inputs.push(reply) }
+    }
+
+    requests += 1
+  }
+
+  inputs
+}
+
+type Loss = Int where 0 <= it <= 10
+
+test "models that lose replies while they run at once still get each input once" (
+  first: [Loss; 3],
+  second: [Loss; 3],
+) with scenarios {
+  with_relay(() => {
+    expect ask("a", "join r a 1 0-1") == "joined" and ask("b", "join r b 1 0-1") == "joined"
+    inputs = simulate(
+      only: [],
+      () => tasks.all(
+        () => play_with_losses("a", 1, first.map(loss => Int(loss))),
+        () => play_with_losses("b", 100, second.map(loss => Int(loss))),
+      ),
+    )
+
+    expect inputs.0 == ["input 0 0 1 100", "input 1 1 2 200", "input 2 2 3 300", "input 3 3 4 400"]
+    expect inputs.1 == ["input 0 0 1 1", "input 1 1 2 2", "input 2 2 3 3", "input 3 3 4 4"]
+    status = ask("a", "status r")
+    expect status.contains("flow a b sent=10 delivered=10 held=0")
+    expect status.contains("flow b a sent=1000 delivered=1000 held=0")
+  })
+}
+
+test "a model that resumes keeps its run from being dropped or forgotten" with scenarios {
+  with_rhine(() => {
+    expect ask("river", "report 0 3 4") == "reported 0"
+    disconnect("river")
+    disconnect("fields")
+    wait(58m)
+    expect ask("fields", "resume rhine fields") == "resumed report=0 take=0"
+    wait(2h)
+    expect ask("owner", "drop rhine") == "error in_use a model is connected to rhine"
+    disconnect("fields")
+    wait(58m)
+    expect ask("late", "status rhine").contains("held=7")
+  })
+}
+
+test "a connection can't resume a second model" with scenarios {
+  with_rhine(() => {
+    disconnect("river")
+    expect ask("fields", "resume rhine river")
+      == "error bad_request this connection already has a model"
+    expect ask("fields", "status rhine")
+      .starts_with("model river reported=0 taken=0 state=disconnected")
+  })
+}
+
+test "a report that was held back is dropped with its connection" with scenarios {
+  with_relay(() => {
+    expect ask("a", "join r a 1 0-1") == "joined" and ask("b", "join r b 1 0-1") == "joined"
+    report_ones("a", 1000)
+    expect ask("a", "report 1000 1") == ""
+    disconnect("a")
+    expect ask("b", "take 0") == "input 0 0 1 1"
+    expect ask("a", "resume r a") == "resumed report=1000 take=0"
+  })
+}
+
 // ## Connections
+
+test "a silent connection is closed after a minute, unless it has a model" with scenarios {
+  with_rhine(() => {
+    disconnect("river")
+    expect ask("river", "resume rhine river") == "resumed report=0 take=0"
+    expect ask("onlooker", "status meuse").starts_with("error unknown")
+    wait(55s)
+    expect not write_bytes("onlooker", "", 1s).is_closed()
+    wait(5s)
+    expect write_bytes("onlooker", "", 1s).is_closed()
+    wait(24h)
+    expect ask("river", "finish 0") == "finished" and ask("fields", "finish 0") == "finished"
+  })
+}
+
+test "a command with too few or too many words is refused with its form" with scenarios {
+  with_rhine(() => {
+    for form in ["resume RUN MODEL", "take STEP", "finish STEPS", "status RUN", "drop RUN"] {
+      command = form.cut(' ').0
+      expect ask("river", command) == "error bad_request write: {form}"
+      expect ask("river", "{command} 0 0 0") == "error bad_request write: {form}"
+    }
+
+    expect ask("river", "report 0") == "error bad_request write: report STEP LITERS ..."
+    expect ask("river", "drop meuse") == "error unknown there's no run named meuse"
+    expect ask("river", "report 0 1 1") == "reported 0"
+  })
+}
 
 test "a line that isn't a command closes the connection" with scenarios {
   with_relay(() => {
@@ -448,11 +580,6 @@ test "a shutdown ends a wait" with scenarios {
 }
 
 // ## Against the plain model
-
-// A reply has to come at once, and not when a wait next looks up by itself.
-fn exchange_quickly(connection: Str, text: Str) -> Text {
-  write_bytes(connection, text, 50ms).bytes().utf8_lossy().trim_suffix("\n")
-}
 
 // Has one model do something, and returns what it sends. Most turns are fair reports and takes, so
 // that a run gets somewhere before its models finish.
