@@ -66,12 +66,30 @@ A report's water flows evenly through its step. It goes to the cells that overla
 - `stranded` water came from a cell that none of the partner's overlaps.
 
 ## What's proved
-These hold for all steps, cells and volumes, in the code that keeps a run:
-- Every liter sent is delivered or held. "Sent" grows by exactly what's reported, and "delivered" by exactly what's handed over, apart from an input that's repeated after `resume`. No input and no held amount is negative.
-- An input covers only a period that the partner has reported. Each new one begins where the last ended, and a model that asks for a step that has been reported gets it, unless a circular wait had already ended that request.
-- A cell gets water only if some left an overlapping cell in that period. It gets exactly its share by the rule above.
-- The two models are never both held back.
+These hold for all steps, cells and volumes, and any order of requests, in the code that keeps a run.
 
-**Checked at run time:** indexes and the ranges of numbers. A bug there would close one connection and leave the run as it was.
+**Water**
+- Every liter sent is delivered or held. A run begins with none. "Sent" grows by exactly what's reported, and "delivered" by exactly what's handed over for the first time. No input and no held amount is negative.
+- Each volume is booked to the cell and the step that it was reported for. Only a model's own `report` moves its reported time, and only its own `finish` ends its flow. A request that's refused or held back moves no water.
+- An input covers only a period that the partner has reported. Each new one begins where the last ended, and is cut short only by the partner's `finish`.
+- Each cell gets exactly its share of the reports, by the rule above. It gets water only if some was reported for an overlapping cell, in a step that overlaps the input's period.
+- The same reports give the same inputs, whichever model runs faster.
+- In the `flow` lines of `status`, water is `queued` only until the partner's steps reach it. After that it's `stranded` if its cell overlaps none of the partner's, and only then. `rounding` is 0, or less than the number of overlapping pairs.
+- An input is handed over again only if it's the latest, and the model has resumed since it was last handed over. It's then unchanged, and isn't counted again.
 
-**Only tested:** reading requests and writing replies, waking a model that's held back, the words that explain a circular wait, that reporting first avoids one, that a repeated input is the same and comes only once, leaving and forgetting runs, and the largest sizes. The shares are also compared with a plain model, in random orders of reports and takes.
+**Waiting**
+- A `report`, `take` or `finish` goes through if it's the next step, is within the limits and has nothing to wait for. So does the repeat of an input after `resume`. The exception is a request that a circular wait had already ended.
+- A model is held back only until its partner joins, until its input has been reported, or while it's as far ahead as NOTES.md allows. It's refused as `absent` only if it would have to wait, and its partner has been gone for a minute.
+- The two models are never both held back. A circular wait is declared just when each would wait for the other. The one that asked last is told at once, and the same words are kept for the other, unless it disconnects.
+
+**Where the proofs stop.** Beyond one run, it's proved that a request to report, take or finish changes no other run, that joining, leaving and resuming move no water, and that `drop` is refused while a model is connected. On the wire, it's proved that the volumes of a `report` are read in order, and that those of an `input` are written in order. The proofs don't cover the loop that serves a connection (src/talk.stet), which picks the run and the model, waits, and sends the reply. Nor do they say anything of a request that a failed check stops.
+
+**Checked at run time:** indexes and the ranges of numbers. A bug there would close one connection, and undo any change to its run that was half made.
+
+**Only tested:**
+- That loop: that a connection acts for its own model, is woken at once, gets its reply, and leaves its run when it ends. It also refuses a `report` or a `join` if the relay is short of memory, which no test tries.
+- Splitting a line into words, reading the other requests, converting seconds and meters, and writing the other replies and the `model` lines of `status`.
+- The words that explain a circular wait, and that reporting first avoids one.
+- Forgetting a run after an hour, the limits on runs, cells and lines, and the largest sizes.
+
+The tests also compare every reply and `status` with a plain model (src/plain.tests), in random runs of reports, takes, finishes and lost connections, and race two models that lose replies.
