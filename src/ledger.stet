@@ -78,8 +78,6 @@ proof fn outflow_ignores_later_reports(
 
   claim outflow(late, step_length, cell, time) == outflow(early, step_length, cell, time)
 
-  prove every step in 0..early.size { volume(late, step, cell) == volume(early, step, cell) }
-  prove every step in early.size..late.size { time <= step * step_length }
   prove range_list(early.size, late.size).sum(step => {
     portion(volume(late, step, cell), step * step_length, (step + 1) * step_length, time)
   }) == 0

@@ -339,7 +339,7 @@ pub fn Run.attempt(edit self, side: Side, move: Move, now: MonotonicTime) -> Out
   }
 
   // This step saves the claims on waiting a long search.
-  prove lack == need by { cases move }
+  prove lack == need
 
   // Both models are told of a circular wait, so what they see doesn't depend on who asked last.
   if @seats.size == 2 and is_lacking(@seats, @flows, other(side)) {
