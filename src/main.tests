@@ -537,6 +537,27 @@ test "a silent connection is closed after a minute, unless it has a model" with 
   })
 }
 
+// The river has one cell, beside all of the fields'. With 40,000 of them, an input is more than the
+// network holds for a model that isn't reading.
+fn with_wide_fields(cell_count: Size, scenario: fn()) {
+  cells = List.filled_by(cell_count, cell => "{cell}-{cell + 1}").join(" ")
+  with_relay(() => {
+    expect ask("river", "join r river 1 0-{cell_count}") == "joined"
+    expect ask("fields", "join r fields 1 {cells}") == "joined"
+    scenario()
+  })
+}
+
+test "a model may ask for its inputs, and compute for an hour before it reads them" with scenarios {
+  with_wide_fields(40_000, () => {
+    expect ask("fields", "take 0\ntake 1") == ""
+    expect ask("river", "report 0 40000\nreport 1 80000") == "reported 0\nreported 1"
+    wait(1h)
+    expect ask("river", "status r").contains("state=running\nflow river fields")
+    expect receive("fields") == "input 0 0 1{" 1".repeat(40_000)}\ninput 1 1 2{" 2".repeat(40_000)}"
+  })
+}
+
 test "a command with too few or too many words is refused with its form" with scenarios {
   with_rhine(() => {
     for form in ["resume RUN MODEL", "take STEP", "finish STEPS", "status RUN", "drop RUN"] {
