@@ -558,6 +558,62 @@ test "a model may ask for its inputs, and compute for an hour before it reads th
   })
 }
 
+// When a model reads its replies, and what it sends before then.
+data Habits {
+  cell_count: Int where 1 <= it <= 40_000,
+  steps_ahead: Int where 1 <= it <= 3,
+  minutes_computing: Int where 0 <= it <= 600,
+  has_resumed: Bool,
+  reports_before_reading: Bool,
+}
+
+test "however late a model reads, it stays connected and reads all that counts as delivered" (
+  habits: Habits,
+) with scenarios {
+  set_time_limit(120s)
+  cells = habits.cell_count
+  steps = habits.steps_ahead
+  with_wide_fields(cells, () => {
+    if habits.has_resumed {
+      disconnect("fields")
+      expect ask("fields", "resume r fields") == "resumed report=0 take=0"
+    }
+
+    expect ask("fields", List.filled_by(steps, step => "take {step}").join("\n")) == ""
+    for step in 0..steps {
+      expect ask("river", "report {step} {cells * 1000}") == "reported {step}"
+    }
+
+    wait(1m * habits.minutes_computing)
+
+    var request = ""
+    var replies =
+      List.filled_by(steps, step => "input {step} {step} {step + 1}{" 1000".repeat(cells)}")
+    if habits.reports_before_reading {
+      request = "report 0{" 1000".repeat(cells)}\n"
+      replies.push("reported 0")
+    }
+
+    expect exchange("fields", request) == replies.join("\n")
+    status = ask("river", "status r")
+    liters = steps * cells * 1000
+    expect status.contains("flow river fields sent={liters} delivered={liters} held=0")
+    expect not status.contains("disconnected")
+  })
+}
+
+test "a model that goes on sending and never reads is disconnected" with scenarios {
+  with_wide_fields(40_000, () => {
+    expect ask("fields", "take 0") == ""
+    _ = write_bytes("fields", "status r{" ".repeat(1000)}\n".repeat(5000), 1s)
+    expect ask("river", "report 0 40000") == "reported 0"
+    wait(50s)
+    expect not ask("river", "status r").contains("disconnected")
+    wait(80s)
+    expect ask("river", "status r").contains("model fields reported=0 taken=1 state=disconnected")
+  })
+}
+
 test "a command with too few or too many words is refused with its form" with scenarios {
   with_rhine(() => {
     for form in ["resume RUN MODEL", "take STEP", "finish STEPS", "status RUN", "drop RUN"] {
