@@ -24,6 +24,7 @@
 - Only the last input can be repeated, once for each `resume`. So a model that wants to survive a lost connection reads each input before it asks for the next.
 - A model that closes its sending side while it's held back counts as disconnected, and the request that was held is dropped.
 - A run is forgotten an hour after both models have left, and its balances go to the log. If its first model leaves before a partner joins, it's forgotten at once.
-- A connection with a model may be silent for any time between requests. Any other is closed after a minute.
+- A connection with a model may be silent for any time between requests, and take any time to read a reply. Any other is closed after a minute.
+- While a reply is unread, the relay takes in up to 4 MiB of later requests. A model that sends more, or closes its sending side, and still doesn't read is disconnected after a minute or two.
 - A name is 1 to 64 of `A-Z a-z 0-9 - _ .`, and case matters.
 - The limits are 10,000 runs, 100,000 cells for a model, 4 MiB for a line, a step of 0.001 to 1,000,000 s, places from 0 to 1,000,000,000 m, 10^18 liters in each direction, and 10^15 s for a run. A line that's too long closes its connection.

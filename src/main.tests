@@ -1,5 +1,6 @@
 // These tests run the real main on a simulated network and clock, so a wait takes no time and a
 // race can be repeated.
+import net
 import random
 import tasks
 import server/scenarios { checkpoint, close, send_sigterm, wait, write_bytes, write_bytes_until }
@@ -603,14 +604,15 @@ test "however late a model reads, it stays connected and reads all that counts a
 }
 
 test "a model that goes on sending and never reads is disconnected" with scenarios {
-  with_wide_fields(40_000, () => {
-    expect ask("fields", "take 0") == ""
-    _ = write_bytes("fields", "status r{" ".repeat(1000)}\n".repeat(5000), 1s)
-    expect ask("river", "report 0 40000") == "reported 0"
+  with_rhine(() => {
+    disconnect("fields")
+    fields = net.connect("127.0.0.1", 8090)
+    requests = "resume rhine fields\n" + "status rhine{" ".repeat(1000)}\n".repeat(10_000)
+    expect tasks.limit_waits(1s, () => Net.write(fields, requests)) is :timed_out
     wait(50s)
-    expect not ask("river", "status r").contains("disconnected")
+    expect not ask("river", "status rhine").contains("disconnected")
     wait(80s)
-    expect ask("river", "status r").contains("model fields reported=0 taken=1 state=disconnected")
+    expect ask("river", "status rhine").contains("fields reported=0 taken=0 state=disconnected")
   })
 }
 

@@ -18,6 +18,9 @@ pub const options: listener.Options = listener.Options {
   limits: tasks.Limits { cpu: :per_slice(10s), memory: 16 * max_line_size },
 }
 
+// How many bytes of later requests the relay takes in, while a connection waits on an earlier one.
+const max_read_ahead = max_line_size
+
 // The model that a connection speaks for. It leaves its run however the connection ends.
 unique type Member { run_name: Text, side: Side } cleanup leave(run_name, side)
 
@@ -32,17 +35,47 @@ pub fn handle_connection(edit connection: listener.Connection) {
     line = connection.read_line(max_line_size)
     reply = {
       // Anything else closes the connection, since the client may be speaking some other protocol.
-      request = protocol.parse_request(line)
-        else return connection.send(protocol.refusal_line(Refusal(:bad_request, "no such command")))
+      request = protocol.parse_request(line) else {
+        refusal = Refusal(:bad_request, "no such command")
+        return send(edit connection, protocol.refusal_line(refusal))
+      }
 
       answer(edit connection, edit member, request)
     } catch Refusal(refusal) {
       protocol.refusal_line(refusal)
     }
 
-    // A model may compute for hours between requests. TCP keepalive drops a dead one.
-    if member is not none { connection.idle_timeout = forever }
-    connection.send(reply)
+    // A model may compute for hours before it sends or reads anything. TCP drops a dead one.
+    if member is not none {
+      connection.idle_timeout = forever
+      connection.write_timeout = forever
+    }
+
+    send(edit connection, reply)
+  }
+}
+
+// A model may send its next report before it reads this reply, so the relay reads while it sends.
+// This fails with `:aborted` if the connection stays jammed.
+fn send(edit connection: listener.Connection, reply: Str) {
+  socket = connection.socket
+  tasks.cancel_when(
+    () => connection.send_while_reading(reply, max_read_ahead),
+    () => wait_until_jammed(socket),
+  )
+}
+
+// Requests are left in the socket only if there's no room to read ahead. If they stay there, the
+// model is waiting for the relay to read, just as the relay is waiting for the model.
+fn wait_until_jammed(socket: net.ConnId) {
+  var had_unread = false
+  while tasks.sleep(1m) is :woke {
+    has_unread = Net.peek(socket) is :has_input
+    if had_unread and has_unread {
+      return Log.line("closing a connection that sends requests, but doesn't read the replies")
+    }
+
+    had_unread = has_unread
   }
 }
 
@@ -101,7 +134,6 @@ fn make_move(edit connection: listener.Connection, member: Member, move: Move) -
 }
 
 fn hold_back(edit connection: listener.Connection, member: Member) {
-  connection.flush()
   loop {
     // Nothing wakes this wait for a shutdown or for a partner's absence, so it looks every second.
     waited = connection.wait_for(
