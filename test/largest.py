@@ -34,6 +34,10 @@ class Client:
         assert reply[:2] == ["input", str(step)], reply[:20]
         return [int(word) for word in reply[4:]]
 
+    def close(self):
+        self.replies.close()
+        self.socket.close()
+
     def balance(self, run, sender):
         self.send("status", run)
         lines = list(iter(self.read, ["end"]))
@@ -87,6 +91,28 @@ def beyond_the_limits():
     assert client.read() == []
 
 
+def resume(run, name):
+    """Returns the reply, once the relay has had up to 10 s to see that the model has left."""
+    client = Client()
+    deadline = time.monotonic() + 10
+    while (reply := client.ask("resume", run, name))[:2] == ["error", "in_use"]:
+        assert time.monotonic() < deadline, f"{name} of {run} still counts as connected"
+        time.sleep(0.1)
+    return reply
+
+
+def leaving_with_reports_on_the_way():
+    # A close arrives behind what was sent before it, which only a real socket shows.
+    cells = longest_cells(1000, 0)
+    river, fields = join("left", "river", 1, cells), join("left", "fields", 1, cells)
+    fields.send("take", 0)
+    for step in range(100):
+        fields.send("report", step, *[1234567] * 1000)
+    fields.close()
+    assert resume("left", "fields") == ["resumed", "report=0", "take=0"]
+    river.close()
+
+
 def many_runs_at_once():
     runs, duration = 50, 2100
 
@@ -129,6 +155,7 @@ def main():
                 most_cells_with_a_full_backlog,
                 one_cell_beside_the_most,
                 beyond_the_limits,
+                leaving_with_reports_on_the_way,
                 many_runs_at_once,
             ]:
                 start = time.monotonic()
