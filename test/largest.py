@@ -6,6 +6,7 @@ import socket
 import subprocess
 import time
 from concurrent.futures import ThreadPoolExecutor
+from itertools import product
 
 PORT = int(os.environ["PORT"])
 MAX_CELLS = 100_000
@@ -37,6 +38,14 @@ class Client:
     def close(self):
         self.replies.close()
         self.socket.close()
+
+    def state(self, run, name):
+        """Returns none if there's no such run."""
+        first = self.ask("status", run)
+        if first[:2] == ["error", "unknown"]:
+            return None
+        [line] = [line for line in [first, *iter(self.read, ["end"])] if line[:2] == ["model", name]]
+        return line[-1].removeprefix("state=")
 
     def balance(self, run, sender):
         self.send("status", run)
@@ -91,26 +100,45 @@ def beyond_the_limits():
     assert client.read() == []
 
 
-def resume(run, name):
-    """Returns the reply, once the relay has had up to 10 s to see that the model has left."""
-    client = Client()
-    deadline = time.monotonic() + 10
-    while (reply := client.ask("resume", run, name))[:2] == ["error", "in_use"]:
-        assert time.monotonic() < deadline, f"{name} of {run} still counts as connected"
-        time.sleep(0.1)
-    return reply
+def wait_until(what, is_true):
+    deadline = time.monotonic() + 15
+    while not is_true():
+        assert time.monotonic() < deadline, f"gave up waiting until {what}"
+        time.sleep(0.05)
+
+
+def leave_while_held(need, steps_ahead, closes_both_sides):
+    run = f"{need}-{steps_ahead}-{closes_both_sides}"
+    cells = longest_cells(1000, 0)
+    fields, onlooker = join(run, "fields", 1, cells), Client()
+    river = None if need == "partner" else join(run, "river", 1, cells)
+    reported = 1000 if need == "room" else 0
+    for step in range(reported):
+        fields.report(step, [0] * 1000)
+    if need == "input":
+        fields.send("take", 0)
+    for step in range(reported, reported + 1 + steps_ahead):
+        fields.send("report", step, *[1234567] * 1000)
+    wait_until(f"{run} is held", lambda: onlooker.state(run, "fields") == f"waiting_for_{need}")
+
+    if closes_both_sides:
+        fields.close()
+    else:
+        fields.socket.shutdown(socket.SHUT_WR)
+    gone = "disconnected" if river else None  # A run with no partner is forgotten.
+    wait_until(f"{run} has left", lambda: onlooker.state(run, "fields") == gone)
+    if river:
+        river.report(0, [0] * 1000)
+        assert onlooker.ask("resume", run, "fields") == ["resumed", f"report={reported}", "take=0"]
+        assert onlooker.balance(run, "fields")["sent"] == 0
 
 
 def leaving_with_reports_on_the_way():
     # A close arrives behind what was sent before it, which only a real socket shows.
-    cells = longest_cells(1000, 0)
-    river, fields = join("left", "river", 1, cells), join("left", "fields", 1, cells)
-    fields.send("take", 0)
-    for step in range(100):
-        fields.send("report", step, *[1234567] * 1000)
-    fields.close()
-    assert resume("left", "fields") == ["resumed", "report=0", "take=0"]
-    river.close()
+    # 500 of these reports are just under 4 MiB.
+    cases = list(product(["partner", "input", "room"], [0, 100, 500], [True, False]))
+    with ThreadPoolExecutor(len(cases)) as pool:
+        list(pool.map(lambda case: leave_while_held(*case), cases))
 
 
 def many_runs_at_once():
