@@ -22,7 +22,7 @@
 - `status` shows the last circular wait until either model gets a `report`, `take` or `finish` through.
 - A model's state is `running`, `waiting_for_partner`, `waiting_for_input`, `waiting_for_room`, `finished` or `disconnected`.
 - Only the last input can be repeated, once for each `resume`. So a model that wants to survive a lost connection reads each input before it asks for the next.
-- A model that closes its sending side while it's held back counts as disconnected, and the request that was held is dropped.
+- A model that closes its sending side while it's held back counts as disconnected, and the request that was held is dropped, with any that follow it. The relay sees that within seconds, unless over 4 MiB of requests are in the way, or a quarter of its memory is in use.
 - A run is forgotten an hour after both models have left, and its balances go to the log. If its first model leaves before a partner joins, it's forgotten at once.
 - A connection with a model may be silent for any time between requests, and take any time to read a reply. Any other is closed after a minute.
 - While a reply is unread, the relay takes in up to 4 MiB of later requests. A model that sends more, or closes its sending side, and still doesn't read is disconnected after a minute or two.

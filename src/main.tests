@@ -603,6 +603,18 @@ test "however late a model reads, it stays connected and reads all that counts a
   })
 }
 
+test "requests that arrive while a model is held back are answered in order" with scenarios {
+  with_wide_fields(40_000, () => {
+    reports = List.filled_by(3, step => "report {step}{" 1000".repeat(40_000)}")
+    expect ask("fields", "take 0\n{reports.join("\n")}") == ""
+    wait(1h)
+    expect ask("river", "report 0 0") == "reported 0"
+    expect receive("fields")
+      == "input 0 0 1{" 0".repeat(40_000)}\nreported 0\nreported 1\nreported 2"
+    expect ask("river", "take 0") == "input 0 0 1 40000000"
+  })
+}
+
 test "a model that goes on sending and never reads is disconnected" with scenarios {
   with_rhine(() => {
     disconnect("fields")

@@ -1,5 +1,6 @@
 // Handles one connection: it reads each request, carries it out, and sends the reply.
 import net
+import runtime
 import shared_state
 import tasks
 import server/config
@@ -145,9 +146,25 @@ fn hold_back(edit connection: listener.Connection, member: Member) {
     match waited {
       :condition_met => return
       :peer_closed => fail listener.EndReason.closed
-      :timed_out => if listener.is_draining() { fail listener.EndReason.draining }
+      :timed_out if listener.is_draining() => fail listener.EndReason.draining
+      :timed_out => read_ahead(edit connection)
     }
   }
+}
+
+// A model's close arrives behind all that it has sent. This fails with `:closed` if it gets there.
+fn read_ahead(edit connection: listener.Connection) {
+  while connection.buffered_size() < max_read_ahead
+      and has_memory_to_spare()
+      and Net.peek(connection.socket) is :has_input {
+    connection.fill_buffer()
+  }
+}
+
+// Reading ahead can be done without, so it mustn't take the memory that runs need.
+fn has_memory_to_spare() -> Bool {
+  limit = runtime.read(:memory_limit) else return true
+  runtime.read(:memory) is some(used) and used < limit / 4
 }
 
 fn check_memory() {

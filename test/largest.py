@@ -174,18 +174,29 @@ def many_runs_at_once():
         assert balance["held"] == balance["rounding"] == sent - received < 16
 
 
-def main():
+def more_sent_ahead_than_memory_holds():
+    runs, steps = 30, 600
+    cells = longest_cells(1000, 0)
+    volumes = " 1234567" * 1000
+    requests = ("take 0\n" + "".join(f"report {step}{volumes}\n" for step in range(steps))).encode()
+    rivers = [join(f"run{run}", "river", 1, cells) for run in range(runs)]
+    fields = [join(f"run{run}", "fields", steps, cells) for run in range(runs)]
+    with ThreadPoolExecutor(runs) as pool:
+        sends = [pool.submit(river.socket.sendall, requests) for river in rivers]
+        time.sleep(6)  # The rivers are held back, and the relay reads ahead each second.
+        for client in fields:
+            client.report(0, [0] * 1000)
+            assert client.take(0) == [1234567 * steps] * 1000
+        for send in sends:
+            send.result()
+
+
+def run_checks(checks, **settings):
     command = [os.environ["PROGRAM"], "--listen", f"127.0.0.1:{PORT}"]
-    with subprocess.Popen(command, stdout=subprocess.PIPE) as relay:
+    with subprocess.Popen(command, stdout=subprocess.PIPE, env=os.environ | settings) as relay:
         try:
             assert relay.stdout.readline().startswith(b"listening")
-            for check in [
-                most_cells_with_a_full_backlog,
-                one_cell_beside_the_most,
-                beyond_the_limits,
-                leaving_with_reports_on_the_way,
-                many_runs_at_once,
-            ]:
+            for check in checks:
                 start = time.monotonic()
                 check()
                 print(f"{check.__name__}: {time.monotonic() - start:.1f} s")
@@ -194,4 +205,11 @@ def main():
     assert relay.returncode == 0
 
 
-main()
+run_checks([
+    most_cells_with_a_full_backlog,
+    one_cell_beside_the_most,
+    beyond_the_limits,
+    many_runs_at_once,
+])
+run_checks([leaving_with_reports_on_the_way])
+run_checks([more_sent_ahead_than_memory_holds], STET_MEMORY="128M")
