@@ -2,6 +2,7 @@
 // race can be repeated.
 import net
 import random
+import runtime
 import tasks
 import server/scenarios { checkpoint, close, send_sigterm, wait, write_bytes, write_bytes_until }
 import ./plain { Layout, PlainRun, Player }
@@ -625,6 +626,21 @@ test "a model that goes on sending and never reads is disconnected" with scenari
     expect not ask("river", "status rhine").contains("disconnected")
     wait(80s)
     expect ask("river", "status rhine").contains("fields reported=0 taken=0 state=disconnected")
+  })
+}
+
+test "a relay that's short of memory takes no more water, but hands out what it has"
+    with scenarios {
+  with_rhine(() => {
+    expect ask("fields", "report 0 5 0 0") == "reported 0"
+    runtime.simulate_memory_shortage(true)
+    refusal = "error limit the relay is short of memory"
+    expect ask("river", "report 0 3 4") == refusal and ask("new", "join meuse m 1 0-1") == refusal
+    expect ask("river", "take 0") == "input 0 0 60 2 0"
+    expect ask("river", "status rhine").contains("flow river fields sent=0 ")
+
+    runtime.simulate_memory_shortage(false)
+    expect ask("river", "report 0 3 4") == "reported 0"
   })
 }
 

@@ -191,6 +191,16 @@ def more_sent_ahead_than_memory_holds():
             send.result()
 
 
+def more_connections_than_fit():
+    # Half of 32 MiB has room for 16 connections.
+    models = [join(f"run{number // 2}", f"model{number}", 1, ["0-1"]) for number in range(16)]
+    refusal = Client().ask("join", "late", "river", 1, "0-1")
+    assert " ".join(refusal) == "error limit the relay has no room for this connection"
+    for model in models:
+        model.report(0, [5])
+    assert [model.take(0) for model in models] == [[5]] * 16
+
+
 def run_checks(checks, **settings):
     command = [os.environ["PROGRAM"], "--listen", f"127.0.0.1:{PORT}"]
     with subprocess.Popen(command, stdout=subprocess.PIPE, env=os.environ | settings) as relay:
@@ -213,3 +223,4 @@ run_checks([
 ])
 run_checks([leaving_with_reports_on_the_way])
 run_checks([more_sent_ahead_than_memory_holds], STET_MEMORY="128M")
+run_checks([more_connections_than_fit], STET_MEMORY="32M")
