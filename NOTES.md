@@ -1,10 +1,13 @@
 # Notes
 
 ## Open questions about the spec
+- **Must a model get back every input that it never read?** An input counts as delivered once the relay begins to send it, and `resume` repeats only the last. A model that asks for three steps at once and loses its connection can lose two of them, which breaks rule 1. The alternatives are for models to confirm each input, or for the relay to keep more of them.
+- **May `resume` take a model from a connection that still looks open?** Now it's refused as `in_use`. After a network failure, or a crash with over 4 MiB of requests on the way, that can last for minutes. Taking over would end the delay, but a second copy of a model could then push out the first.
+- **May a model go on long after its partner has finished and left?** Now it can get 1,000 steps ahead, and its reports are then refused as `absent`. The alternative is to accept them, and hold their water.
 - **Can more than two models share a run?** The spec speaks of "the other" and "its partner", so a run has two. A river with fields on both banks needs two runs, and the relay can't see a circular wait that passes through several runs.
-- **What of a cell whose stretch the partner covers only in part, or not at all?** All of its water goes to the cells that do overlap it. If none does, its water stays held, and is shown as stranded.
-- **Must a run outlive the relay's process?** The spec doesn't mention saving, so runs are kept in memory, and a restart of the relay ends them.
-- **Who may connect?** The spec doesn't mention signing in, so anyone who can reach the port may use any run.
+- **What of a cell whose stretch the partner covers only in part, or not at all?** All of its water goes to the cells that do overlap it, even if that's 1 mm of a kilometer. If none does, its water stays held, and is shown as stranded.
+- **Must a run outlive the relay's process?** The spec doesn't mention saving, so runs are kept in memory, and a restart of the relay ends them, with no record of the water that they held.
+- **Who may connect?** The spec doesn't mention signing in, so anyone who can reach the port may use any run, and may resume or finish a model that's disconnected.
 
 ## Rules that must always hold
 1. Every whole liter that I send is either delivered or still held, whatever the rounding. None is delivered twice.
@@ -21,7 +24,6 @@
 - Fractions of liters that are left when a run ends stay held. Handing them out at `finish` would make an input depend on which model was faster.
 - `status` shows the last circular wait until either model gets a `report`, `take` or `finish` through.
 - A model's state is `running`, `waiting_for_partner`, `waiting_for_input`, `waiting_for_room`, `finished` or `disconnected`.
-- Only the last input can be repeated, once for each `resume`. So a model that wants to survive a lost connection reads each input before it asks for the next.
 - A model that closes its sending side while it's held back counts as disconnected, and the request that was held is dropped, with any that follow it. The relay sees that within seconds, unless over 4 MiB of requests are in the way, or a quarter of its memory is in use.
 - A run is forgotten an hour after both models have left, and its balances go to the log. If its first model leaves before a partner joins, it's forgotten at once.
 - A connection with a model may be silent for any time between requests, and take any time to read a reply. Any other is closed after a minute.

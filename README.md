@@ -45,6 +45,8 @@ A request is one line of words, and replies come in order. Volumes are whole lit
 | `resume RUN MODEL` | `resumed report=N take=M` | Takes up a model that was disconnected, and gives its next steps. If you never read input M-1, take it again. |
 | `drop RUN` | as for `status` | Forgets a run that both models have left, so that its name can be used again. |
 
+An input counts as delivered once the relay begins to send it. Only the last one can be repeated, once for each `resume`. **So to survive a lost connection, read each input before you ask for the next.**
+
 A refused request changes no balance, and gets `error CODE explanation`:
 
 | Code | Meaning |
@@ -69,7 +71,7 @@ A report's water flows evenly through its step. It goes to the cells that overla
 These hold for all steps, cells and volumes, and any order of requests, in the code that keeps a run.
 
 **Water**
-- Every liter sent is delivered or held. A run begins with none. "Sent" grows by exactly what's reported, and "delivered" by exactly what's handed over for the first time. No input and no held amount is negative.
+- Every liter sent is delivered or held. A run begins with none. "Sent" grows by exactly what's reported, and "delivered" by exactly what's handed over for the first time, whether or not the model reads it. No input and no held amount is negative.
 - Each volume is booked to the cell and the step that it was reported for. Only a model's own `report` moves its reported time, and only its own `finish` ends its flow. A request that's refused or held back moves no water.
 - An input covers only a period that the partner has reported. Each new one begins where the last ended, and is cut short only by the partner's `finish`.
 - Each cell gets exactly its share of the reports, by the rule above. It gets water only if some was reported for an overlapping cell, in a step that overlaps the input's period.
@@ -87,9 +89,9 @@ These hold for all steps, cells and volumes, and any order of requests, in the c
 **Checked at run time:** indexes and the ranges of numbers. A bug there would close one connection, and undo any change to its run that was half made.
 
 **Only tested:**
-- That loop: that a connection acts for its own model, is woken at once, gets its reply, and leaves its run when it ends. It also refuses a `report` or a `join` if the relay is short of memory, which no test tries.
+- That loop: that a connection acts for its own model, is woken at once, gets its reply however late it reads, and leaves its run when it ends. It also refuses a `report` or a `join` if the relay is short of memory.
 - Splitting a line into words, reading the other requests, converting seconds and meters, and writing the other replies and the `model` lines of `status`.
 - The words that explain a circular wait, and that reporting first avoids one.
-- Forgetting a run after an hour, the limits on runs, cells and lines, and the largest sizes.
+- Forgetting a run after an hour, the limits on runs, connections, cells and lines, and the largest sizes.
 
 The tests also compare every reply and `status` with a plain model (src/plain.tests), in random runs of reports, takes, finishes and lost connections, and race two models that lose replies.
