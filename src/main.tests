@@ -523,6 +523,46 @@ test "a report that was held back is dropped with its connection" with scenarios
   })
 }
 
+// ## Taking inputs again
+
+// The river and the fields each have steps of 60 s and one cell.
+fn with_one_cell_each(scenario: fn()) {
+  with_relay(() => {
+    expect ask("river", "join r river 60 0-100") == "joined"
+    expect ask("fields", "join r fields 60 0-100") == "joined"
+    scenario()
+  })
+}
+
+fn run_status() -> Text { ask("onlooker", "status r") }
+
+// The river reports four steps. The fields ask for three, lose the replies, and resume.
+fn lose_three_inputs() {
+  for step in 0..4 {
+    expect ask("river", "report {step} {100 * (step + 1)}") == "reported {step}"
+  }
+
+  _ = ask("fields", "take 0\ntake 1\ntake 2")
+  expect run_status().contains("model fields reported=0 taken=180 ")
+  disconnect("fields")
+  expect ask("fields", "resume r fields") == "resumed report=0 take=3"
+}
+
+test "a model gets back all the inputs that it never read, and they're counted once"
+    with scenarios {
+  with_one_cell_each(() => {
+    lose_three_inputs()
+    for step, line in ["input 0 0 60 100", "input 1 60 120 200", "input 2 120 180 300"] {
+      expect ask("fields", "take {step}") == line
+      expect run_status().contains("model fields reported=0 taken=180 ")
+      expect run_status().contains("sent=1000 delivered=600 held=400 ")
+    }
+
+    expect ask("fields", "take 3") == "input 3 180 240 400"
+    expect run_status().contains("sent=1000 delivered=1000 held=0 ")
+  })
+}
+
 // ## Connections
 
 test "a silent connection is closed after a minute, unless it has a model" with scenarios {
