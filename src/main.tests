@@ -563,6 +563,44 @@ test "a model gets back all the inputs that it never read, and they're counted o
   })
 }
 
+// A model asks for some inputs at once, reads some of them, and loses its connection.
+data Crash { asked: Int where 1 <= it <= 4, read_first: Int where 0 <= it <= 3 }
+
+// Runs a model of one cell for twelve steps, and returns the inputs that it read.
+fn play_with_crashes(name: Str, liters: Int, crashes: [Crash]) -> List<Text> {
+  _ = play(name, List.filled_by(12, step => "report {step} {liters * (step + 1)}"))
+  var inputs = List<Text>()
+  for crash in crashes {
+    replies = play(name, List.filled_by(crash.asked, i => "take {inputs.size + i}"))
+    inputs.extend(replies.first_items(crash.read_first))
+    disconnect(name)
+    _ = ask(name, "resume r {name}")
+  }
+
+  inputs + play(name, List.filled_by(12 - inputs.size, i => "take {inputs.size + i}"))
+}
+
+test "however many replies two models lose, each reads just the water that counts as delivered" (
+  first: [Crash; 3],
+  second: [Crash; 3],
+) with scenarios {
+  with_relay(() => {
+    expect ask("a", "join r a 1 0-1") == "joined" and ask("b", "join r b 1 0-1") == "joined"
+    inputs = simulate(
+      only: [],
+      () => tasks.all(
+        () => play_with_crashes("a", 1, first),
+        () => play_with_crashes("b", 100, second),
+      ),
+    )
+
+    expect inputs.0 == List.filled_by(12, i => "input {i} {i} {i + 1} {100 * (i + 1)}")
+    expect inputs.1 == List.filled_by(12, i => "input {i} {i} {i + 1} {i + 1}")
+    expect run_status().contains("flow a b sent=78 delivered=78 held=0")
+    expect run_status().contains("flow b a sent=7800 delivered=7800 held=0")
+  })
+}
+
 // ## Connections
 
 test "a silent connection is closed after a minute, unless it has a model" with scenarios {
@@ -759,7 +797,8 @@ fn take_turn(edit run: PlainRun, side: Int, edit rng: random.Rng) -> Text {
     return "report {step} {liters.map(volume => "{volume}").join(" ")}\n"
   }
 
-  step = max(player.steps_taken + if player.may_repeat { slip - rng.below(2) } else { slip }, 0)
+  steps_back = if player.may_choose { rng.below(player.steps_taken + 1) } else { 0 }
+  step = max(player.next_take - steps_back + slip, 0)
   run.take_input(side, step)
   "take {step}\n"
 }

@@ -69,11 +69,12 @@ pub data Player {
   model: Model,
   reports: List<List<Liters>> = [],
   steps_taken: Int = 0,
+  next_take: Int = 0,  // less than `steps_taken` while it's taking inputs again
   is_finished: Bool = false,
   is_connected: Bool = true,
   is_waiting: Bool = false,
-  may_repeat: Bool = false,
-  unread: List<Text> = [],  // the replies that it should have been sent
+  may_choose: Bool = false,  // It has had no input since it resumed.
+  unread: List<Text> = [],   // the replies that it should have been sent
 }
 
 pub data PlainRun { players: List<Player>, circle: Text? = none }
@@ -123,12 +124,13 @@ pub fn PlainRun.finish(edit self, side: Int) {
 }
 
 pub fn PlainRun.take_input(edit self, side: Int, step: Int) {
-  next = @players[side].steps_taken
-  if step == next - 1 and @players[side].may_repeat { return @hand_over(side, step) }
-  if step != next {
-    return @tell(side, "error out_of_step the next step to take is {next}")
+  taker = @players[side]
+  is_allowed = if taker.may_choose { step <= taker.steps_taken } else { step == taker.next_take }
+  if not is_allowed {
+    return @tell(side, "error out_of_step the next step to take is {taker.next_take}")
   }
 
+  if step < taker.steps_taken { return @hand_over(side, step) }
   @players[side].is_waiting = true
   @answer_wait(side)
   if @players.all(player => player.is_waiting) {
@@ -150,7 +152,8 @@ pub fn PlainRun.leave(edit self, side: Int) {
 pub fn PlainRun.resume(edit self, side: Int) {
   edit player = @players[side]
   player.is_connected = true
-  player.may_repeat = true
+  player.may_choose = true
+  player.next_take = player.steps_taken
   player.unread.push("resumed report={player.reports.size} take={player.steps_taken}")
 }
 
@@ -179,7 +182,8 @@ fn PlainRun.hand_over(edit self, side: Int, step: Int) {
   earlier = @received_by(side, from)
   var line = "input {step} {decimal(from)} {decimal(to)}"
   for cell, total in @received_by(side, to) { line.add(" {total - earlier[cell]}") }
-  @players[side].may_repeat = false
+  @players[side].may_choose = false
+  @players[side].next_take = step + 1
   @tell(side, line)
 }
 

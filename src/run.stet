@@ -253,6 +253,11 @@ pub fn Run.attempt(edit self, side: Side, move: Move, now: MonotonicTime) -> Out
     }
   }
 
+  // **Nothing lost.** A model that has resumed can have any of its latest inputs again, at once.
+  claim if @flows.size == 2 and old @seats[side].may_repeat and untold is none {
+    if move is :take_input(step) and is_recent(old @flows[1 - side], step) { result is :input(_) }
+  }
+
   // An input comes from the partner, which has reported all of its period.
   claim if result is :input(input) { input.to <= @flows[1 - side].backlog.reported_until }
 
@@ -357,6 +362,13 @@ pub fn Run.attempt(edit self, side: Side, move: Move, now: MonotonicTime) -> Out
 
   @seats[side].need = need
   outcome
+}
+
+// The receiver has taken this step, and it's among those that README.md says are kept.
+spec fn is_recent(inflow: Flow, step: Int) -> Bool {
+  cells = inflow.receiver.boundary.cells.size
+  count = if cells > 5000 { 5_000_000 / cells } else { 1000 }
+  step >= 0 and inflow.next_input() - count <= step < inflow.next_input()
 }
 
 spec fn Seat.could_repeat(self, input: Input) -> Bool {
