@@ -1,7 +1,6 @@
 # Notes
 
 ## Open questions about the spec
-- **Must a model get back every input that it never read?** An input counts as delivered once the relay begins to send it, and `resume` repeats only the last. A model that asks for three steps at once and loses its connection can lose two of them, which breaks rule 1. The alternatives are for models to confirm each input, or for the relay to keep more of them.
 - **May `resume` take a model from a connection that still looks open?** Now it's refused as `in_use`. After a network failure, or a crash with over 4 MiB of requests on the way, that can last for minutes. Taking over would end the delay, but a second copy of a model could then push out the first.
 - **May a model go on long after its partner has finished and left?** Now it can get 1,000 steps ahead, and its reports are then refused as `absent`. The alternative is to accept them, and hold their water.
 - **Can more than two models share a run?** The spec speaks of "the other" and "its partner", so a run has two. A river with fields on both banks needs two runs, and the relay can't see a circular wait that passes through several runs.
@@ -16,6 +15,7 @@
 4. Each cell gets its fair share at the right time. Rounding never builds up in favor of one cell, however long the run.
 5. I'm held back only while there's something to wait for. If my partner and I wait for each other, we're both told why.
 6. The same reports give the same inputs, whichever model runs faster.
+7. After a lost connection I can get back every kept input, unchanged, and no liter is counted twice.
 
 ## Other rules
 - Water flows both ways, each with its own balance. A volume is never negative, so water that returns is reported by the model that it leaves.

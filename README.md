@@ -42,10 +42,12 @@ A request is one line of words, and replies come in order. Volumes are whole lit
 | `take STEP` | `input STEP FROM TO LITERS ...` | The water that enters each cell during the step. The reply waits until the partner has reported all of it. |
 | `finish STEPS` | `finished` | Says that this model has reported STEPS steps, and will report no more. It can still take. Its partner's last input stops at that time, so its TO may be early. |
 | `status RUN` | lines, then `end` | Each model's progress and each direction's balance. Any connection may ask. |
-| `resume RUN MODEL` | `resumed report=N take=M` | Takes up a model that was disconnected, and gives its next steps. If you never read input M-1, take it again. |
+| `resume RUN MODEL` | `resumed report=N take=M` | Takes up a model that was disconnected, and gives its next steps. You can take any inputs that you never read again. |
 | `drop RUN` | as for `status` | Forgets a run that both models have left, so that its name can be used again. |
 
-An input counts as delivered once the relay begins to send it. Only the last one can be repeated, once for each `resume`. **So to survive a lost connection, read each input before you ask for the next.**
+An input counts as delivered once the relay begins to send it. The relay can't know what a model has read, so **it keeps each model's latest 1,000 inputs.** For a model with over 5,000 cells, it keeps 5,000,000 divided by that number of cells, rounded down.
+
+After each `resume`, the first input that you take may be that of any kept step, or the next new one. From there you take each step in order, through the kept ones and on into new ones. A step that's no longer kept is refused as `limit`, with the oldest step that is, and a refusal doesn't use up the choice. A repeated input is word for word the same, never waits, and changes no balance and no `taken` time.
 
 A refused request changes no balance, and gets `error CODE explanation`:
 
@@ -57,7 +59,7 @@ A refused request changes no balance, and gets `error CODE explanation`:
 | `ended` | The model that sends this water has finished. |
 | `absent` | The request has to wait for a partner that has been disconnected for a minute. You may ask again. |
 | `exists`, `unknown`, `in_use` | The run or model is already there, isn't there, or is still connected. |
-| `limit` | It's beyond a limit in NOTES.md, or the relay is short of memory. |
+| `limit` | It's beyond a limit in NOTES.md, the input is no longer kept, or the relay is short of memory. |
 
 There's never a circular wait if both models report each step and then take its input, as in examples/breach.py. If both take first, neither can start. If just one does, they can still get stuck where their steps don't line up.
 
@@ -77,10 +79,11 @@ These hold for all steps, cells and volumes, and any order of requests, in the c
 - Each cell gets exactly its share of the reports, by the rule above. It gets water only if some was reported for an overlapping cell, in a step that overlaps the input's period.
 - The same reports give the same inputs, whichever model runs faster.
 - In the `flow` lines of `status`, water is `queued` only until the partner's steps reach it. After that it's `stranded` if its cell overlaps none of the partner's, and only then. `rounding` is 0, or less than the number of overlapping pairs.
-- An input is handed over again only if it's the latest, and the model has resumed since it was last handed over. It's then unchanged, and isn't counted again.
+- A model that has resumed can take any kept input, by the numbers above, and then each that follows, with no wait. It has the same step, times and volumes as the first time, and isn't counted again. Choosing an older step is refused as `limit`.
+- Each input is for the step after the one before, unless the model has resumed in between. Only getting an input uses up the choice that `resume` gives.
 
 **Waiting**
-- A `report`, `take` or `finish` goes through if it's the next step, is within the limits and has nothing to wait for. So does the repeat of an input after `resume`. The exception is a request that a circular wait had already ended.
+- A `report`, `take` or `finish` goes through if it's the next step, is within the limits and has nothing to wait for. The exception is a request that a circular wait had already ended.
 - A model is held back only until its partner joins, until its input has been reported, or while it's as far ahead as NOTES.md allows. It's refused as `absent` only if it would have to wait, and its partner has been gone for a minute.
 - The two models are never both held back. A circular wait is declared just when each would wait for the other. The one that asked last is told at once, and the same words are kept for the other, unless it disconnects.
 
@@ -91,7 +94,7 @@ These hold for all steps, cells and volumes, and any order of requests, in the c
 **Only tested:**
 - That loop: that a connection acts for its own model, is woken at once, gets its reply however late it reads, and leaves its run when it ends. It also refuses a `report` or a `join` if the relay is short of memory.
 - Splitting a line into words, reading the other requests, converting seconds and meters, and writing the other replies and the `model` lines of `status`.
-- The words that explain a circular wait, and that reporting first avoids one.
+- The step that a refusal names, the words that explain a circular wait, and that reporting first avoids one.
 - Forgetting a run after an hour, the limits on runs, connections, cells and lines, and the largest sizes.
 
 The tests also compare every reply and `status` with a plain model (src/plain.tests), in random runs of reports, takes, finishes and lost connections, and race two models that lose replies.

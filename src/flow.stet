@@ -306,6 +306,9 @@ pub fn Flow.deliver(edit self) -> Input? {
 
   claim @reports == old @reports
   claim if result is some(input) { @owes(input) }
+  claim if result is some(input) {
+    input.step == (old self).next_input() and @next_input() == input.step + 1
+  }
 
   // **Never early.** The sender has reported the whole period. It begins where the last one ended.
   claim if result is some(input) {

@@ -563,6 +563,51 @@ test "a model gets back all the inputs that it never read, and they're counted o
   })
 }
 
+test "a model chooses a step once for each resume, and goes on in order from there" with scenarios {
+  with_one_cell_each(() => {
+    lose_three_inputs()
+    expect ask("fields", "take 4") == "error out_of_step the next step to take is 3"
+    expect ask("fields", "take 1") == "input 1 60 120 200"
+    for step in [0, 1, 3] {
+      expect ask("fields", "take {step}") == "error out_of_step the next step to take is 2"
+    }
+
+    disconnect("fields")
+    expect ask("fields", "resume r fields") == "resumed report=0 take=3"
+    expect ask("fields", "take 3") == "input 3 180 240 400"
+    expect ask("fields", "take 2") == "error out_of_step the next step to take is 4"
+  })
+}
+
+test "only the latest 1,000 inputs are kept" with scenarios {
+  with_one_cell_each(() => {
+    report_ones("river", 1000)
+    _ = play("fields", List.filled_by(1000, step => "take {step}"))
+    _ = play("river", ["report 1000 1", "report 1001 1"])
+    _ = play("fields", ["take 1000", "take 1001"])
+    disconnect("fields")
+    expect ask("fields", "resume r fields") == "resumed report=0 take=1002"
+    expect ask("fields", "take 1") == "error limit the oldest step that's still kept is 2"
+    expect ask("fields", "take 2") == "input 2 120 180 1"
+    expect ask("fields", "take 1") == "error out_of_step the next step to take is 3"
+  })
+}
+
+test "a repeated input has the same rounding, and stops where the partner finished" with scenarios {
+  with_relay(() => {
+    expect ask("river", "join r river 60 0-100") == "joined"
+    expect ask("fields", "join r fields 150 0-50 50-100") == "joined"
+    expect ask("river", "report 0 601\nreport 1 600\nreport 2 402\nfinish 3").ends_with("finished")
+    inputs = "input 0 0 150 701 701\ninput 1 150 180 100 100"
+    expect ask("fields", "take 0\ntake 1") == inputs
+    disconnect("fields")
+    expect ask("fields", "resume r fields") == "resumed report=0 take=2"
+    expect ask("fields", "take 0\ntake 1") == inputs
+    expect ask("fields", "take 2").starts_with("error ended")
+    expect run_status().contains("sent=1603 delivered=1602 held=1 queued=0 rounding=1 stranded=0")
+  })
+}
+
 // A model asks for some inputs at once, reads some of them, and loses its connection.
 data Crash { asked: Int where 1 <= it <= 4, read_first: Int where 0 <= it <= 3 }
 

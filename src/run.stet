@@ -1,5 +1,6 @@
 // One run: two models that exchange water, and what each is waiting for.
 import ./flow { Flow, Input }
+import ./history { History, kept_count }
 import ./model { Model }
 import ./refusal { Refusal }
 import ./units { Liters, seconds }
@@ -25,8 +26,12 @@ pub data Seat {
   need: Need? = none,
   circle: Text? = none,  // explains the circular wait that ended its wait, until it has been told
   left_at: MonotonicTime? = none,  // none while it's connected
-  last_input: Frozen<Input>? = none,
-  may_repeat: Bool = false,  // It has resumed, so it may never have read `last_input`.
+  history: History,
+  next_take: Int? = 0,  // none after a resume, until it has chosen a step and got its input
+}
+
+fn Seat.new(take model: Model) -> Seat {
+  Seat { history: History(model.boundary.cells.size), model }
 }
 
 pub type Run {
@@ -39,14 +44,20 @@ pub type Run {
   claim every side, flow in @flows {
     flow.sender == @seats[side].model and flow.receiver == @seats[1 - side].model
   }
-  // The input that's kept for a repeat is the latest one, and it's still the right one.
+  // A model's history has an input for each step that it has taken, and each is still the right
+  // one.
   claim every side, seat in @seats {
-    match seat.last_input {
-      some(input) => @flows.size == 2
-        and input.to == @flows[1 - side].backlog.released_until
-        and @flows[1 - side].owes(input.value)
-      none => @flows.is_empty() or @flows[1 - side].backlog.released_until == 0
+    seat.history.steps == steps_taken(@flows, side)
+      and seat.history.limit == kept_count(seat.model.boundary.cells.size)
+  }
+  claim every side, seat in @seats {
+    every step, input in seat.history.inputs {
+      @flows.size == 2 and input.step == step and @flows[1 - side].owes(input)
     }
+  }
+  // A model that has gone back has only kept steps between it and the next new one.
+  claim every seat in @seats {
+    if seat.next_take is some(next) { seat.history.oldest() <= next <= seat.history.steps }
   }
   // No later method can get around what `join` and `attempt` claim.
   claim every method except [join, attempt] { @flows == old @flows }
@@ -54,17 +65,19 @@ pub type Run {
     @seats.size == old @seats.size
       and every side, seat in @seats { seat.model == old @seats[side].model }
   }
-  // Only `resume` allows a repeat, and only `attempt` uses that up or changes what's kept.
+  // Only `resume` gives a choice of step, and only `attempt` uses that up or changes what's kept.
   claim every method except [resume] {
     every side, seat in @seats {
-      if seat.may_repeat { side < old @seats.size and old @seats[side].may_repeat }
+      if seat.next_take is none {
+        side < old @seats.size and old @seats[side].next_take is none
+      }
     }
   }
   claim every method except [attempt] {
     every side, seat in old @seats {
       side < @seats.size
-        and @seats[side].last_input == seat.last_input
-        and (@seats[side].may_repeat or not seat.may_repeat)
+        and @seats[side].history == seat.history
+        and (@seats[side].next_take is none or @seats[side].next_take == seat.next_take)
     }
   }
   // A model that has a circular wait to be told of isn't held back.
@@ -85,7 +98,7 @@ pub fn Run.join(edit self, take model: Model) -> Side {
     == (old @seats.size < 2 and every seat in old @seats { seat.model.name != old model.name })
   claim if fails { self == old self }
   claim if succeeds {
-    result == old @seats.size and @seats == old @seats + [Seat { model: old model }]
+    result == old @seats.size and @seats == old @seats + [Seat(old model)]
   }
 
   // A run begins with no water, and nothing reported, taken or finished.
@@ -108,7 +121,7 @@ pub fn Run.join(edit self, take model: Model) -> Side {
     @flows = [Flow(first.model, model), Flow(model, first.model)]
   }
 
-  @seats.push(Seat { model })
+  @seats.push(Seat(model))
   @seats.size - 1
 }
 
@@ -139,7 +152,8 @@ pub fn Run.resume(edit self, name: Str) -> Progress {
   claim fails == every seat in old @seats { seat.model.name != name or seat.left_at is none }
   claim if fails { self == old self }
 
-  // It takes up the model that was named, which had left, and allows a repeat for that one alone.
+  // It takes up the model that was named, which had left, and gives that one alone a choice of
+  // step.
   claim if succeeds {
     result.side < @seats.size
       and @seats[result.side].model.name == name
@@ -147,20 +161,20 @@ pub fn Run.resume(edit self, name: Str) -> Progress {
       and @seats == (old @seats).with_item_at(result.side, Seat {
         ..old @seats[result.side],
         left_at: none,
-        may_repeat: true,
+        next_take: none,
       })
   }
 
   claim if succeeds {
     result.next_report == @flows[result.side].reports.size
-      and result.next_input == (@seats[result.side].last_input.map(input => input.step + 1) else 0)
+      and result.next_input == @seats[result.side].history.inputs.size
   }
 
   side = @seats.find_where(seat => seat.model.name == name)
     else fail Refusal(:unknown, "this run has no model named {name}")
   if @seats[side].left_at is none { fail Refusal(:in_use, "{name} is still connected") }
   @seats[side].left_at = none
-  @seats[side].may_repeat = true
+  @seats[side].next_take = none
   Progress {
     side,
     next_report: @flows[side].next_report(),
@@ -189,7 +203,9 @@ pub fn Run.attempt(edit self, side: Side, move: Move, now: MonotonicTime) -> Out
   require side < @seats.size
 
   spec untold = old @seats[side].circle
-  spec lack = lack_for(old @flows, side, move)
+  spec taken = steps_taken(old @flows, side)
+  spec oldest = max(taken - kept_count(old @seats[side].model.boundary.cells.size), 0)
+  spec lack = lack_for(old @seats[side], old @flows, side, move)
   spec closes_circle = untold is none
     and lack is not none
     and old @seats.size == 2
@@ -230,32 +246,39 @@ pub fn Run.attempt(edit self, side: Side, move: Move, now: MonotonicTime) -> Out
   // **On time.** Each cell is handed just what the partner's reports owe it for the step.
   claim if result is :input(input) { @flows[1 - side].owes(input) }
 
-  // **Never twice.** An input for a period that was already taken is the last one, unchanged. It
-  // needs a `resume` since that was handed over, and it isn't counted again.
-  claim if result is :input(input) and input.from < old @flows[1 - side].backlog.released_until {
-    (old @seats[side]).could_repeat(input) and @flows == old @flows
-  }
-
-  // Any input uses up the right to a repeat. Nothing else does, nor any move of the partner.
+  // **Never twice.** Each input follows the one before, unless the model has resumed since. Any
+  // input uses up that choice. Nothing else does, nor any move of the partner.
   claim every each, seat in @seats {
     if each == side and result is :input(input) {
-      not seat.may_repeat and seat.last_input is some(kept) and kept.value == input
+      (old @seats[side]).may_take(input.step) and seat.next_take == input.step + 1
     } else {
-      seat.may_repeat == old @seats[each].may_repeat
-        and seat.last_input == old @seats[each].last_input
+      seat.next_take == old @seats[each].next_take and seat.history == old @seats[each].history
     }
   }
 
-  // A model that has resumed does get its last input again.
-  claim if old @seats[side].may_repeat and old @seats[side].circle is none {
-    if old @seats[side].last_input is some(last) and move == :take_input(last.step) {
-      result is :input(input) and input == last.value
+  // An input for a step that was already taken is just what it was the first time, and it isn't
+  // counted again.
+  claim if result is :input(input) {
+    if input.step < taken {
+      input == old @seats[side].history.inputs[input.step]
+        and @seats[side].history == old @seats[side].history
+        and @flows == old @flows
+    } else {
+      @seats[side].history.inputs == old @seats[side].history.inputs + [input]
     }
   }
 
-  // **Nothing lost.** A model that has resumed can have any of its latest inputs again, at once.
-  claim if @flows.size == 2 and old @seats[side].may_repeat and untold is none {
-    if move is :take_input(step) and is_recent(old @flows[1 - side], step) { result is :input(_) }
+  // **Nothing lost.** A model that has resumed can have any of its latest inputs again, at once,
+  // and then each that follows. It's told if the step that it chose is too old.
+  claim if untold is none and move is :take_input(step) and (old @seats[side]).may_take(step) {
+    (if oldest <= step < taken { result is :input(_) })
+      and (if 0 <= step < oldest { result is :refused(Refusal { code: :limit, .. }) })
+  }
+
+  claim if @flows.size == 2 and untold is none and move is :take_input(step) {
+    if step > taken or not (old @seats[side]).may_take(step) {
+      result is :refused(Refusal { code: :out_of_step, .. })
+    }
   }
 
   // An input comes from the partner, which has reported all of its period.
@@ -271,7 +294,7 @@ pub fn Run.attempt(edit self, side: Side, move: Move, now: MonotonicTime) -> Out
       and @flows[1 - side].sent() == old @flows[1 - side].sent()
   }
 
-  claim if result is :input(input) and not (old @seats[side]).could_repeat(input) {
+  claim if result is :input(input) and input.step >= taken {
     input.from == old @flows[1 - side].backlog.released_until
       and input.to == @flows[1 - side].backlog.released_until
       and input.liters.size == @flows[1 - side].shares.received.size
@@ -282,8 +305,7 @@ pub fn Run.attempt(edit self, side: Side, move: Move, now: MonotonicTime) -> Out
       }
   }
 
-  claim if @flows.size == 2
-      and not (result is :input(input) and (old @seats[side]).could_repeat(input)) {
+  claim if @flows.size == 2 and not (result is :input(input) and input.step < taken) {
     @flows[1 - side].delivered()
       == old @flows[1 - side].delivered()
         + if result is :input(input) { input.liters.sum() } else { 0 }
@@ -292,7 +314,8 @@ pub fn Run.attempt(edit self, side: Side, move: Move, now: MonotonicTime) -> Out
   // A model gets its next input if that has been reported, once it's been told of any circular
   // wait.
   claim if @flows.size == 2 and old @seats[side].circle is none and move is :take_input(step) {
-    if step == (old @flows[1 - side]).next_input()
+    if step == taken
+        and (old @seats[side]).may_take(step)
         and (step + 1) * @seats[side].model.step_length
           <= old @flows[1 - side].backlog.reported_until {
       result is :input(_)
@@ -300,7 +323,9 @@ pub fn Run.attempt(edit self, side: Side, move: Move, now: MonotonicTime) -> Out
   }
 
   // No move is refused or held back if it's in order and lacks nothing.
-  claim if untold is none and lack is none and is_in_order(old @flows, side, move) {
+  claim if untold is none
+      and lack is none
+      and is_in_order(old @seats[side], old @flows, side, move) {
     result is :reported(_) | :input(_) | :finished
   }
 
@@ -329,14 +354,38 @@ pub fn Run.attempt(edit self, side: Side, move: Move, now: MonotonicTime) -> Out
       and @circle == if result is :refused(_) | :held(_) { old @circle } else { none }
   }
 
+  prove @seats[side].history.steps == taken and @seats[side].history.oldest() == oldest
   @seats[side].need = none
   if @seats[side].circle.take() is some(circle) { return :refused(Refusal(:circular_wait, circle)) }
-  if @seats[side].repeat_input(move) is some(input) {
+  repeat = @seats[side].repeat_input(move) catch refusal {
+    prove lack is none
+    prove refusal.code is not :absent | :circular_wait
+    return :refused(refusal)
+  }
+
+  if repeat is some(input) {
+    prove lack is none
     @circle = none
     return :input(input)
   }
 
-  outcome = make_move(edit @flows, side, move) catch refusal { return :refused(refusal) }
+  prove if move is :take_input(step) and step == taken { @seats[side].may_take(step) }
+  outcome = make_move(edit @flows, side, move) catch refusal {
+    prove lack is none
+    prove refusal.code is not :absent | :circular_wait
+    return :refused(refusal)
+  }
+
+  prove steps_taken(@flows, 1 - side) == steps_taken(old @flows, 1 - side)
+  prove steps_taken(@flows, side) == taken + if outcome is :input(_) { 1 } else { 0 }
+  prove if outcome is :input(input) { input.step == taken and @flows[1 - side].owes(input) }
+  prove every each, seat in @seats {
+    every step, input in seat.history.inputs {
+      @flows.size == 2 and input.step == step and @flows[1 - each].owes(input)
+    }
+  }
+
+  prove (outcome is :held(_)) == (lack is not none)
   :held(need) = outcome else {
     if outcome is :input(input) { @seats[side].remember(input) }
     @circle = none
@@ -364,29 +413,34 @@ pub fn Run.attempt(edit self, side: Side, move: Move, now: MonotonicTime) -> Out
   outcome
 }
 
-// The receiver has taken this step, and it's among those that README.md says are kept.
-spec fn is_recent(inflow: Flow, step: Int) -> Bool {
-  cells = inflow.receiver.boundary.cells.size
-  count = if cells > 5000 { 5_000_000 / cells } else { 1000 }
-  step >= 0 and inflow.next_input() - count <= step < inflow.next_input()
+// How many of a model's steps have had their input, which is also the number of the next new one.
+spec fn steps_taken(flows: [Flow], side: Int) -> Int {
+  if flows.get(1 - side) is some(inflow) { inflow.next_input() } else { 0 }
 }
 
-spec fn Seat.could_repeat(self, input: Input) -> Bool {
-  @may_repeat and @last_input is some(last) and last.value == input
-}
+spec fn Seat.may_take(self, step: Int) -> Bool { @next_take is none or @next_take == step }
 
-// An input is repeated only once, and only after a resume. Otherwise a model that forgot to count
-// its steps would pour in the same water again.
+// Returns none if the move doesn't concern the kept inputs. A model can go back only once for each
+// resume. Otherwise one that forgot to count its steps would pour in the same water again.
 fn Seat.repeat_input(edit self, move: Move) -> Input? {
-  input = try @last_input
-  if not (@may_repeat and move is :take_input(step) and step == input.step) { return none }
-  @may_repeat = false
-  input.value
+  :take_input(step) = move else return none
+  next = @next_take else step
+  if not (0 <= next < @history.steps) { return none }
+  if step != next {
+    fail Refusal(:out_of_step, "the next step to take is {next}")
+  }
+
+  if step < @history.oldest() {
+    fail Refusal(:limit, "the oldest step that's still kept is {@history.oldest()}")
+  }
+
+  @next_take = step + 1
+  @history.at(step)
 }
 
 fn Seat.remember(edit self, input: Input) {
-  @last_input = Frozen.of(input)
-  @may_repeat = false
+  @history.add(input)
+  @next_take = input.step + 1
 }
 
 inline fn make_move(edit flows: List<Flow>, side: Side, move: Move) -> Outcome {
@@ -424,21 +478,22 @@ inline fn make_move(edit flows: List<Flow>, side: Side, move: Move) -> Outcome {
 // ## Waiting
 
 // Whether it's the model's turn for this move, and the move is within the limits.
-spec fn is_in_order(flows: [Flow], side: Side, move: Move) -> Bool {
+spec fn is_in_order(seat: Seat, flows: [Flow], side: Side, move: Move) -> Bool {
   if flows.size < 2 { return false }
   inflow = flows[1 - side]
   match move {
     :report(step, liters) => flows[side].is_valid_report(step, liters)
-    :take_input(step) => step * inflow.receiver.step_length == inflow.backlog.released_until
+    :take_input(step) => seat.may_take(step)
+      and step * inflow.receiver.step_length == inflow.backlog.released_until
       and (not inflow.is_finished or inflow.backlog.released_until < inflow.backlog.reported_until)
     :finish(steps) => steps == flows[side].reports.size
   }
 }
 
 // What a move has to wait for, if anything.
-spec fn lack_for(flows: [Flow], side: Side, move: Move) -> Need? {
+spec fn lack_for(seat: Seat, flows: [Flow], side: Side, move: Move) -> Need? {
   if flows.size < 2 { return :partner }
-  if not is_in_order(flows, side, move) { return none }
+  if not is_in_order(seat, flows, side, move) { return none }
   if move is :report(_, _) and flows[side].is_too_far_ahead() { return :room }
   if move is :take_input(_) and flows[1 - side].lacks_reports() { return :input }
   none

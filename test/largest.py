@@ -92,6 +92,26 @@ def one_cell_beside_the_most():
     assert many.balance("fan", "one")["rounding"] == 300
 
 
+def the_most_kept_inputs():
+    for cells, kept in [(MAX_CELLS, 50), (5000, 1000)]:
+        run, steps = f"kept{cells}", kept + 10
+        river = join(run, "river", 1, [f"0-{2 * cells + 1}"])
+        fields = join(run, "fields", 1, longest_cells(cells, 0))
+        for step in range(steps):
+            river.report(step, [cells * (10**9 + step)])
+            fields.take(step)
+        balance = river.balance(run, "river")
+        fields.close()
+        wait_until("the fields have left", lambda: river.state(run, "fields") == "disconnected")
+
+        fields = Client()
+        assert fields.ask("resume", run, "fields") == ["resumed", "report=0", f"take={steps}"]
+        assert " ".join(fields.ask("take", 9)) == "error limit the oldest step that's still kept is 10"
+        for step in range(10, steps):
+            assert fields.take(step) == [10**9 + step] * cells
+        assert river.balance(run, "river") == balance
+
+
 def beyond_the_limits():
     client = Client()
     assert client.ask("join", "r", "m", 1, *longest_cells(MAX_CELLS + 1, 0))[:2] == ["error", "limit"]
@@ -218,6 +238,7 @@ def run_checks(checks, **settings):
 run_checks([
     most_cells_with_a_full_backlog,
     one_cell_beside_the_most,
+    the_most_kept_inputs,
     beyond_the_limits,
     many_runs_at_once,
 ])
