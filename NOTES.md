@@ -28,5 +28,6 @@
 - A run is forgotten an hour after both models have left, and its balances go to the log. If its first model leaves before a partner joins, it's forgotten at once.
 - A connection with a model may be silent for any time between requests, and take any time to read a reply. Any other is closed after a minute.
 - While a reply is unread, the relay takes in up to 4 MiB of later requests. A model that sends more, or closes its sending side, and still doesn't read is disconnected after a minute or two.
+- A `join` or a `report` is refused as `limit` once runs fill 70% of the relay's memory. Past 73%, so is a `take` of a new step that would add to the inputs that its model already has kept. Nothing kept is given up to make room. Kept inputs take up to about 40 MB for each model.
 - A name is 1 to 64 of `A-Z a-z 0-9 - _ .`, and case matters.
 - The limits are 10,000 runs, 100,000 cells for a model, 4 MiB for a line, a step of 0.001 to 1,000,000 s, places from 0 to 1,000,000,000 m, 10^18 liters in each direction, and 10^15 s for a run. A line that's too long closes its connection.

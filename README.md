@@ -92,7 +92,7 @@ These hold for all steps, cells and volumes, and any order of requests, in the c
 **Checked at run time:** indexes and the ranges of numbers. A bug there would close one connection, and undo any change to its run that was half made.
 
 **Only tested:**
-- That loop: that a connection acts for its own model, is woken at once, gets its reply however late it reads, and leaves its run when it ends. It also refuses a `report` or a `join` if the relay is short of memory.
+- That loop: that a connection acts for its own model, is woken at once, gets its reply however late it reads, and leaves its run when it ends. It also refuses a `report`, a `join` or a `take` that needs more memory, if the relay is short of it.
 - Splitting a line into words, reading the other requests, converting seconds and meters, and writing the other replies and the `model` lines of `status`.
 - The step that a refusal names, the words that explain a circular wait, and that reporting first avoids one.
 - Forgetting a run after an hour, the limits on runs, connections, cells and lines, and the largest sizes.

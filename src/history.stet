@@ -37,6 +37,10 @@ pub fn History.new(cell_count: Size) -> History {
 // The first step whose input is still kept.
 pub fn History.oldest(self) -> Int { max(@steps - @limit, 0) }
 
+// Whether another input would be kept beside the earlier ones. It isn't so of the first, nor of one
+// that replaces the oldest.
+pub fn History.is_growing(self) -> Bool { 0 < @steps < @limit }
+
 pub fn History.add(edit self, input: Input) {
   claim @inputs == old @inputs + [input] and @limit == old @limit
 

@@ -767,6 +767,18 @@ test "a relay that's short of memory takes no more water, but hands out what it 
   })
 }
 
+test "a relay that's very short of memory keeps no more inputs, but repeats those that it has"
+    with scenarios {
+  with_one_cell_each(() => {
+    lose_three_inputs()
+    runtime.simulate_memory_shortage(true)
+    expect ask("fields", "take 3") == "error limit the relay is short of memory"
+    expect ask("fields", "take 2") == "input 2 120 180 300"
+    runtime.simulate_memory_shortage(false)
+    expect ask("fields", "take 3") == "input 3 180 240 400"
+  })
+}
+
 test "a command with too few or too many words is refused with its form" with scenarios {
   with_rhine(() => {
     for form in ["resume RUN MODEL", "take STEP", "finish STEPS", "status RUN", "drop RUN"] {

@@ -57,6 +57,11 @@ pub fn State.is_due(self, run_name: Str, side: Side) -> Bool {
   @runs.at(run_name).is_due(side, Clock.monotonic())
 }
 
+pub fn State.would_keep_more(self, run_name: Str, side: Side, step: Int) -> Bool {
+  history = @runs.at(run_name).seats[side].history
+  step == history.steps and history.is_growing()
+}
+
 pub fn State.leave(edit self, run_name: Str, side: Side) {
   claim keeps_water(old self, self)
 

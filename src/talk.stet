@@ -119,6 +119,7 @@ fn join(run_name: Str, model: Model) -> Member {
 // Returns the reply, after holding the model back for as long as it has to.
 fn make_move(edit connection: listener.Connection, member: Member, move: Move) -> Text {
   if move is :report(_, _) { check_memory() }
+  if move is :take_input(step) { check_memory_to_keep(member, step) }
   loop {
     outcome = shared_state.change(
       Shared,
@@ -168,8 +169,24 @@ fn has_memory_to_spare() -> Bool {
 }
 
 fn check_memory() {
-  if not config.has_memory_for_growth() { fail Refusal(:limit, "the relay is short of memory") }
+  if not config.has_memory_for_growth() { fail short_of_memory() }
 }
+
+// Taking may free the memory that reports took, so it goes on after they're refused, at 70%. But
+// kept inputs mustn't reach 75%, where changes to the runs begin to panic, and later even leaving.
+fn check_memory_to_keep(member: Member, step: Int) {
+  limit = runtime.read(:memory_limit) else return
+  if runtime.read(:memory_long_lived) is some(used)
+      and used > limit / 100 * 73
+      and shared_state.read(
+        Shared,
+        state => state.would_keep_more(member.run_name, member.side, step),
+      ) {
+    fail short_of_memory()
+  }
+}
+
+fn short_of_memory() -> Refusal { Refusal(:limit, "the relay is short of memory") }
 
 pub fn forget_old_runs() {
   while tasks.sleep(1m) is :woke {

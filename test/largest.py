@@ -211,6 +211,37 @@ def more_sent_ahead_than_memory_holds():
             send.result()
 
 
+def more_kept_than_memory_holds(cells):
+    # One long report gives many inputs, so only those take up memory. Each run could keep 40 MB.
+    runs = [f"kept{number}" for number in range(4)]
+    rivers = [join(run, "river", 2000, [f"0-{2 * cells + 1}"]) for run in runs]
+    fields = [join(run, "fields", 1, longest_cells(cells, 0)) for run in runs]
+    for river in rivers:
+        river.report(0, [2000 * cells])
+    for step, client in product(range(1000), fields):
+        reply = client.ask("take", step)
+        if reply[:1] != ["input"]:
+            break
+    assert " ".join(reply) == "error limit the relay is short of memory"
+
+    # Dropping another run makes room.
+    other = 1 if client is fields[0] else 0
+    for name, leaver in [("river", rivers[other]), ("fields", fields[other])]:
+        leaver.close()
+        wait_until(f"{name} has left", lambda: client.state(runs[other], name) == "disconnected")
+    client.send("drop", runs[other])
+    assert len(list(iter(client.read, ["end"]))) == 4
+    wait_until("there's room", lambda: client.ask("take", step)[4:] == ["1"] * cells)
+
+
+def more_large_inputs_than_memory_holds():
+    more_kept_than_memory_holds(MAX_CELLS)
+
+
+def more_small_inputs_than_memory_holds():
+    more_kept_than_memory_holds(5000)
+
+
 def more_connections_than_fit():
     # Half of 32 MiB has room for 16 connections.
     models = [join(f"run{number // 2}", f"model{number}", 1, ["0-1"]) for number in range(16)]
@@ -244,4 +275,6 @@ run_checks([
 ])
 run_checks([leaving_with_reports_on_the_way])
 run_checks([more_sent_ahead_than_memory_holds], STET_MEMORY="128M")
+run_checks([more_large_inputs_than_memory_holds], STET_MEMORY="128M")
+run_checks([more_small_inputs_than_memory_holds], STET_MEMORY="128M")
 run_checks([more_connections_than_fit], STET_MEMORY="32M")
