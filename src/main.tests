@@ -646,6 +646,29 @@ test "however many replies two models lose, each reads just the water that count
   })
 }
 
+// ## Taking over
+
+// Whether the relay has closed the connection, with nothing more to read on it.
+fn is_closed_silently(connection: Str) -> Bool {
+  reply = write_bytes(connection, "", 50ms)
+  reply.is_closed() and reply.bytes().is_empty()
+}
+
+test "a model that looks connected can be taken over, and its old requests are dropped"
+    with scenarios {
+  with_one_cell_each(() => {
+    expect ask("river", "take 0\nreport 0 999") == ""
+    expect ask("new", "resume r river") == "error in_use river is still connected"
+    expect ask("new", "resume r river force") == "resumed report=0 take=0"
+    expect is_closed_silently("river")
+    expect run_status().starts_with("model river reported=0 taken=0 state=running")
+    expect run_status().contains("flow river fields sent=0 ")
+    expect ask("fields", "take 0") == ""
+    expect ask("new", "report 0 50") == "reported 0"
+    expect receive("fields") == "input 0 0 60 50"
+  })
+}
+
 // ## Connections
 
 test "a silent connection is closed after a minute, unless it has a model" with scenarios {

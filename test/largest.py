@@ -6,6 +6,7 @@ import socket
 import subprocess
 import time
 from concurrent.futures import ThreadPoolExecutor
+from contextlib import suppress
 from itertools import product
 
 PORT = int(os.environ["PORT"])
@@ -161,6 +162,29 @@ def leaving_with_reports_on_the_way():
         list(pool.map(lambda case: leave_while_held(*case), cases))
 
 
+def taking_over_from_a_dead_model():
+    # Its close is stuck behind more reports than the relay reads ahead.
+    river = join("dead", "river", 60, [f"{i}-{i + 1}" for i in range(MAX_CELLS)])
+    fields = join("dead", "fields", 60, [f"0-{MAX_CELLS}"])
+    river.send("take", 0)
+    river.socket.settimeout(3)
+    with suppress(TimeoutError):
+        for step in range(1000):
+            river.send("report", step, *[1000] * MAX_CELLS)
+    river.close()
+
+    river, start = Client(), time.monotonic()
+    assert river.ask("resume", "dead", "river")[:2] == ["error", "in_use"]
+    reply = river.ask("resume", "dead", "river", "force")
+    assert reply == ["resumed", "report=0", "take=0"], reply
+    assert time.monotonic() - start < 2
+    assert fields.balance("dead", "river")["sent"] == 0
+    fields.send("take", 0)
+    wait_until("the fields wait", lambda: river.state("dead", "fields") == "waiting_for_input")
+    river.report(0, [1] * MAX_CELLS)
+    assert fields.read() == ["input", "0", "0", "60", str(MAX_CELLS)]
+
+
 def many_runs_at_once():
     runs, duration = 50, 2100
 
@@ -273,7 +297,7 @@ run_checks([
     beyond_the_limits,
     many_runs_at_once,
 ])
-run_checks([leaving_with_reports_on_the_way])
+run_checks([leaving_with_reports_on_the_way, taking_over_from_a_dead_model])
 run_checks([more_sent_ahead_than_memory_holds], STET_MEMORY="128M")
 run_checks([more_large_inputs_than_memory_holds], STET_MEMORY="128M")
 run_checks([more_small_inputs_than_memory_holds], STET_MEMORY="128M")
