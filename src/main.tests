@@ -669,6 +669,88 @@ test "a model that looks connected can be taken over, and its old requests are d
   })
 }
 
+type Doing =
+  | computing
+  | sending_a_line
+  | waiting_for_partner
+  | waiting_for_input
+  | waiting_for_room
+  | not_reading
+  | disconnected
+
+// Brings the fields' connection to that point, with a report to follow wherever one can be sent.
+// Returns the steps that they've reported and taken.
+fn get_fields_to(doing: Doing) -> (Int, Int) {
+  cell_count = if doing is :not_reading { 40_000 } else { 1 }
+  cells = List.filled_by(cell_count, cell => "{cell}-{cell + 1}").join(" ")
+  report = "report 0{" 7".repeat(cell_count)}"
+  expect ask("fields", "join r fields 1 {cells}") == "joined"
+  if doing is not :waiting_for_partner {
+    expect ask("river", "join r river 1 0-{cell_count}") == "joined"
+  }
+
+  match doing {
+    :computing => {}
+    :sending_a_line => expect exchange("fields", report) == ""
+    :waiting_for_partner => expect ask("fields", report) == ""
+    :waiting_for_input => expect ask("fields", "take 0\n{report}") == ""
+    :waiting_for_room => {
+      report_ones("fields", 1000)
+      expect ask("fields", "report 1000 7\nfinish 1001") == ""
+      return (1000, 0)
+    }
+    :not_reading => {
+      expect ask("fields", "take 0\n{report}") == ""
+      expect ask("river", "report 0 40000000") == "reported 0"
+      return (0, 1)
+    }
+    :disconnected => disconnect("fields")
+  }
+
+  (0, 0)
+}
+
+test "whatever a model's connection is doing, a takeover closes it and nothing more comes of it"
+    with scenarios {
+  doing = each(Doing.all)
+  with_relay(() => {
+    (reported, taken) = get_fields_to(doing)
+    expect exchange_quickly("new", "resume r fields force\n")
+      == "resumed report={reported} take={taken}"
+    if doing is not :disconnected {
+      last = write_bytes("fields", "", 50ms)
+      expect last.is_closed() and not last.bytes().has('\n')
+    }
+
+    // What the old connection was waiting for now comes.
+    if doing is :waiting_for_partner { expect ask("river", "join r river 1 0-1") == "joined" }
+    if doing is :waiting_for_room { expect ask("river", "take 0") == "input 0 0 1 1" }
+    expect ask("river", "finish {taken}") == "finished"
+    wait(5m)
+    expect ask("new", "status r")
+      .contains("model fields reported={reported} taken={taken} state=running")
+    expect ask("new", "finish {reported}") == "finished"
+  })
+}
+
+test "of a busy connection and two that take over at once, one is left, and its steps are right"
+    with scenarios {
+  with_one_cell_each(() => {
+    reports = List.filled_by(20, step => "report {step} 1").join("\n")
+    replies = simulate(only: [], () => tasks.map(["river", "second", "third"], name => {
+      ask(name, if name == "river" { reports } else { "resume r river force" })
+    }))
+
+    expect is_closed_silently("river")
+    open = [1, 2].filter(at => not is_closed_silently(if at == 1 { "second" } else { "third" }))
+    expect open.size == 1
+    reported = replies[open[0]].trim_prefix("resumed report=").trim_suffix(" take=0").to_int()
+      else panic("the last to take over is told its steps")
+    expect run_status().contains("model river reported={60 * reported} taken=0 state=running")
+    expect run_status().contains("flow river fields sent={reported} ")
+  })
+}
+
 // ## Connections
 
 test "a silent connection is closed after a minute, unless it has a model" with scenarios {
@@ -851,6 +933,11 @@ test "a shutdown ends a wait" with scenarios {
 fn take_turn(edit run: PlainRun, side: Int, edit rng: random.Rng) -> Text {
   player = run.players[side]
   roll = rng.below(40)
+  if roll >= 38 {
+    run.take_over(side)
+    return "resume r {player.name} force\n"
+  }
+
   if not player.is_connected {
     run.resume(side)
     return "resume r {player.name}\n"
@@ -858,7 +945,7 @@ fn take_turn(edit run: PlainRun, side: Int, edit rng: random.Rng) -> Text {
 
   if roll < 4 {
     run.leave(side)
-    close(player.name)
+    close(player.connection())
     return ""
   }
 
@@ -896,7 +983,7 @@ test "every reply and status agrees with the plain model" (a: Layout, b: Layout,
     }
 
     for player in run.players {
-      expect ask(player.name, "join r {player.declaration()}") == "joined"
+      expect ask(player.connection(), "join r {player.declaration()}") == "joined"
     }
 
     for _ in 0..60 {
@@ -905,7 +992,7 @@ test "every reply and status agrees with the plain model" (a: Layout, b: Layout,
       for side in [mover, 1 - mover] {
         edit player = run.players[side]
         if not player.is_connected { continue }
-        heard = exchange_quickly(player.name, if side == mover { request } else { "" })
+        heard = exchange_quickly(player.connection(), if side == mover { request } else { "" })
         expect heard == player.unread.join("\n")
         player.unread.clear()
       }

@@ -72,6 +72,7 @@ pub data Player {
   next_take: Int = 0,  // less than `steps_taken` while it's taking inputs again
   is_finished: Bool = false,
   is_connected: Bool = true,
+  takeovers: Int = 0,
   is_waiting: Bool = false,
   may_choose: Bool = false,  // It has had no input since it resumed.
   unread: List<Text> = [],   // the replies that it should have been sent
@@ -87,6 +88,9 @@ pub fn Player.declaration(self) -> Text {
   cells = @model.boundary.cells.map(cell => "{decimal(cell.from)}-{decimal(cell.to)}")
   "{@name} {decimal(@model.step_length)} {cells.join(" ")}"
 }
+
+// The name of the connection that acts for it.
+pub fn Player.connection(self) -> Text { "{@name}{@takeovers}" }
 
 fn Player.reported_until(self) -> Int { @reports.size * @model.step_length }
 
@@ -155,6 +159,12 @@ pub fn PlainRun.resume(edit self, side: Int) {
   player.may_choose = true
   player.next_take = player.steps_taken
   player.unread.push("resumed report={player.reports.size} take={player.steps_taken}")
+}
+
+pub fn PlainRun.take_over(edit self, side: Int) {
+  @players[side].takeovers += 1
+  @players[side].is_waiting = false
+  @resume(side)
 }
 
 fn PlainRun.answer_wait(edit self, side: Int) {

@@ -185,6 +185,28 @@ def taking_over_from_a_dead_model():
     assert fields.read() == ["input", "0", "0", "60", str(MAX_CELLS)]
 
 
+def taking_over_from_a_busy_model():
+    # On a real socket, the old connection is partway through its requests when it's replaced.
+    def send_ahead(client, step):
+        with suppress(ConnectionError):
+            client.send("".join(f"report {later} 1\n" for later in range(step, step + 20_000)))
+            while client.read():
+                pass
+
+    river, step = join("busy", "river", 0.001, ["0-1"]), 0
+    fields = join("busy", "fields", 1_000_000, ["0-1"])
+    with ThreadPoolExecutor(1) as pool:
+        for _ in range(30):
+            sending = pool.submit(send_ahead, river, step)
+            wait_until("it's under way", lambda: fields.balance("busy", "river")["sent"] > step)
+            river = Client()
+            reply = river.ask("resume", "busy", "river", "force")
+            sending.result()
+            step = fields.balance("busy", "river")["sent"]
+            assert reply == ["resumed", f"report={step}", "take=0"], reply
+            assert fields.state("busy", "river") == "running"
+
+
 def many_runs_at_once():
     runs, duration = 50, 2100
 
@@ -297,7 +319,11 @@ run_checks([
     beyond_the_limits,
     many_runs_at_once,
 ])
-run_checks([leaving_with_reports_on_the_way, taking_over_from_a_dead_model])
+run_checks([
+    leaving_with_reports_on_the_way,
+    taking_over_from_a_dead_model,
+    taking_over_from_a_busy_model,
+])
 run_checks([more_sent_ahead_than_memory_holds], STET_MEMORY="128M")
 run_checks([more_large_inputs_than_memory_holds], STET_MEMORY="128M")
 run_checks([more_small_inputs_than_memory_holds], STET_MEMORY="128M")
