@@ -1,7 +1,6 @@
 # Notes
 
 ## Open questions about the spec
-- **May `resume` take a model from a connection that still looks open?** Now it's refused as `in_use`. After a network failure, or a crash with over 4 MiB of requests on the way, that can last for minutes. Taking over would end the delay, but a second copy of a model could then push out the first.
 - **May a model go on long after its partner has finished and left?** Now it can get 1,000 steps ahead, and its reports are then refused as `absent`. The alternative is to accept them, and hold their water.
 - **Can more than two models share a run?** The spec speaks of "the other" and "its partner", so a run has two. A river with fields on both banks needs two runs, and the relay can't see a circular wait that passes through several runs.
 - **What of a cell whose stretch the partner covers only in part, or not at all?** All of its water goes to the cells that do overlap it, even if that's 1 mm of a kilometer. If none does, its water stays held, and is shown as stranded.
@@ -16,6 +15,7 @@
 5. I'm held back only while there's something to wait for. If my partner and I wait for each other, we're both told why.
 6. The same reports give the same inputs, whichever model runs faster.
 7. After a lost connection I can get back every kept input, unchanged, and no liter is counted twice.
+8. Only one connection at a time acts for my model. Once I've taken it over, nothing that the old connection sent or does changes the run.
 
 ## Other rules
 - Water flows both ways, each with its own balance. A volume is never negative, so water that returns is reported by the model that it leaves.
@@ -24,7 +24,8 @@
 - Fractions of liters that are left when a run ends stay held. Handing them out at `finish` would make an input depend on which model was faster.
 - `status` shows the last circular wait until either model gets a `report`, `take` or `finish` through.
 - A model's state is `running`, `waiting_for_partner`, `waiting_for_input`, `waiting_for_room`, `finished` or `disconnected`.
-- A model that closes its sending side while it's held back counts as disconnected, and the request that was held is dropped, with any that follow it. The relay sees that within seconds, unless over 4 MiB of requests are in the way, or a quarter of its memory is in use.
+- A model that closes its sending side while it's held back counts as disconnected, and the request that was held is dropped, with any that follow it. The relay sees that within seconds, unless over 4 MiB of requests are in the way, or a quarter of its memory is in use. Until it does, only `resume` with `force` takes the model up, and its partner can be told of a circular wait with it.
+- A connection that's taken over is told nothing. If it was partway through being sent a reply, it's reset.
 - A run is forgotten an hour after both models have left, and its balances go to the log. If its first model leaves before a partner joins, it's forgotten at once.
 - A connection with a model may be silent for any time between requests, and take any time to read a reply. Any other is closed after a minute.
 - While a reply is unread, the relay takes in up to 4 MiB of later requests. A model that sends more, or closes its sending side, and still doesn't read is disconnected after a minute or two.

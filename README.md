@@ -43,11 +43,14 @@ A request is one line of words, and replies come in order. Volumes are whole lit
 | `finish STEPS` | `finished` | Says that this model has reported STEPS steps, and will report no more. It can still take. Its partner's last input stops at that time, so its TO may be early. |
 | `status RUN` | lines, then `end` | Each model's progress and each direction's balance. Any connection may ask. |
 | `resume RUN MODEL` | `resumed report=N take=M` | Takes up a model that was disconnected, and gives its next steps. You can take any inputs that you never read again. |
+| `resume RUN MODEL force` | as for `resume` | Takes up a model even if it still looks connected, as it can for minutes after a crash. |
 | `drop RUN` | as for `status` | Forgets a run that both models have left, so that its name can be used again. |
 
 An input counts as delivered once the relay begins to send it. The relay can't know what a model has read, so **it keeps each model's latest 1,000 inputs.** For a model with over 5,000 cells, it keeps 5,000,000 divided by that number of cells, rounded down.
 
 After each `resume`, the first input that you take may be that of any kept step, or the next new one. From there you take each step in order, through the kept ones and on into new ones. A step that's no longer kept is refused as `limit`, with the oldest step that is, and a refusal doesn't use up the choice. A repeated input is word for word the same, never waits, and changes no balance and no `taken` time.
+
+With `force`, the old connection is closed, and its held request is dropped with all that follow it. None of its requests is carried out after `resumed`, so the steps in that reply are right. The model stays connected throughout, and its old wait is over. A partner that's waiting goes on waiting, and the run is kept even if no partner has joined yet.
 
 A refused request changes no balance, and gets `error CODE explanation`:
 
@@ -87,14 +90,19 @@ These hold for all steps, cells and volumes, and any order of requests, in the c
 - A model is held back only until its partner joins, until its input has been reported, or while it's as far ahead as NOTES.md allows. It's refused as `absent` only if it would have to wait, and its partner has been gone for a minute.
 - The two models are never both held back. A circular wait is declared just when each would wait for the other. The one that asked last is told at once, and the same words are kept for the other, unless it disconnects.
 
-**Where the proofs stop.** Beyond one run, it's proved that a request to report, take or finish changes no other run, that joining, leaving and resuming move no water, and that `drop` is refused while a model is connected. On the wire, it's proved that the volumes of a `report` are read in order, and that those of an `input` are written in order. The proofs don't cover the loop that serves a connection (src/talk.stet), which picks the run and the model, waits, and sends the reply. Nor do they say anything of a request that a failed check stops.
+**Taking over**
+- `resume` succeeds just when the model is in the run, and is disconnected or `force` is given. It gives the model's next steps, ends its wait, and leaves its partner as it was.
+- Each `join` and `resume` gives its connection a new pass. After a `resume`, that pass alone is honored for the model, and one that has lapsed is never honored again, even in a later run of the same name.
+- A `report`, `take`, `finish` or disconnection that comes with a lapsed pass changes nothing.
+
+**Where the proofs stop.** Beyond one run, it's proved that a request to report, take or finish changes no other run, that joining, leaving and resuming move no water, and that `drop` is refused while a model is connected. On the wire, it's proved that the volumes of a `report` are read in order, and that those of an `input` are written in order. The proofs don't cover the loop that serves a connection (src/talk.stet), which holds the pass, waits, and sends the reply. Nor do they say anything of a request that a failed check stops.
 
 **Checked at run time:** indexes and the ranges of numbers. A bug there would close one connection, and undo any change to its run that was half made.
 
 **Only tested:**
-- That loop: that a connection acts for its own model, is woken at once, gets its reply however late it reads, and leaves its run when it ends. It also refuses a `report`, a `join` or a `take` that needs more memory, if the relay is short of it.
+- That loop: that a connection acts for its own model, is woken at once, gets its reply however late it reads, and leaves its run when it ends. A connection that's taken over is closed at once, and its `status` and `drop` requests are dropped too. The loop also refuses a `report`, a `join` or a `take` that needs more memory, if the relay is short of it.
 - Splitting a line into words, reading the other requests, converting seconds and meters, and writing the other replies and the `model` lines of `status`.
 - The step that a refusal names, the words that explain a circular wait, and that reporting first avoids one.
 - Forgetting a run after an hour, the limits on runs, connections, cells and lines, and the largest sizes.
 
-The tests also compare every reply and `status` with a plain model (src/plain.tests), in random runs of reports, takes, finishes and lost connections, and race two models that lose replies.
+The tests also compare every reply and `status` with a plain model (src/plain.tests), in random runs of reports, takes, finishes, lost connections and takeovers. They race two models that lose replies, and a busy connection with those that take it over.

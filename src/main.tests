@@ -669,6 +669,33 @@ test "a model that looks connected can be taken over, and its old requests are d
   })
 }
 
+test "a model can be taken over before its partner has joined" with scenarios {
+  with_relay(() => {
+    expect ask("river", "join r river 60 0-100") == "joined"
+    expect ask("new", "resume r river force") == "resumed report=0 take=0"
+    expect is_closed_silently("river")
+    expect ask("fields", "join r fields 60 0-100") == "joined"
+    expect ask("new", "report 0 7") == "reported 0"
+    expect ask("third", "resume r river please")
+      == "error bad_request write: resume RUN MODEL [force]"
+    expect ask("third", "resume r lake force") == "error unknown this run has no model named lake"
+    expect ask("fields", "resume r river force")
+      == "error bad_request this connection already has a model"
+    expect ask("new", "report 1 7") == "reported 1"
+  })
+}
+
+test "a partner goes on waiting through a takeover, and is never told that the model is absent"
+    with scenarios {
+  with_one_cell_each(() => {
+    expect ask("fields", "take 0") == ""
+    expect ask("new", "resume r river force") == "resumed report=0 take=0"
+    wait(5m)
+    expect ask("new", "report 0 50") == "reported 0"
+    expect receive("fields") == "input 0 0 60 50"
+  })
+}
+
 type Doing =
   | computing
   | sending_a_line
@@ -737,14 +764,15 @@ test "of a busy connection and two that take over at once, one is left, and its 
     with scenarios {
   with_one_cell_each(() => {
     reports = List.filled_by(20, step => "report {step} 1").join("\n")
-    replies = simulate(only: [], () => tasks.map(["river", "second", "third"], name => {
-      ask(name, if name == "river" { reports } else { "resume r river force" })
+    names = ["river", "second", "third"]
+    replies = simulate(only: [], () => tasks.map(names, name => {
+      write_bytes(name, if name == "river" { "{reports}\n" } else { "resume r river force\n" }, 1s)
     }))
 
-    expect is_closed_silently("river")
-    open = [1, 2].filter(at => not is_closed_silently(if at == 1 { "second" } else { "third" }))
-    expect open.size == 1
-    reported = replies[open[0]].trim_prefix("resumed report=").trim_suffix(" take=0").to_int()
+    open = [0, 1, 2].filter(at => not (replies[at].is_closed() or is_closed_silently(names[at])))
+    expect open == [1] or open == [2]
+    resumed = replies[open[0]].bytes().utf8_lossy()
+    reported = resumed.trim_prefix("resumed report=").trim_suffix(" take=0\n").to_int()
       else panic("the last to take over is told its steps")
     expect run_status().contains("model river reported={60 * reported} taken=0 state=running")
     expect run_status().contains("flow river fields sent={reported} ")
@@ -886,7 +914,13 @@ test "a relay that's very short of memory keeps no more inputs, but repeats thos
 
 test "a command with too few or too many words is refused with its form" with scenarios {
   with_rhine(() => {
-    for form in ["resume RUN MODEL", "take STEP", "finish STEPS", "status RUN", "drop RUN"] {
+    for form in [
+      "resume RUN MODEL [force]",
+      "take STEP",
+      "finish STEPS",
+      "status RUN",
+      "drop RUN",
+    ] {
       command = form.cut(' ').0
       expect ask("river", command) == "error bad_request write: {form}"
       expect ask("river", "{command} 0 0 0") == "error bad_request write: {form}"

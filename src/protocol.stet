@@ -14,7 +14,7 @@ pub const max_line_size = 4 << 20
 
 pub type Request =
   | join(run_name: Text, model: Model)
-  | resume(run_name: Text, model_name: Text)
+  | resume(run_name: Text, model_name: Text, is_forced: Bool)
   | move(Move)
   | status(run_name: Text)
   | drop(run_name: Text)
@@ -32,9 +32,10 @@ pub fn parse_request(line: [u8]) -> Request? {
 
   match command {
     "join" => parse_join(arguments)
-    "resume" => {
-      [run_name, model_name] = arguments else fail usage("resume RUN MODEL")
-      :resume(parse_name(run_name), parse_name(model_name))
+    "resume" => match arguments {
+      [run_name, model_name] => :resume(parse_name(run_name), parse_name(model_name), false)
+      [run_name, model_name, "force"] => :resume(parse_name(run_name), parse_name(model_name), true)
+      else => fail usage("resume RUN MODEL [force]")
     }
     "report" => :move(parse_report(arguments))
     "take" => {

@@ -23,6 +23,7 @@ pub type Need = partner | input | room
 
 pub data Seat {
   model: Model,
+  serial: Int,  // that of its latest join or resume
   need: Need? = none,
   circle: Text? = none,  // explains the circular wait that ended its wait, until it has been told
   left_at: MonotonicTime? = none,  // none while it's connected
@@ -30,8 +31,8 @@ pub data Seat {
   next_take: Int? = 0,  // none after a resume, until it has chosen a step and got its input
 }
 
-fn Seat.new(take model: Model) -> Seat {
-  Seat { history: History(model.boundary.cells.size), model }
+fn Seat.new(take model: Model, serial: Int) -> Seat {
+  Seat { history: History(model.boundary.cells.size), model, serial }
 }
 
 pub type Run {
@@ -65,6 +66,14 @@ pub type Run {
     @seats.size == old @seats.size
       and every side, seat in @seats { seat.model == old @seats[side].model }
   }
+  // Only `resume` hands a model to another connection.
+  claim every method except [resume] {
+    every side, seat in old @seats {
+      side < @seats.size
+        and @seats[side].serial == seat.serial
+        and (seat.left_at is none or @seats[side].left_at is not none)
+    }
+  }
   // Only `resume` gives a choice of step, and only `attempt` uses that up or changes what's kept.
   claim every method except [resume] {
     every side, seat in @seats {
@@ -93,12 +102,12 @@ pub fn Run.new() -> Run {
 
 // ## Joining
 
-pub fn Run.join(edit self, take model: Model) -> Side {
+pub fn Run.join(edit self, take model: Model, serial: Int) -> Side {
   claim succeeds
     == (old @seats.size < 2 and every seat in old @seats { seat.model.name != old model.name })
   claim if fails { self == old self }
   claim if succeeds {
-    result == old @seats.size and @seats == old @seats + [Seat(old model)]
+    result == old @seats.size and @seats == old @seats + [Seat(old model, serial)]
   }
 
   // A run begins with no water, and nothing reported, taken or finished.
@@ -121,7 +130,7 @@ pub fn Run.join(edit self, take model: Model) -> Side {
     @flows = [Flow(first.model, model), Flow(model, first.model)]
   }
 
-  @seats.push(Seat(model))
+  @seats.push(Seat(model, serial))
   @seats.size - 1
 }
 
@@ -147,38 +156,51 @@ pub fn Run.leave(edit self, side: Side, now: MonotonicTime) {
 // Where a model that resumes has got to.
 pub data Progress { side: Side, next_report: Int, next_input: Int }
 
-pub fn Run.resume(edit self, name: Str) -> Progress {
+// If it's forced, the model may still be connected.
+pub fn Run.resume(edit self, name: Str, serial: Int, is_forced: Bool) -> Progress {
   claim @flows == old @flows
-  claim fails == every seat in old @seats { seat.model.name != name or seat.left_at is none }
+  claim fails == every seat in old @seats {
+    seat.model.name != name or (seat.left_at is none and not is_forced)
+  }
+
   claim if fails { self == old self }
 
-  // It takes up the model that was named, which had left, and gives that one alone a choice of
-  // step.
+  // It takes up the model that was named, ends any wait of that one, and gives it a choice of step.
+  // Its partner is left alone.
   claim if succeeds {
     result.side < @seats.size
       and @seats[result.side].model.name == name
-      and old @seats[result.side].left_at is not none
+      and (is_forced or old @seats[result.side].left_at is not none)
       and @seats == (old @seats).with_item_at(result.side, Seat {
         ..old @seats[result.side],
+        serial,
+        need: none,
+        circle: none,
         left_at: none,
         next_take: none,
       })
   }
 
   claim if succeeds {
-    result.next_report == @flows[result.side].reports.size
+    result.next_report == if @flows.is_empty() { 0 } else { @flows[result.side].reports.size }
       and result.next_input == @seats[result.side].history.inputs.size
   }
 
   side = @seats.find_where(seat => seat.model.name == name)
     else fail Refusal(:unknown, "this run has no model named {name}")
-  if @seats[side].left_at is none { fail Refusal(:in_use, "{name} is still connected") }
+  if @seats[side].left_at is none and not is_forced {
+    fail Refusal(:in_use, "{name} is still connected")
+  }
+
+  @seats[side].serial = serial
+  @seats[side].need = none
+  @seats[side].circle = none
   @seats[side].left_at = none
   @seats[side].next_take = none
   Progress {
     side,
-    next_report: @flows[side].next_report(),
-    next_input: @flows[other(side)].next_input(),
+    next_report: if @flows.is_empty() { 0 } else { @flows[side].next_report() },
+    next_input: @seats[side].history.steps,
   }
 }
 

@@ -8,8 +8,8 @@ test "models that report each step before they take it never wait in a circle" (
   turns: List<Side>,
 ) {
   var run = Run(), moves_made = [0, 0]
-  _ = run.join(model("a", first, [0, 1]))
-  _ = run.join(model("b", second, [0, 1]))
+  _ = run.join(model("a", first, [0, 1]), 1)
+  _ = run.join(model("b", second, [0, 1]), 2)
   for side in turns {
     step = moves_made[side] / 2
     move: Move = if moves_made[side] % 2 == 0 { :report(step, [1]) } else { :take_input(step) }

@@ -10,10 +10,22 @@ import ./status
 const max_runs = 10_000
 const empty_run_lifetime = 1h
 const any_run_changed = tasks.Notify.new()
+const any_model_resumed = tasks.Notify.new()
 
 pub shared port Shared = SharedState<State>
 
-pub type State { runs: Table<Text, Run> = Table() }
+// A connection's right to act for a model. Each join and resume issues one. The serials count
+// across all runs, since a run can be forgotten and its name used again.
+pub type Pass { pub readonly run_name: Text, side: Side, serial: Int }
+
+pub type State { runs: Table<Text, Run> = Table(), last_serial: Int = 0 }
+  // **No way back.** A pass that has lapsed is never honored again.
+  claim every method { @last_serial >= old @last_serial }
+  claim every method {
+    every pass: Pass {
+      if pass.serial <= old @last_serial and @honors(pass) { (old self).honors(pass) }
+    }
+  }
 
 fn State.visit_tables(edit self, edit visitor: Visitor) { @runs.visit(edit visitor) }
 
@@ -21,6 +33,17 @@ pub fn new() -> SharedState<State> { shared_state.new(State {}, State.visit_tabl
 
 // This is woken whenever a model that's held back may be able to go on.
 pub fn run_changed(run_name: Str) -> tasks.Notify { any_run_changed.derive_from_text(run_name) }
+
+// This is woken whenever one of the run's passes may have been replaced.
+pub fn model_resumed(run_name: Str) -> tasks.Notify { any_model_resumed.derive_from_text(run_name) }
+
+// A pass lapses when its model leaves or is taken over.
+pub fn State.honors(self, pass: Pass) -> Bool {
+  @runs.get(pass.run_name) is some(run)
+    and run.seats.get(pass.side) is some(seat)
+    and seat.serial == pass.serial
+    and seat.left_at is none
+}
 
 // Every run that had two models is still there, with its water as it was.
 spec fn keeps_water(before: State, after: State) -> Bool {
@@ -32,51 +55,90 @@ spec fn keeps_water(before: State, after: State) -> Bool {
 }
 
 // The first model to name a run creates it.
-pub fn State.join(edit self, edit tx: Tx, run_name: Str, take model: Model) -> Side {
+pub fn State.join(edit self, edit tx: Tx, run_name: Str, take model: Model) -> Pass {
   claim keeps_water(old self, self)
+  claim if succeeds {
+    @honors(result) and old @last_serial < result.serial <= @last_serial
+  }
 
   if @runs.size() >= max_runs and not @runs.has(run_name) {
     fail Refusal(:limit, "the relay already has {max_runs} runs")
   }
 
   tx.wake_all(run_changed(run_name))
-  @runs.get_or_insert(run_name, Run()).join(model)
+  @last_serial += 1
+  side = @runs.get_or_insert(run_name, Run()).join(model, @last_serial)
+  Pass { run_name, side, serial: @last_serial }
 }
 
-pub fn State.attempt(edit self, edit tx: Tx, run_name: Str, side: Side, move: Move) -> Outcome {
+// Returns none if the pass has lapsed.
+pub fn State.attempt(edit self, edit tx: Tx, pass: Pass, move: Move) -> Outcome? {
+  claim (result is not none) == (old self).honors(pass)
+  claim if result is none { identical(self, old self) }
+
   // The move is tried once, as it was made, and on no other run.
-  claim before Run.attempt(_, mover, tried, _) { mover == side and tried == move }
-  claim Run.attempt.calls.size == 1 and last Run.attempt returned outcome and outcome == result
-  claim every name: Text { name == run_name or @runs.get(name) == (old @runs).get(name) }
+  claim before Run.attempt(_, mover, tried, _) { mover == pass.side and tried == move }
+  claim if result is not none {
+    Run.attempt.calls.size == 1 and last Run.attempt returned outcome and result == outcome
+  }
 
-  tx.wake_all(run_changed(run_name))
-  @runs.at_to_edit(run_name).attempt(side, move, Clock.monotonic())
+  claim every name: Text {
+    name == pass.run_name or @runs.get(name) == (old @runs).get(name)
+  }
+
+  if not @honors(pass) { return none }
+  tx.wake_all(run_changed(pass.run_name))
+  @runs.at_to_edit(pass.run_name).attempt(pass.side, move, Clock.monotonic())
 }
 
-pub fn State.is_due(self, run_name: Str, side: Side) -> Bool {
-  @runs.at(run_name).is_due(side, Clock.monotonic())
+pub fn State.is_due(self, pass: Pass) -> Bool {
+  not @honors(pass) or @runs.at(pass.run_name).is_due(pass.side, Clock.monotonic())
 }
 
-pub fn State.would_keep_more(self, run_name: Str, side: Side, step: Int) -> Bool {
-  history = @runs.at(run_name).seats[side].history
+pub fn State.would_keep_more(self, pass: Pass, step: Int) -> Bool {
+  history = @runs.at(pass.run_name).seats[pass.side].history
   step == history.steps and history.is_growing()
 }
 
-pub fn State.leave(edit self, run_name: Str, side: Side) {
+pub fn State.leave(edit self, pass: Pass) {
   claim keeps_water(old self, self)
+  claim not @honors(pass)
+  claim if not (old self).honors(pass) { identical(self, old self) }
 
-  edit run = @runs.get_to_edit(run_name) else return  // A cleanup may run twice.
-  run.leave(side, Clock.monotonic())
+  if not @honors(pass) { return }  // It was taken over, or its cleanup is running twice.
+  edit run = @runs.at_to_edit(pass.run_name)
+  run.leave(pass.side, Clock.monotonic())
 
   // A run that never had two models has no water to keep.
-  if run.flows.is_empty() { @runs.remove(run_name) }
+  if run.flows.is_empty() { @runs.remove(pass.run_name) }
 }
 
-pub fn State.resume(edit self, run_name: Str, model_name: Str) -> Progress {
+pub fn State.resume(
+  edit self,
+  edit tx: Tx,
+  run_name: Str,
+  model_name: Str,
+  is_forced: Bool,
+) -> (Pass, Progress) {
   claim keeps_water(old self, self)
 
+  // **One at a time.** The pass is a new one, and no other is honored for that model.
+  claim if succeeds {
+    @honors(result.0) and old @last_serial < result.0.serial <= @last_serial and every pass: Pass {
+      if pass.run_name == run_name and pass.side == result.1.side {
+        @honors(pass) == (pass == result.0)
+      } else {
+        @honors(pass) == (old self).honors(pass)
+      }
+    }
+  }
+
+  @last_serial += 1
   edit run = @runs.get_to_edit(run_name) else fail no_such_run(run_name)
-  run.resume(model_name)
+  progress = run.resume(model_name, @last_serial, is_forced)
+  tx.wake_all(run_changed(run_name))
+  tx.wake_all(model_resumed(run_name))
+  (Pass { run_name, side: progress.side, serial: @last_serial }, progress)
 }
 
 // Forgets a run that both models have left, and returns its last status.

@@ -8,8 +8,8 @@ import server/listener
 import ./model { Model }
 import ./protocol { Request, max_line_size }
 import ./refusal { Refusal }
-import ./run { Move, Side }
-import ./state { Shared, run_changed }
+import ./run { Move }
+import ./state { Pass, Shared, model_resumed, run_changed }
 
 pub const options: listener.Options = listener.Options {
   shutdown_timeout: 4s,
@@ -23,22 +23,25 @@ pub const options: listener.Options = listener.Options {
 const max_read_ahead = max_line_size
 
 // The model that a connection speaks for. It leaves its run however the connection ends.
-unique type Member { run_name: Text, side: Side } cleanup leave(run_name, side)
+unique type Member { pass: Pass } cleanup leave(pass)
 
-fn leave(run_name: Str, side: Side) {
-  shared_state.change(Shared, (state, _) => state.leave(run_name, side))
+fn leave(pass: Pass) { shared_state.change(Shared, (state, _) => state.leave(pass)) }
+
+// Another connection has taken the model over. Each of this one's waits ends when that happens.
+fn is_replaced(member: Member) -> Bool {
+  not shared_state.read(Shared, state => state.honors(member.pass))
 }
 
 pub fn handle_connection(edit connection: listener.Connection) {
   var member: Member? = none
   loop {
     connection.mark_idle()  // A shutdown doesn't wait for a connection that is between requests.
-    line = connection.read_line(max_line_size)
+    line = read_request(edit connection, member)
     reply = {
       // Anything else closes the connection, since the client may be speaking some other protocol.
       request = protocol.parse_request(line) else {
         refusal = Refusal(:bad_request, "no such command")
-        return send(edit connection, protocol.refusal_line(refusal))
+        return send(edit connection, member, protocol.refusal_line(refusal))
       }
 
       answer(edit connection, edit member, request)
@@ -52,25 +55,38 @@ pub fn handle_connection(edit connection: listener.Connection) {
       connection.write_timeout = forever
     }
 
-    send(edit connection, reply)
+    send(edit connection, member, reply)
   }
 }
 
+fn read_request(edit connection: listener.Connection, member: Member?) -> List<u8> {
+  speaker = member else return connection.read_line(max_line_size)
+  line = connection.read_line_or(
+    max_line_size,
+    model_resumed(speaker.pass.run_name),
+    () => is_replaced(speaker),
+  )
+
+  // A line that had already arrived is returned even after a takeover.
+  if is_replaced(speaker) { fail listener.EndReason.closed }
+  line else panic("only a takeover ends the read, and that's final")
+}
+
 // A model may send its next report before it reads this reply, so the relay reads while it sends.
-// This fails with `:aborted` if the connection stays jammed.
-fn send(edit connection: listener.Connection, reply: Str) {
+// This fails with `:aborted` if the connection stays jammed, or is replaced while it waits.
+fn send(edit connection: listener.Connection, member: Member?, reply: Str) {
   socket = connection.socket
   tasks.cancel_when(
     () => connection.send_while_reading(reply, max_read_ahead),
-    () => wait_until_jammed(socket),
+    () => wait_until_jammed_or_replaced(socket, member),
   )
 }
 
 // Requests are left in the socket only if there's no room to read ahead. If they stay there, the
 // model is waiting for the relay to read, just as the relay is waiting for the model.
-fn wait_until_jammed(socket: net.ConnId) {
+fn wait_until_jammed_or_replaced(socket: net.ConnId, member: Member?) {
   var had_unread = false
-  while tasks.sleep(1m) is :woke {
+  while stays_for(1m, member) {
     has_unread = Net.peek(socket) is :has_input
     if had_unread and has_unread {
       return Log.line("closing a connection that sends requests, but doesn't read the replies")
@@ -80,6 +96,13 @@ fn wait_until_jammed(socket: net.ConnId) {
   }
 }
 
+// Waits for that long, and returns false if it's canceled or the connection is replaced first.
+fn stays_for(time: Duration, member: Member?) -> Bool {
+  speaker = member else return tasks.sleep(time) is :woke
+  not model_resumed(speaker.pass.run_name).wait_until(time, () => is_replaced(speaker))
+    and not tasks.is_canceled()
+}
+
 fn answer(edit connection: listener.Connection, edit member: Member?, request: Request) -> Text {
   match request {
     :join(run_name, model) => {
@@ -87,10 +110,13 @@ fn answer(edit connection: listener.Connection, edit member: Member?, request: R
       member = join(run_name, model)
       "joined\n"
     }
-    :resume(run_name, model_name) => {
+    :resume(run_name, model_name, is_forced) => {
       check_no_model(member)
-      progress = shared_state.change(Shared, (state, _) => state.resume(run_name, model_name))
-      member = Member { run_name, side: progress.side }
+      (pass, progress) = shared_state.change(
+        Shared,
+        (state, tx) => state.resume(edit tx, run_name, model_name, is_forced),
+      )
+      member = Member { pass }
       "resumed report={progress.next_report} take={progress.next_input}\n"
     }
     :move(move) => {
@@ -112,8 +138,7 @@ fn check_no_model(member: Member?) {
 
 fn join(run_name: Str, model: Model) -> Member {
   check_memory()
-  side = shared_state.change(Shared, (state, tx) => state.join(edit tx, run_name, model))
-  Member { run_name, side }
+  Member { pass: shared_state.change(Shared, (state, tx) => state.join(edit tx, run_name, model)) }
 }
 
 // Returns the reply, after holding the model back for as long as it has to.
@@ -121,10 +146,8 @@ fn make_move(edit connection: listener.Connection, member: Member, move: Move) -
   if move is :report(_, _) { check_memory() }
   if move is :take_input(step) { check_memory_to_keep(member, step) }
   loop {
-    outcome = shared_state.change(
-      Shared,
-      (state, tx) => state.attempt(edit tx, member.run_name, member.side, move),
-    )
+    outcome = shared_state.change(Shared, (state, tx) => state.attempt(edit tx, member.pass, move))
+      else fail listener.EndReason.closed
     match outcome {
       :reported(step) => return "reported {step}\n"
       :input(input) => return protocol.input_line(input)
@@ -139,9 +162,9 @@ fn hold_back(edit connection: listener.Connection, member: Member) {
   loop {
     // Nothing wakes this wait for a shutdown or for a partner's absence, so it looks every second.
     waited = connection.wait_for(
-      run_changed(member.run_name),
+      run_changed(member.pass.run_name),
       1s,
-      () => shared_state.read(Shared, state => state.is_due(member.run_name, member.side)),
+      () => shared_state.read(Shared, state => state.is_due(member.pass)),
     )
 
     match waited {
@@ -178,10 +201,7 @@ fn check_memory_to_keep(member: Member, step: Int) {
   limit = runtime.read(:memory_limit) else return
   if runtime.read(:memory_long_lived) is some(used)
       and used > limit / 100 * 73
-      and shared_state.read(
-        Shared,
-        state => state.would_keep_more(member.run_name, member.side, step),
-      ) {
+      and shared_state.read(Shared, state => state.would_keep_more(member.pass, step)) {
     fail short_of_memory()
   }
 }

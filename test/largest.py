@@ -207,6 +207,27 @@ def taking_over_from_a_busy_model():
             assert fields.state("busy", "river") == "running"
 
 
+def taking_over_from_a_model_that_only_asks():
+    # A `status` or a `drop` needs no model, but the old connection's are dropped all the same.
+    def ask_ahead(client):
+        lines = []
+        with suppress(ConnectionError):
+            while line := client.read():
+                lines.append(line)
+        return lines
+
+    river, fields = join("asks", "river", 1, ["0-1"]), join("asks", "fields", 1, ["0-1"])
+    with ThreadPoolExecutor(1) as pool:
+        for step in range(30):
+            old, river = river, Client()
+            replies = pool.submit(ask_ahead, old)
+            old.send("status asks\n" * 2000 + "status asks")
+            river.send(f"resume asks river force\nreport {step} 1")
+            assert not any(f"sent={step + 1}" in line for line in replies.result(10))
+            assert river.read()[0] == "resumed" and river.read() == ["reported", str(step)]
+    assert fields.take(0) == [1]
+
+
 def many_runs_at_once():
     runs, duration = 50, 2100
 
@@ -323,6 +344,7 @@ run_checks([
     leaving_with_reports_on_the_way,
     taking_over_from_a_dead_model,
     taking_over_from_a_busy_model,
+    taking_over_from_a_model_that_only_asks,
 ])
 run_checks([more_sent_ahead_than_memory_holds], STET_MEMORY="128M")
 run_checks([more_large_inputs_than_memory_holds], STET_MEMORY="128M")
