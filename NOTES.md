@@ -1,11 +1,7 @@
 # Notes
 
 ## Open questions about the spec
-- **May a model go on long after its partner has finished and left?** Now it can get 1,000 steps ahead, and its reports are then refused as `absent`. The alternative is to accept them, and hold their water.
-- **Can more than two models share a run?** The spec speaks of "the other" and "its partner", so a run has two. A river with fields on both banks needs two runs, and the relay can't see a circular wait that passes through several runs.
-- **What of a cell whose stretch the partner covers only in part, or not at all?** All of its water goes to the cells that do overlap it, even if that's 1 mm of a kilometer. If none does, its water stays held, and is shown as stranded.
-- **Must a run outlive the relay's process?** The spec doesn't mention saving, so runs are kept in memory, and a restart of the relay ends them, with no record of the water that they held.
-- **Who may connect?** The spec doesn't mention signing in, so anyone who can reach the port may use any run, and may resume or finish a model that's disconnected.
+- **What should give way when kept inputs don't fit in memory?** The relay keeps them all, and refuses a `take` that needs more room until a run is dropped or forgotten. The alternative is to keep fewer, so that models can go on, at the cost of rule 7.
 
 ## Rules that must always hold
 1. Every whole liter that I send is either delivered or still held, whatever the rounding. None is delivered twice.
@@ -18,9 +14,14 @@
 8. Only one connection at a time acts for my model. Once I've taken it over, nothing that the old connection sent or does changes the run.
 
 ## Other rules
+- A run has two models. A river with fields on both banks needs two runs, and the relay can't see a circular wait that passes through several runs.
+- A cell that the partner covers only in part gives all of its water to the cells that overlap it, even if that's 1 mm of a kilometer. If none does, its water stays held, and is shown as stranded.
+- Runs are kept in memory, and end with the relay, with no record of the water that they held.
+- There's no sign-in, not even for `force`. Anyone who can reach the port may use any run, and take over any model.
 - Water flows both ways, each with its own balance. A volume is never negative, so water that returns is reported by the model that it leaves.
 - A model's `report`, `take` and `finish` wait until its partner has joined, with no time limit.
 - A report waits while its model is 1,000 steps ahead of what its partner has taken, counting in the longer of their steps. With over 5,000 cells, that's 5,000,000 divided by the number of cells. If both wait in this way, it's a circular wait.
+- A model can get only that usual distance ahead of a partner that has finished and left. Its reports are then refused as `absent`.
 - Fractions of liters that are left when a run ends stay held. Handing them out at `finish` would make an input depend on which model was faster.
 - `status` shows the last circular wait until either model gets a `report`, `take` or `finish` through.
 - A model's state is `running`, `waiting_for_partner`, `waiting_for_input`, `waiting_for_room`, `finished` or `disconnected`.

@@ -6,7 +6,7 @@ A TCP relay that passes water between a river simulation and a lowland simulatio
     tmp/main --listen 127.0.0.1:9000
     python3 examples/breach.py 127.0.0.1 9000    # two toy models, in another terminal
 
-There's no sign-in, so listen only on a network that you trust. Runs are kept in memory.
+There's no sign-in, and anyone who can connect can take over any model, so listen only on a network that you trust. Runs are kept in memory.
 
 ## An example
 The river has steps of 60 s and two cells. The fields have steps of 150 s and three.
