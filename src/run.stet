@@ -376,6 +376,7 @@ pub fn Run.attempt(edit self, side: Side, move: Move, now: MonotonicTime) -> Out
       and @circle == if result is :refused(_) | :held(_) { old @circle } else { none }
   }
 
+  // The steps from here on tie the history to the flows, and say which paths lack nothing.
   prove @seats[side].history.steps == taken and @seats[side].history.oldest() == oldest
   @seats[side].need = none
   if @seats[side].circle.take() is some(circle) { return :refused(Refusal(:circular_wait, circle)) }
@@ -398,6 +399,7 @@ pub fn Run.attempt(edit self, side: Side, move: Move, now: MonotonicTime) -> Out
     return :refused(refusal)
   }
 
+  // Only a new input adds a step, and no move changes what was owed for an earlier one.
   prove steps_taken(@flows, 1 - side) == steps_taken(old @flows, 1 - side)
   prove steps_taken(@flows, side) == taken + if outcome is :input(_) { 1 } else { 0 }
   prove if outcome is :input(input) { input.step == taken and @flows[1 - side].owes(input) }
