@@ -42,7 +42,7 @@ A request is one line of words, and replies come in order. Volumes are whole lit
 | `take STEP` | `input STEP FROM TO LITERS ...` | The water that enters each cell during the step. The reply waits until the partner has reported all of it. |
 | `finish STEPS` | `finished` | Says that this model has reported STEPS steps, and will report no more. It can still take. Its partner's last input stops at that time, so its TO may be early. |
 | `status RUN` | lines, then `end` | Each model's progress and each direction's balance. Any connection may ask. |
-| `resume RUN MODEL` | `resumed report=N take=M` | Takes up a model that was disconnected, and gives its next steps. You can take any inputs that you never read again. |
+| `resume RUN MODEL` | `resumed report=N take=M` | Takes up a model that was disconnected, and gives its next steps. If there are inputs that you never read, take them again. |
 | `resume RUN MODEL force` | as for `resume` | Takes up a model even if it still looks connected, as it can for minutes after a crash. |
 | `drop RUN` | as for `status` | Forgets a run that both models have left, so that its name can be used again. |
 
@@ -92,7 +92,7 @@ These hold for all steps, cells and volumes, and any order of requests, in the c
 
 **Taking over**
 - `resume` succeeds just when the model is in the run, and is disconnected or `force` is given. It gives the model's next steps, ends its wait, and leaves its partner as it was.
-- Each `join` and `resume` gives its connection a new pass. After a `resume`, that pass alone is honored for the model, and one that has lapsed is never honored again, even in a later run of the same name.
+- Each `join` and `resume` gives its connection a new pass, which is its right to act for the model. After a `resume`, that pass alone is honored for the model, and one that has lapsed is never honored again, even in a later run of the same name.
 - A `report`, `take`, `finish` or disconnection that comes with a lapsed pass changes nothing.
 
 **Where the proofs stop.** Beyond one run, it's proved that a request to report, take or finish changes no other run, that joining, leaving and resuming move no water, and that `drop` is refused while a model is connected. On the wire, it's proved that the volumes of a `report` are read in order, and that those of an `input` are written in order. The proofs don't cover the loop that serves a connection (src/talk.stet), which holds the pass, waits, and sends the reply. Nor do they say anything of a request that a failed check stops.
