@@ -1,7 +1,7 @@
 # Notes
 
 ## Open questions about the spec
-- **What should give way when kept inputs don't fit in memory?** The relay keeps them all, and refuses a `take` that needs more room until a run is dropped or forgotten. The alternative is to keep fewer, so that models can go on, at the cost of rule 7.
+None.
 
 ## Rules that must always hold
 1. Every whole liter that I send is either delivered or still held, whatever the rounding. None is delivered twice.
@@ -12,6 +12,10 @@
 6. The same reports give the same inputs, whichever model runs faster.
 7. After a lost connection I can get back every kept input, unchanged, and no liter is counted twice.
 8. Only one connection at a time acts for my model. Once I've taken it over, nothing that the old connection sent or does changes the run.
+9. A level that I'm given lies between the lowest and the highest of the wet cells that overlap mine, so still water stays still.
+10. A level is never from later than the start of my step. It's the same whichever model runs faster, and whenever I ask again, even after a lost connection.
+11. Levels move no water, and their memory doesn't keep growing as a run goes on, even if nobody looks.
+12. Two models that gauge, look, report and take at each step, in that order, never wait in a circle.
 
 ## Other rules
 - A run has two models. A river with fields on both banks needs two runs, and the relay can't see a circular wait that passes through several runs.
@@ -19,17 +23,19 @@
 - Runs are kept in memory, and end with the relay, with no record of the water that they held.
 - There's no sign-in, not even for `force`. Anyone who can reach the port may use any run, and take over any model.
 - Water flows both ways, each with its own balance. A volume is never negative, so water that returns is reported by the model that it leaves.
-- A model's `report`, `take` and `finish` wait until its partner has joined, with no time limit.
+- A model's `gauge`, `look`, `report`, `take` and `finish` wait until its partner has joined, with no time limit. Their step and their count of cells are checked after that.
 - A report waits while its model is 1,000 steps ahead of what its partner has taken, counting in the longer of their steps. With over 5,000 cells, that's 5,000,000 divided by the number of cells. If both wait in this way, it's a circular wait.
 - A model can get only that usual distance ahead of a partner that has finished and left. Its reports are then refused as `absent`.
 - Fractions of liters that are left when a run ends stay held. Handing them out at `finish` would make an input depend on which model was faster.
-- `status` shows the last circular wait until either model gets a `report`, `take` or `finish` through.
-- A model's state is `running`, `waiting_for_partner`, `waiting_for_input`, `waiting_for_room`, `finished` or `disconnected`.
+- `status` shows the last circular wait until either model gets a `gauge`, `look`, `report`, `take` or `finish` through. A look that's refused as `no_levels` hasn't gone through.
+- A model's state is `running`, `waiting_for_partner`, `waiting_for_input`, `waiting_for_room`, `waiting_for_levels`, `finished` or `disconnected`.
 - A model that closes its sending side while it's held back counts as disconnected, and the request that was held is dropped, with any that follow it. The relay sees that within seconds, unless over 4 MiB of requests are in the way, or a quarter of its memory is in use. Until it does, only `resume` with `force` takes the model up, and its partner can be told of a circular wait with it.
 - A connection that's taken over is told nothing. If it was partway through being sent a reply, it's reset.
 - A run is forgotten an hour after both models have left, and its balances go to the log. If its first model leaves before a partner joins, it's forgotten at once.
 - A connection with a model may be silent for any time between requests, and take any time to read a reply. Any other is closed after a minute.
 - While a reply is unread, the relay takes in up to 4 MiB of later requests. A model that sends more, or closes its sending side, and still doesn't read is disconnected after a minute or two.
-- A `join` or a `report` is refused as `limit` once runs fill 70% of the relay's memory. Past 73%, so is a `take` of a new step that would add to the inputs that its model already has kept. Nothing kept is given up to make room. Kept inputs take up to about 40 MB for each model.
+- A `join`, a `report` or a `gauge`, even a repeated one, is refused as `limit` once runs fill 70% of the relay's memory. Past 73%, so is a `take` of a new step that would add to the inputs that its model already has kept. Nothing kept is given up to make room. Kept inputs take up to about 40 MB for each model.
+- A level is read as times and places are, by its value. So `1`, `+1.0`, `1.0000` and `1e0` are the same level.
+- A gauge stands even if its model finishes without reporting that step.
 - A name is 1 to 64 of `A-Z a-z 0-9 - _ .`, and case matters.
 - The limits are 10,000 runs, 100,000 cells for a model, 4 MiB for a line, a step of 0.001 to 1,000,000 s, places from 0 to 1,000,000,000 m, 10^18 liters in each direction, and 10^15 s for a run. A line that's too long closes its connection.
