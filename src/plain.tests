@@ -2,7 +2,8 @@
 // time one millisecond at a time, and compares cells one millimeter at a time.
 import ./dike { Boundary, Stretch }
 import ./model { Model }
-import ./units { Liters, Position }
+import ./surface { Level }
+import ./units { Height, Liters, Position }
 
 // ## Sharing water
 
@@ -59,6 +60,24 @@ pub fn plain_totals(
   }
 
   totals
+}
+
+// ## Sharing levels
+
+// What each of the receiver's cells should see of the sender's levels.
+pub fn plain_levels(sender: Model, receiver: Model, levels: [Level]) -> List<Level?> {
+  receiver.boundary.cells.map(
+    target => plain_mean(cells_beside(target, sender).map(i => levels[i]))
+  )
+}
+
+fn plain_mean(levels: [Level]) -> Level? {
+  if levels.is_empty() { return none }
+  heights = levels.filter_map(level => if level is :wet(height) { Int(height) } else { none })
+  if heights.is_empty() { return :dry }
+  below = heights.sum().floor_div(heights.size)
+  is_nearer_below = 2 * (heights.sum() - below * heights.size) < heights.size
+  :wet(Height(if is_nearer_below { below } else { below + 1 }))
 }
 
 // ## A run, as its models hear it

@@ -173,7 +173,7 @@ fn Shares.pour(edit self, liters: Liters, source: Stretch, targets: Boundary) {
 }
 
 // Finds the range of targets that overlap the source.
-fn overlapping(source: Stretch, targets: Boundary) -> (Int, Int) {
+pub fn overlapping(source: Stretch, targets: Boundary) -> (Int, Int) {
   claim 0 <= result.0 <= result.1 <= targets.cells.size
   claim every cell, target in targets.cells {
     (overlap(source, target) > 0) == (result.0 <= cell < result.1)
@@ -184,4 +184,6 @@ fn overlapping(source: Stretch, targets: Boundary) -> (Int, Int) {
   (first, end)
 }
 
-fn shared_length(a: Stretch, b: Stretch) -> Int { max(min(a.to, b.to) - max(a.from, b.from), 0) }
+pub fn shared_length(a: Stretch, b: Stretch) -> Int {
+  max(min(a.to, b.to) - max(a.from, b.from), 0)
+}

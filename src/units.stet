@@ -1,5 +1,6 @@
 // The relay counts in whole liters, milliseconds and millimeters, so its arithmetic is exact.
-// On the wire, times are in seconds and positions in meters, with up to three decimals.
+// On the wire, times are in seconds, and positions and heights in meters, with up to three
+// decimals.
 
 pub const max_liters = 1_000_000_000_000_000_000
 
@@ -15,6 +16,11 @@ pub type StepLength = Int where 1 <= it <= 1_000_000_000
 
 // A place along the dike, in millimeters.
 pub type Position = Int where 0 <= it <= 1_000_000_000_000
+
+pub const max_height = 10_000_000
+
+// The height of the water's surface, in millimeters. Many are kept, so each takes just four bytes.
+pub type Height = i32 where -max_height <= it <= max_height
 
 type Thousandths = Decimal(3)
 
