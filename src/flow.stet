@@ -214,14 +214,19 @@ fn Flow.check_next_report(self, step: Int) {
   }
 }
 
-pub fn Flow.check_report(self, step: Int, liters: [Liters]) {
-  claim succeeds == @is_valid_report(step, liters)
-
+// The sender can report or gauge only its next step, and none once it has finished.
+pub fn Flow.check_open_step(self, step: Int) {
   if @is_finished {
     fail Refusal(:ended, "{@sender.name} has finished reporting")
   }
 
   @check_next_report(step)
+}
+
+pub fn Flow.check_report(self, step: Int, liters: [Liters]) {
+  claim succeeds == @is_valid_report(step, liters)
+
+  @check_open_step(step)
   if liters.size != @sender.boundary.cells.size {
     volumes = @sender.boundary.cells.size.with_noun("volume", "volumes")
     fail Refusal(:bad_request, "a report needs {volumes}, one for each cell")

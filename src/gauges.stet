@@ -29,6 +29,11 @@ pub fn Gauges.new(take sender: Model, take receiver: Model) -> Gauges {
 
 // ## Giving
 
+pub spec fn Gauges.accepts(self, time: Int, levels: [Level]) -> Bool {
+  levels.size == @sender.boundary.cells.size
+    and not (@latest is some(latest) and latest.time == time and latest.levels.value != levels)
+}
+
 // Adds the level in each of the sender's cells at `time`, unless it's a repeat of the latest.
 pub fn Gauges.add(edit self, time: Time, levels: [Level]) {
   require (@latest?.time else 0) <= time

@@ -779,6 +779,59 @@ test "of a busy connection and two that take over at once, one is left, and its 
   })
 }
 
+// ## Giving levels
+
+// As on the Rhine, but the fields have a fourth cell, with no river beside it.
+fn with_polder(scenario: fn()) {
+  with_relay(() => {
+    expect ask("river", "join r river 60 0-100 100-200") == "joined"
+    expect ask("fields", "join r fields 150 0-50 50-150 150-200 200-250") == "joined"
+    scenario()
+  })
+}
+
+test "a model gauges its next step, and may repeat that but not change it" with scenarios {
+  with_polder(() => {
+    expect ask("river", "gauge 1 1 1") == "error out_of_step the next step to report is 0"
+    expect ask("river", "gauge 0") == "error bad_request write: gauge STEP LEVEL ..."
+    for levels in ["1", "1 1 1"] {
+      expect ask("river", "gauge 0 {levels}")
+        == "error bad_request a gauge needs 2 levels, one for each cell"
+    }
+
+    for level in ["1.0001", "10000.001", "-10000.001", "4294967.296", "none", "Dry", "nan"] {
+      expect ask("river", "gauge 0 1 {level}").starts_with("error bad_request a level is")
+    }
+
+    expect ask("river", "gauge 0 1 -10000\ngauge 0 1.0 -10000") == "gauged 0\ngauged 0"
+    expect ask("river", "gauge 0 1 2")
+      == "error exists this step has already been gauged, with other levels"
+    expect ask("river", "report 0 0 0\ngauge 0 1 -10000")
+      == "reported 0\nerror out_of_step the next step to report is 1"
+    expect ask("river", "finish 1\ngauge 1 1 1")
+      == "finished\nerror ended river has finished reporting"
+  })
+}
+
+test "a gauge waits for the partner to join, but not for room" with scenarios {
+  with_relay(() => {
+    expect ask("a", "join r a 1 0-1\ngauge 0 1") == "joined"
+    expect run_status() == "model a reported=0 taken=0 state=waiting_for_partner\nend"
+    expect ask("b", "join r b 1 0-1") == "joined" and receive("a") == "gauged 0"
+    report_ones("a", 1000)
+    expect ask("a", "gauge 1000 1\nreport 1000 1") == "gauged 1000"
+  })
+}
+
+test "a relay that's short of memory takes no more levels" with scenarios {
+  with_polder(() => {
+    runtime.simulate_memory_shortage(true)
+    expect ask("river", "gauge 0 1 1") == "error limit the relay is short of memory"
+    runtime.simulate_memory_shortage(false)
+    expect ask("river", "gauge 0 2 2") == "gauged 0"
+  })
+}
+
 // ## Connections
 
 test "a silent connection is closed after a minute, unless it has a model" with scenarios {

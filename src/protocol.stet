@@ -4,7 +4,8 @@ import ./flow { Input }
 import ./model { Model }
 import ./refusal { Refusal }
 import ./run { Move }
-import ./units { Liters, Position, StepLength, max_liters, parse_thousandths, seconds }
+import ./surface { Level }
+import ./units { Height, Liters, Position, StepLength, max_liters, parse_thousandths, seconds }
 
 const max_cells = 100_000
 const max_name_size = 64
@@ -37,6 +38,7 @@ pub fn parse_request(line: [u8]) -> Request? {
       [run_name, model_name, "force"] => :resume(parse_name(run_name), parse_name(model_name), true)
       else => fail usage("resume RUN MODEL [force]")
     }
+    "gauge" => :move(parse_gauge(arguments))
     "report" => :move(parse_report(arguments))
     "take" => {
       [step] = arguments else fail usage("take STEP")
@@ -70,6 +72,11 @@ fn parse_join(arguments: [Str]) -> Request {
   :join(parse_name(run_name), model)
 }
 
+fn parse_gauge(arguments: [Str]) -> Move {
+  [step, _, ..] = arguments else fail usage("gauge STEP LEVEL ...")
+  :gauge(parse_step(step), arguments[1..].map(parse_level))
+}
+
 fn parse_report(arguments: [Str]) -> Move {
   // Each word is read as the volume of the cell in its place.
   claim if succeeds {
@@ -97,6 +104,12 @@ fn parse_name(word: Str) -> Text {
 fn parse_step(word: Str) -> Int {
   if word.to_int() is some(step) and step >= 0 { return step }
   fail Refusal(:bad_request, "steps are numbered from 0")
+}
+
+fn parse_level(word: Str) -> Level {
+  if word == "dry" { return :dry }
+  if parse_thousandths(word) is some(mm) and Height.of(mm) is some(height) { return :wet(height) }
+  fail Refusal(:bad_request, "a level is dry, or -10000 to 10000 meters, with up to three decimals")
 }
 
 fn parse_liters(word: Str) -> Liters {

@@ -1,8 +1,10 @@
-// One run: two models that exchange water, and what each is waiting for.
+// One run: two models that exchange water and levels, and what each is waiting for.
 import ./flow { Flow, Input }
+import ./gauges { Gauges }
 import ./history { History, kept_count }
 import ./model { Model }
 import ./refusal { Refusal }
+import ./surface { Level }
 import ./units { Liters, seconds }
 
 // A model whose partner has been disconnected for this long is told so, and not held back.
@@ -14,9 +16,19 @@ pub type Side = Int where 0 <= it <= 1
 pub fn other(side: Side) -> Side { 1 - side }
 
 // What a model can ask of its run.
-pub type Move = report(step: Int, liters: List<Liters>) | take_input(step: Int) | finish(steps: Int)
+pub type Move =
+  | gauge(step: Int, levels: List<Level>)
+  | report(step: Int, liters: List<Liters>)
+  | take_input(step: Int)
+  | finish(steps: Int)
 
-pub type Outcome = reported(step: Int) | input(Input) | finished | refused(Refusal) | held(Need)
+pub type Outcome =
+  | gauged(step: Int)
+  | reported(step: Int)
+  | input(Input)
+  | finished
+  | refused(Refusal)
+  | held(Need)
 
 // What a model is held back for. It needs `room` to report if it's too far ahead of its partner.
 pub type Need = partner | input | room
@@ -37,8 +49,9 @@ fn Seat.new(take model: Model, serial: Int) -> Seat {
 
 pub type Run {
   pub readonly seats: List<Seat> = [],
-  pub readonly flows: List<Flow> = [],  // by the side that sends
-  pub readonly circle: Text? = none,    // explains the last circular wait, until a move is made
+  pub readonly flows: List<Flow> = [],     // by the side that sends
+  pub readonly gauges: List<Gauges> = [],  // likewise
+  pub readonly circle: Text? = none,       // explains the last circular wait, until a move is made
 }
   claim @seats.size <= 2 and @flows.size == if @seats.size == 2 { 2 } else { 0 }
   claim @seats.size < 2 or @seats[0].model.name != @seats[1].model.name
@@ -128,6 +141,7 @@ pub fn Run.join(edit self, take model: Model, serial: Int) -> Side {
   if @seats.size == 2 { fail Refusal(:exists, "this run already has two models") }
   if @seats.first() is some(first) {
     @flows = [Flow(first.model, model), Flow(model, first.model)]
+    @gauges = [Gauges(first.model, model), Gauges(model, first.model)]
   }
 
   @seats.push(Seat(model, serial))
@@ -218,7 +232,7 @@ fn Run.is_partner_absent(self, side: Side, now: MonotonicTime) -> Bool {
   @seats.get(other(side))?.left_at is some(left_at) and now - left_at >= absence_grace
 }
 
-// ## Exchanging water
+// ## Exchanging water and levels
 
 // Makes the move if it can be made now. If it's held, try it again once `is_due`.
 pub fn Run.attempt(edit self, side: Side, move: Move, now: MonotonicTime) -> Outcome {
@@ -227,7 +241,7 @@ pub fn Run.attempt(edit self, side: Side, move: Move, now: MonotonicTime) -> Out
   spec untold = old @seats[side].circle
   spec taken = steps_taken(old @flows, side)
   spec oldest = max(taken - kept_count(old @seats[side].model.boundary.cells.size), 0)
-  spec lack = lack_for(old @seats[side], old @flows, side, move)
+  spec lack = lack_for(old @seats[side], old @flows, old @gauges, side, move)
   spec closes_circle = untold is none
     and lack is not none
     and old @seats.size == 2
@@ -235,6 +249,9 @@ pub fn Run.attempt(edit self, side: Side, move: Move, now: MonotonicTime) -> Out
 
   // The outcome answers the move that was made.
   claim match result {
+    :gauged(step) => move is :gauge(asked, _)
+      and step == asked == old @flows[side].reports.size
+      and not old @flows[side].is_finished
     :reported(step) => move is :report(asked, _)
       and step == asked == old @flows[side].reports.size
       and not old @flows[side].is_finished
@@ -347,8 +364,8 @@ pub fn Run.attempt(edit self, side: Side, move: Move, now: MonotonicTime) -> Out
   // No move is refused or held back if it's in order and lacks nothing.
   claim if untold is none
       and lack is none
-      and is_in_order(old @seats[side], old @flows, side, move) {
-    result is :reported(_) | :input(_) | :finished
+      and is_in_order(old @seats[side], old @flows, old @gauges, side, move) {
+    result is :gauged(_) | :reported(_) | :input(_) | :finished
   }
 
   // A model is held back only for something that it still lacks.
@@ -393,7 +410,7 @@ pub fn Run.attempt(edit self, side: Side, move: Move, now: MonotonicTime) -> Out
   }
 
   prove if move is :take_input(step) and step == taken { @seats[side].may_take(step) }
-  outcome = make_move(edit @flows, side, move) catch refusal {
+  outcome = make_move(edit @flows, edit @gauges, side, move) catch refusal {
     prove lack is none
     prove refusal.code is not :absent | :circular_wait
     return :refused(refusal)
@@ -411,7 +428,11 @@ pub fn Run.attempt(edit self, side: Side, move: Move, now: MonotonicTime) -> Out
 
   prove (outcome is :held(_)) == (lack is not none)
   :held(need) = outcome else {
-    if outcome is :input(input) { @seats[side].remember(input) }
+    if outcome is :input(input) {
+      @seats[side].remember(input)
+      @gauges[other(side)].forget_before(@seats[side].history.oldest())
+    }
+
     @circle = none
     return outcome
   }
@@ -467,9 +488,19 @@ fn Seat.remember(edit self, input: Input) {
   @next_take = input.step + 1
 }
 
-inline fn make_move(edit flows: List<Flow>, side: Side, move: Move) -> Outcome {
+inline fn make_move(
+  edit flows: List<Flow>,
+  edit gauges: List<Gauges>,
+  side: Side,
+  move: Move,
+) -> Outcome {
   if flows.is_empty() { return :held(:partner) }
   match move {
+    :gauge(step, levels) => {
+      flows[side].check_open_step(step)
+      gauges[side].add(flows[side].backlog.reported_until, levels)
+      :gauged(step)
+    }
     :report(step, liters) => {
       if flows[side].is_full() {
         flows[side].check_report(step, liters)  // A mistake is refused at once.
@@ -502,10 +533,13 @@ inline fn make_move(edit flows: List<Flow>, side: Side, move: Move) -> Outcome {
 // ## Waiting
 
 // Whether it's the model's turn for this move, and the move is within the limits.
-spec fn is_in_order(seat: Seat, flows: [Flow], side: Side, move: Move) -> Bool {
+spec fn is_in_order(seat: Seat, flows: [Flow], gauges: [Gauges], side: Side, move: Move) -> Bool {
   if flows.size < 2 { return false }
   inflow = flows[1 - side]
   match move {
+    :gauge(step, levels) => not flows[side].is_finished
+      and step == flows[side].reports.size
+      and gauges[side].accepts(flows[side].backlog.reported_until, levels)
     :report(step, liters) => flows[side].is_valid_report(step, liters)
     :take_input(step) => seat.may_take(step)
       and step * inflow.receiver.step_length == inflow.backlog.released_until
@@ -515,9 +549,9 @@ spec fn is_in_order(seat: Seat, flows: [Flow], side: Side, move: Move) -> Bool {
 }
 
 // What a move has to wait for, if anything.
-spec fn lack_for(seat: Seat, flows: [Flow], side: Side, move: Move) -> Need? {
+spec fn lack_for(seat: Seat, flows: [Flow], gauges: [Gauges], side: Side, move: Move) -> Need? {
   if flows.size < 2 { return :partner }
-  if not is_in_order(seat, flows, side, move) { return none }
+  if not is_in_order(seat, flows, gauges, side, move) { return none }
   if move is :report(_, _) and flows[side].is_too_far_ahead() { return :room }
   if move is :take_input(_) and flows[1 - side].lacks_reports() { return :input }
   none

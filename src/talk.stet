@@ -143,12 +143,13 @@ fn join(run_name: Str, model: Model) -> Member {
 
 // Returns the reply, after holding the model back for as long as it has to.
 fn make_move(edit connection: listener.Connection, member: Member, move: Move) -> Text {
-  if move is :report(_, _) { check_memory() }
+  if move is :gauge(_, _) | :report(_, _) { check_memory() }
   if move is :take_input(step) { check_memory_to_keep(member, step) }
   loop {
     outcome = shared_state.change(Shared, (state, tx) => state.attempt(edit tx, member.pass, move))
       else fail listener.EndReason.closed
     match outcome {
+      :gauged(step) => return "gauged {step}\n"
       :reported(step) => return "reported {step}\n"
       :input(input) => return protocol.input_line(input)
       :finished => return "finished\n"
