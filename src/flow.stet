@@ -7,7 +7,7 @@ import ./ledger {
   outflow_needs_a_report, owed,
 }
 import ./model { Model }
-import ./refusal { Refusal }
+import ./refusal { Refusal, beyond_time_limit }
 import ./shares {
   Shares, apportion, due, due_follows_the_dike, neighbors, overlapping_pairs, with_nowhere_to_go,
 }
@@ -127,9 +127,13 @@ pub fn Flow.is_full(self) -> Bool {
   // The limit can't cause a deadlock, since a receiver can always take from a full flow.
   claim if result { not @is_input_pending() and not @has_ended() }
 
+  not @is_finished and not @has_room_at(@backlog.reported_until)
+}
+
+// Whether a step that starts at `time` could be reported, if the receiver took no more.
+pub fn Flow.has_room_at(self, time: Int) -> Bool {
   steps = (max_lead_volumes / max(@sender.boundary.cells.size, 1)).clamp(1, max_lead_steps)
-  lead = @backlog.reported_until - @backlog.released_until
-  not @is_finished and lead >= steps * max(@sender.step_length, @receiver.step_length)
+  time - @backlog.released_until < steps * max(@sender.step_length, @receiver.step_length)
 }
 
 // The numbers are those of NOTES.md, so that a slip in the constants is caught.
@@ -243,9 +247,7 @@ pub fn Flow.check_report(self, step: Int, liters: [Liters]) {
     room -= volume
   }
 
-  if @backlog.reported_until > max_time - @sender.step_length {
-    fail Refusal(:limit, "a run can last {max_time / 1000} seconds at most")
-  }
+  if @backlog.reported_until > max_time - @sender.step_length { fail beyond_time_limit() }
 }
 
 // ## Delivering

@@ -1,6 +1,6 @@
 // The levels that one model has given, for as long as its partner can look at them.
 import ./model { Model }
-import ./refusal { Refusal }
+import ./refusal { Refusal, beyond_time_limit }
 import ./surface { Level, project }
 import ./units { Time, max_time }
 
@@ -84,14 +84,15 @@ fn Gauges.count_until(self, step: Int) -> Int {
 
 // ## Looking
 
-pub fn Gauges.check_look(self, step: Int) {
+// Returns the time at which the receiver's step starts, or fails if that can't be looked at.
+pub fn Gauges.check_look(self, step: Int) -> Time {
   if step < @oldest {
     fail Refusal(:limit, "the oldest step that's still kept is {@oldest}")
   }
 
-  if step > max_time / @receiver.step_length {
-    fail Refusal(:limit, "a run can last {max_time / 1000} seconds at most")
-  }
+  if step > max_time / @receiver.step_length { fail beyond_time_limit() }
+
+  step * @receiver.step_length
 }
 
 // Returns none if no gauge is from the start of the step or earlier.

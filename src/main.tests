@@ -806,6 +806,7 @@ test "a model gauges its next step, and may repeat that but not change it" with 
     expect ask("river", "gauge 0 1 -10000\ngauge 0 1.0 -10000") == "gauged 0\ngauged 0"
     expect ask("river", "gauge 0 1 2")
       == "error exists this step has already been gauged, with other levels"
+    expect ask("fields", "look 0") == "levels 0 0 1 -4999.5 -10000 none"
     expect ask("river", "report 0 0 0\ngauge 0 1 -10000")
       == "reported 0\nerror out_of_step the next step to report is 1"
     expect ask("river", "finish 1\ngauge 1 1 1")
@@ -823,12 +824,137 @@ test "a gauge waits for the partner to join, but not for room" with scenarios {
   })
 }
 
-test "a relay that's short of memory takes no more levels" with scenarios {
+test "a relay that's short of memory takes no more levels, but shows those that it has"
+    with scenarios {
   with_polder(() => {
     runtime.simulate_memory_shortage(true)
     expect ask("river", "gauge 0 1 1") == "error limit the relay is short of memory"
     runtime.simulate_memory_shortage(false)
     expect ask("river", "gauge 0 2 2") == "gauged 0"
+    runtime.simulate_memory_shortage(true)
+    expect ask("fields", "look 0") == "levels 0 0 2 2 2 none"
+  })
+}
+
+// ## Looking at levels
+
+fn report_zeros(from: Int, to: Int) {
+  replies = play("river", List.filled_by(to - from, i => "report {from + i} 0 0"))
+  expect replies == List.filled_by(to - from, i => "reported {from + i}")
+}
+
+test "each model sees its partner's levels on its own cells, and no water moves" with scenarios {
+  with_polder(() => {
+    expect ask("fields", "look 0") == ""
+    expect run_status().contains("model fields reported=0 taken=0 state=waiting_for_levels")
+    expect exchange_quickly("river", "gauge 0 3.2 2.9\n") == "gauged 0"
+    expect exchange_quickly("fields", "") == "levels 0 0 3.2 3.05 2.9 none"
+    expect ask("fields", "gauge 0 dry -0.5 -1.25 7") == "gauged 0"
+    expect ask("river", "look 0\nlook 2") == "levels 0 0 -0.5 -0.875\nlevels 2 0 -0.5 -0.875"
+    expect run_status() == """
+      model river reported=0 taken=0 state=running
+      model fields reported=0 taken=0 state=running
+      flow river fields sent=0 delivered=0 held=0 queued=0 rounding=0 stranded=0
+      flow fields river sent=0 delivered=0 held=0 queued=0 rounding=0 stranded=0
+      end
+      """
+  })
+}
+
+test "a look waits until no gauge could change its answer" with scenarios {
+  with_polder(() => {
+    expect ask("fields", "look 1") == ""
+    expect ask("river", "gauge 0 1 1\nreport 0 0 0\ngauge 1 2 2\nreport 1 0 0")
+      == "gauged 0\nreported 0\ngauged 1\nreported 1"
+    expect receive("fields") == ""
+    expect ask("river", "gauge 2 3 3") == "gauged 2"
+    expect receive("fields") == "levels 1 120 3 3 3 none"
+
+    expect ask("river", "report 2 0 0\ngauge 3 4 4") == "reported 2\ngauged 3"
+    report_zeros(3, 5)
+    expect ask("fields", "look 1\nlook 2") == "levels 1 120 3 3 3 none"
+    report_zeros(5, 6)
+    expect receive("fields") == "levels 2 180 4 4 4 none"
+    expect ask("river", "finish 6") == "finished"
+    expect ask("fields", "look 9") == "levels 9 180 4 4 4 none"
+  })
+}
+
+test "halves go to the higher level, and dry cells don't count" with scenarios {
+  (given, seen) = each(
+    ("0.001 0.002", "0.001 0.002 0.002"),
+    ("-0.002 -0.001", "-0.002 -0.001 -0.001"),
+    ("-0.001 0", "-0.001 0 0"),
+    ("dry 2", "dry 2 2"),
+  )
+  with_polder(() => {
+    expect ask("fields", "look 0") == "" and ask("river", "gauge 0 {given}") == "gauged 0"
+    expect receive("fields") == "levels 0 0 {seen} none"
+  })
+}
+
+test "a look waits for the partner to join, and is weighted by overlap" with scenarios {
+  with_relay(() => {
+    expect ask("fields", "join r fields 150 75-200\nlook 0") == "joined"
+    expect run_status().contains("state=waiting_for_partner")
+    expect ask("river", "join r river 60 0-100 100-200") == "joined"
+    expect run_status().contains("state=waiting_for_levels")
+    expect ask("river", "gauge 0 1 2") == "gauged 0" and receive("fields") == "levels 0 0 1.8"
+  })
+}
+
+test "a step from before the first gauge never has levels" with scenarios {
+  with_polder(() => {
+    refusal = "error no_levels river gave no levels at or before 0 s"
+    report_zeros(0, 1)
+    expect ask("fields", "look 0") == refusal
+    expect ask("river", "gauge 1 5 5") == "gauged 1"
+    report_zeros(1, 3)
+    expect ask("fields", "look 0\nlook 1") == "{refusal}\nlevels 1 60 5 5 5 none"
+  })
+}
+
+test "a look that starts beyond the limit on a run's time is refused at once" with scenarios {
+  with_relay(() => {
+    expect ask("a", "join r a 1 0-1") == "joined" and ask("b", "join r b 1 0-1") == "joined"
+    for step in ["1000000000000001", "9223372036854775807", "99999999999999999999"] {
+      expect ask("a", "look {step}")
+        == "error limit a run can last 1000000000000000 seconds at most"
+    }
+
+    expect ask("a", "look 1000000000000000") == ""
+    expect ask("b", "gauge 0 1\nfinish 0") == "gauged 0\nfinished"
+    expect receive("a") == "levels 1000000000000000 0 1"
+  })
+}
+
+test "a look can be part of a circular wait, with a take, a look or a report" with scenarios {
+  with_polder(() => {
+    fields_wait = "fields waits for levels at 0 s, but river hasn't gauged or reported step 0"
+    with_take = "error circular_wait {fields_wait}; "
+      + "river waits for input up to 60 s, but fields has reported up to 0 s. "
+      + "To go on, fields has to report 1 more step, or river has to gauge step 0."
+    expect ask("fields", "look 0") == ""
+    expect ask("river", "take 0") == with_take and receive("fields") == with_take
+
+    with_look = "error circular_wait {fields_wait}; "
+      + "river waits for levels at 0 s, but fields hasn't gauged or reported step 0. "
+      + "To go on, fields has to gauge step 0, or river has to gauge step 0."
+    expect ask("river", "look 0") == ""
+    expect ask("fields", "look 0") == with_look and receive("river") == with_look
+
+    with_report = "error circular_wait "
+      + "fields waits for levels at 750000 s, but river hasn't gauged or reported step 12500; "
+      + "river waits for room to report past 150000 s, but fields has taken up to 0 s. "
+      + "To go on, fields has to take more input before looking."
+    expect ask("fields", "look 5000") == ""
+    report_zeros(0, 2500)
+    expect ask("river", "report 2500 0 0") == with_report and receive("fields") == with_report
+
+    // This look needs no more reports, so a gauge would do as well.
+    expect ask("river", "report 2500 0 0") == ""
+    expect ask("fields", "look 1000")
+      .ends_with("fields has to take more input before looking, or river has to gauge step 2500.")
   })
 }
 
@@ -969,6 +1095,7 @@ test "a command with too few or too many words is refused with its form" with sc
   with_rhine(() => {
     for form in [
       "resume RUN MODEL [force]",
+      "look STEP",
       "take STEP",
       "finish STEPS",
       "status RUN",

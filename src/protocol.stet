@@ -1,11 +1,14 @@
 // Reads a line as a request, and writes the replies.
 import ./dike { Boundary, Stretch }
 import ./flow { Input }
+import ./gauges { Reading }
 import ./model { Model }
-import ./refusal { Refusal }
+import ./refusal { Refusal, beyond_time_limit }
 import ./run { Move }
 import ./surface { Level }
-import ./units { Height, Liters, Position, StepLength, max_liters, parse_thousandths, seconds }
+import ./units {
+  Height, Liters, Position, StepLength, max_liters, meters, parse_thousandths, seconds,
+}
 
 const max_cells = 100_000
 const max_name_size = 64
@@ -39,6 +42,14 @@ pub fn parse_request(line: [u8]) -> Request? {
       else => fail usage("resume RUN MODEL [force]")
     }
     "gauge" => :move(parse_gauge(arguments))
+    "look" => {
+      [step] = arguments else fail usage("look STEP")
+      if step.to_int() is none and step.bytes.all(byte => byte.is_digit()) {
+        fail beyond_time_limit()
+      }
+
+      :move(:look(parse_step(step)))
+    }
     "report" => :move(parse_report(arguments))
     "take" => {
       [step] = arguments else fail usage("take STEP")
@@ -176,6 +187,20 @@ pub fn input_line(input: Input) -> Text {
   }
 
   line + "\n"
+}
+
+pub fn levels_line(reading: Reading) -> Text {
+  var line = "levels {reading.step} {seconds(reading.time)}"
+  for level in reading.levels { line.add(" {level_word(level)}") }
+  line + "\n"
+}
+
+fn level_word(level: Level?) -> Text {
+  match level {
+    none => "none"
+    some(:dry) => "dry"
+    some(:wet(height)) => meters(height)
+  }
 }
 
 pub fn listing(lines: [Text]) -> Text { "{lines.join("\n")}\nend\n" }

@@ -1,4 +1,5 @@
 // Why a request wasn't carried out.
+import ./units { max_time }
 
 // The word that a program can act on. README.md explains each.
 pub type Code =
@@ -8,6 +9,7 @@ pub type Code =
   | out_of_step
   | circular_wait
   | ended
+  | no_levels
   | absent
   | in_use
   | limit
@@ -16,3 +18,7 @@ pub type Code =
 pub data Refusal { code: Code, reason: Text }
 
 pub fn Refusal.new(code: Code, take reason: Text) -> Refusal { Refusal { code, reason } }
+
+pub fn beyond_time_limit() -> Refusal {
+  Refusal(:limit, "a run can last {max_time / 1000} seconds at most")
+}

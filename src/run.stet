@@ -1,11 +1,11 @@
 // One run: two models that exchange water and levels, and what each is waiting for.
 import ./flow { Flow, Input }
-import ./gauges { Gauges }
+import ./gauges { Gauges, Reading }
 import ./history { History, kept_count }
 import ./model { Model }
 import ./refusal { Refusal }
 import ./surface { Level }
-import ./units { Liters, seconds }
+import ./units { Liters, Time, max_time, seconds }
 
 // A model whose partner has been disconnected for this long is told so, and not held back.
 const absence_grace = 60s
@@ -18,12 +18,14 @@ pub fn other(side: Side) -> Side { 1 - side }
 // What a model can ask of its run.
 pub type Move =
   | gauge(step: Int, levels: List<Level>)
+  | look(step: Int)
   | report(step: Int, liters: List<Liters>)
   | take_input(step: Int)
   | finish(steps: Int)
 
 pub type Outcome =
   | gauged(step: Int)
+  | levels(Reading)
   | reported(step: Int)
   | input(Input)
   | finished
@@ -31,7 +33,7 @@ pub type Outcome =
   | held(Need)
 
 // What a model is held back for. It needs `room` to report if it's too far ahead of its partner.
-pub type Need = partner | input | room
+pub type Need = partner | input | room | levels(moment: Time)
 
 pub data Seat {
   model: Model,
@@ -105,7 +107,8 @@ pub type Run {
   // A model that has a circular wait to be told of isn't held back.
   claim every seat in @seats { seat.circle is none or seat.need is none }
   // **No deadlock.** The two models are never both held back.
-  claim @seats.size < 2 or not (is_waiting(@seats, @flows, 0) and is_waiting(@seats, @flows, 1))
+  claim @seats.size < 2
+    or not (is_waiting(@seats, @flows, @gauges, 0) and is_waiting(@seats, @flows, @gauges, 1))
 
 pub fn Run.new() -> Run {
   claim result.seats.is_empty()
@@ -245,13 +248,14 @@ pub fn Run.attempt(edit self, side: Side, move: Move, now: MonotonicTime) -> Out
   spec closes_circle = untold is none
     and lack is not none
     and old @seats.size == 2
-    and is_waiting(old @seats, old @flows, 1 - side)
+    and is_waiting(old @seats, old @flows, old @gauges, 1 - side)
 
   // The outcome answers the move that was made.
   claim match result {
     :gauged(step) => move is :gauge(asked, _)
       and step == asked == old @flows[side].reports.size
       and not old @flows[side].is_finished
+    :levels(reading) => move is :look(step) and reading.step == step
     :reported(step) => move is :report(asked, _)
       and step == asked == old @flows[side].reports.size
       and not old @flows[side].is_finished
@@ -365,7 +369,8 @@ pub fn Run.attempt(edit self, side: Side, move: Move, now: MonotonicTime) -> Out
   claim if untold is none
       and lack is none
       and is_in_order(old @seats[side], old @flows, old @gauges, side, move) {
-    result is :gauged(_) | :reported(_) | :input(_) | :finished
+    result is :gauged(_) | :levels(_) | :reported(_) | :input(_) | :finished
+      or (move is :look(_) and result is :refused(Refusal { code: :no_levels, .. }))
   }
 
   // A model is held back only for something that it still lacks.
@@ -441,8 +446,11 @@ pub fn Run.attempt(edit self, side: Side, move: Move, now: MonotonicTime) -> Out
   prove lack == need
 
   // Both models are told of a circular wait, so what they see doesn't depend on who asked last.
-  if @seats.size == 2 and is_lacking(@seats, @flows, other(side)) {
-    circle = explain_circle(@flows, need)
+  if @seats.size == 2
+      and is_lacking(@seats, @flows, @gauges, other(side))
+      and @seats[other(side)].need is some(partner_need) {
+    circle =
+      explain_circle(@flows, [Wait { side, need }, Wait { side: other(side), need: partner_need }])
     @circle = circle
     @seats[other(side)].need = none
     @seats[other(side)].circle = circle
@@ -501,6 +509,17 @@ inline fn make_move(
       gauges[side].add(flows[side].backlog.reported_until, levels)
       :gauged(step)
     }
+    :look(step) => {
+      given = gauges[other(side)]
+      moment = given.check_look(step)
+      if is_level_pending(flows[other(side)], given, moment) { return :held(:levels(moment)) }
+      :levels(
+        given.read(step) else fail Refusal(
+          :no_levels,
+          "{given.sender.name} gave no levels at or before {seconds(moment)} s",
+        )
+      )
+    }
     :report(step, liters) => {
       if flows[side].is_full() {
         flows[side].check_report(step, liters)  // A mistake is refused at once.
@@ -540,6 +559,7 @@ spec fn is_in_order(seat: Seat, flows: [Flow], gauges: [Gauges], side: Side, mov
     :gauge(step, levels) => not flows[side].is_finished
       and step == flows[side].reports.size
       and gauges[side].accepts(flows[side].backlog.reported_until, levels)
+    :look(step) => seat.history.oldest() <= step and step * seat.model.step_length <= max_time
     :report(step, liters) => flows[side].is_valid_report(step, liters)
     :take_input(step) => seat.may_take(step)
       and step * inflow.receiver.step_length == inflow.backlog.released_until
@@ -554,17 +574,36 @@ spec fn lack_for(seat: Seat, flows: [Flow], gauges: [Gauges], side: Side, move: 
   if not is_in_order(seat, flows, gauges, side, move) { return none }
   if move is :report(_, _) and flows[side].is_too_far_ahead() { return :room }
   if move is :take_input(_) and flows[1 - side].lacks_reports() { return :input }
+  if move is :look(step)
+      and lacks_levels(flows[1 - side], gauges[1 - side], step * seat.model.step_length) {
+    return :levels(step * seat.model.step_length)
+  }
+
   none
 }
 
+// The sender hasn't finished, and has neither reported nor gauged its step that has this moment.
+spec fn lacks_levels(flow: Flow, gauges: Gauges, moment: Int) -> Bool {
+  next_start = flow.reports.size * flow.sender.step_length
+  not flow.is_finished
+    and moment >= next_start
+    and not (gauges.latest?.time == next_start and moment < next_start + flow.sender.step_length)
+}
+
+fn is_level_pending(flow: Flow, gauges: Gauges, moment: Time) -> Bool {
+  gauged_until = gauges.latest.map(latest => latest.time + flow.sender.step_length) else 0
+  not flow.is_finished and moment >= max(flow.backlog.reported_until, gauged_until)
+}
+
 // The model was held back, and what it was held back for still hasn't come.
-spec fn is_waiting(seats: [Seat], flows: [Flow], side: Side) -> Bool {
+spec fn is_waiting(seats: [Seat], flows: [Flow], gauges: [Gauges], side: Side) -> Bool {
   match seats.get(side)?.need {
     none => false
     some(_) if flows.size < 2 => true
     some(:partner) => false
     some(:input) => flows[1 - side].lacks_reports()
     some(:room) => flows[side].is_too_far_ahead()
+    some(:levels(moment)) => lacks_levels(flows[1 - side], gauges[1 - side], moment)
   }
 }
 
@@ -573,44 +612,67 @@ spec fn has_absent_partner(seats: [Seat], side: Side, now: MonotonicTime) -> Boo
 }
 
 pub fn Run.is_held(self, side: Side) -> Bool {
-  claim result == is_waiting(@seats, @flows, side)
+  claim result == is_waiting(@seats, @flows, @gauges, side)
 
-  is_lacking(@seats, @flows, side)
+  is_lacking(@seats, @flows, @gauges, side)
 }
 
 // Whether a move that was held would now have another outcome.
 pub fn Run.is_due(self, side: Side, now: MonotonicTime) -> Bool {
-  claim result == (not is_waiting(@seats, @flows, side) or has_absent_partner(@seats, side, now))
+  claim result
+    == (not is_waiting(@seats, @flows, @gauges, side) or has_absent_partner(@seats, side, now))
 
   not @is_held(side) or @is_partner_absent(side, now)
 }
 
 // A model that has been woken keeps its `need` until it tries again, so that alone says too little.
-fn is_lacking(seats: [Seat], flows: [Flow], side: Side) -> Bool {
+fn is_lacking(seats: [Seat], flows: [Flow], gauges: [Gauges], side: Side) -> Bool {
   need = seats[side].need else return false
   if flows.is_empty() { return true }
   match need {
     :partner => false
     :input => flows[other(side)].is_input_pending()
     :room => flows[side].is_full()
+    :levels(moment) => is_level_pending(flows[other(side)], gauges[other(side)], moment)
   }
 }
 
-// Both models have the same need, since a flow is never both full and pending. They're named in
-// alphabetical order, so that the words don't depend on who joined first.
-fn explain_circle(flows: [Flow], need: Need) -> Text {
-  proved require every flow in flows {
-    if need is :room { flow.is_too_far_ahead() } else { flow.lacks_reports() }
+// ## Explaining a circular wait
+
+data Wait { side: Side, need: Need }
+
+// The models are named in alphabetical order, so that the words don't depend on who joined first.
+fn explain_circle(flows: [Flow], waits: [Wait]) -> Text {
+  proved require flows.size == 2 and every wait in waits {
+    match wait.need {
+      :partner => false
+      :input => flows[1 - wait.side].lacks_reports()
+      :room => flows[wait.side].is_too_far_ahead()
+      :levels(moment) => moment >= flows[1 - wait.side].backlog.reported_until
+    }
   }
 
-  if need is :room {
-    waits = flows.map(explain_room_wait).sorted()
-    return "{waits.join("; ")}. To go on, one of them has to take input before reporting."
+  explained = waits.map(wait => explain_wait(flows, wait))
+  needs = explained.map(((need, _)) => need).sorted().join("; ")
+  if waits.all(wait => wait.need is :room) {
+    return "{needs}. To go on, one of them has to take input before reporting."
   }
 
-  waits = flows.map(explain_input_wait).sorted()
-  cures = flows.map(explain_missing_reports).sorted()
-  "{waits.join("; ")}. To go on, {cures.join(", or ")} before taking input."
+  var cures = explained.map(((_, cure)) => cure).sorted()
+  cures.dedup()
+  when = if waits.all(wait => wait.need is :input) { " before taking input" } else { "" }
+  "{needs}. To go on, {cures.join(", or ")}{when}."
+}
+
+// Returns what the model needs, and what would bring that.
+fn explain_wait(flows: [Flow], wait: Wait) -> (Text, Text) {
+  inflow = flows[other(wait.side)]
+  match wait.need {
+    :partner => panic("a circle has two models")
+    :input => (explain_input_wait(inflow), explain_missing_reports(inflow))
+    :room => (explain_room_wait(flows[wait.side]), explain_missing_takes(flows[wait.side]))
+    :levels(moment) => (explain_level_wait(inflow, moment), explain_missing_gauge(inflow, moment))
+  }
 }
 
 fn explain_room_wait(flow: Flow) -> Text {
@@ -627,4 +689,26 @@ fn explain_input_wait(flow: Flow) -> Text {
 fn explain_missing_reports(flow: Flow) -> Text {
   steps = (flow.needed_until() - flow.backlog.reported_until).ceil_div(flow.sender.step_length)
   "{flow.sender.name} has to report {steps.with_noun("more step", "more steps")}"
+}
+
+fn explain_level_wait(flow: Flow, moment: Time) -> Text {
+  wanted = "{flow.receiver.name} waits for levels at {seconds(moment)} s"
+  "{wanted}, but {flow.sender.name} hasn't gauged or reported step {moment / flow.sender.step_length}"
+}
+
+fn explain_missing_gauge(flow: Flow, moment: Time) -> Text {
+  step = moment / flow.sender.step_length
+  if step == flow.next_report() { return "{flow.sender.name} has to gauge step {step}" }
+
+  // It's no use telling the sender to report further than it may.
+  if not flow.has_room_at((step - 1) * flow.sender.step_length) {
+    return explain_missing_takes(flow)
+  }
+
+  steps = (step - flow.next_report()).with_noun("more step", "more steps")
+  "{flow.sender.name} has to report {steps} and gauge step {step}"
+}
+
+fn explain_missing_takes(flow: Flow) -> Text {
+  "{flow.receiver.name} has to take more input before looking"
 }

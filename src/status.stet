@@ -1,6 +1,6 @@
 // Writes a run's progress and its running balances.
 import ./flow { Flow }
-import ./run { Run, Side, other }
+import ./run { Need, Run, Side, other }
 import ./units { seconds }
 
 pub fn lines(run: Run) -> List<Text> {
@@ -25,8 +25,18 @@ fn model_line(run: Run, side: Side) -> Text {
 
 fn activity(run: Run, side: Side) -> Text {
   if run.seats[side].left_at is not none { return "disconnected" }
-  if run.is_held(side) and run.seats[side].need is some(need) { return "waiting_for_{need.name}" }
+  if run.is_held(side) and run.seats[side].need is some(need) {
+    return "waiting_for_{need_name(need)}"
+  }
+
   if run.flows.get(side) is some(flow) and flow.is_finished { "finished" } else { "running" }
+}
+
+table need_name(need: Need) -> Str {
+  :partner   => "partner"
+  :input     => "input"
+  :room      => "room"
+  :levels(_) => "levels"
 }
 
 fn flow_line(flow: Flow) -> Text {

@@ -150,6 +150,7 @@ fn make_move(edit connection: listener.Connection, member: Member, move: Move) -
       else fail listener.EndReason.closed
     match outcome {
       :gauged(step) => return "gauged {step}\n"
+      :levels(reading) => return protocol.levels_line(reading)
       :reported(step) => return "reported {step}\n"
       :input(input) => return protocol.input_line(input)
       :finished => return "finished\n"

@@ -30,6 +30,9 @@ pub fn parse_thousandths(word: Str) -> Int? { Thousandths.read(word)?.units }
 // The reverse of `parse_thousandths`, for a time.
 pub fn seconds(ms: Int) -> Text { Thousandths.units(ms).text().without_trailing_zeros() }
 
+pub fn meters(height: Height) -> Text { Thousandths.units(height).text().without_trailing_zeros() }
+
+expect meters(0) == "0" and meters(-1) == "-0.001" and meters(-10_000_000) == "-10000"
 expect seconds(0) == "0" and seconds(60_000) == "60" and seconds(1_050) == "1.05"
 expect parse_thousandths("12.5") == 12_500
 expect parse_thousandths("0.0001") is none
