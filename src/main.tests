@@ -5,7 +5,8 @@ import random
 import runtime
 import tasks
 import server/scenarios { checkpoint, close, send_sigterm, wait, write_bytes, write_bytes_until }
-import ./plain { Layout, PlainRun, Player }
+import ./plain { Layout, PlainRun, Player, plain_word }
+import ./surface { Level }
 import ./units { Liters }
 
 fn with_relay(scenario: fn()) {
@@ -958,6 +959,84 @@ test "a look can be part of a circular wait, with a take, a look or a report" wi
   })
 }
 
+test "a gauge or a look that goes through clears a circular wait from the status" with scenarios {
+  with_polder(() => {
+    report_zeros(0, 1)
+    expect ask("fields", "look 1") == "" and ask("river", "look 0").contains("circular_wait")
+    expect ask("fields", "look 0").contains("\nerror no_levels")
+    expect run_status().contains("circular_wait")
+    expect ask("fields", "gauge 0 1 1 1 1") == "gauged 0"
+    expect not run_status().contains("circular_wait")
+
+    expect ask("fields", "look 1") == "" and ask("river", "take 0").contains("circular_wait")
+    expect ask("river", "look 0") == "levels 0 0 1 1"
+    expect not run_status().contains("circular_wait")
+  })
+}
+
+test "a look waits a minute for a partner that has disconnected" with scenarios {
+  with_polder(() => {
+    expect ask("river", "gauge 0 1 1") == "gauged 0"
+    disconnect("river")
+    expect ask("fields", "look 1") == ""
+    wait(50s)
+    expect receive("fields") == ""
+    wait(10s)
+    expect receive("fields") == "error absent this has to wait for river, which has disconnected"
+    expect ask("fields", "look 0\ngauge 0 1 1 1 1") == "levels 0 0 1 1 1 none\ngauged 0"
+  })
+}
+
+test "a model can look as far back as its inputs are kept, and still choose one to take"
+    with scenarios {
+  with_one_cell_each(() => {
+    for (from, to) in [(0, 1000), (1000, 1002)] {
+      steps = List.filled_by(to - from, i => from + i)
+      _ = play("river", steps.flat_map(step => ["gauge {step} {step}", "report {step} 1"]))
+      _ = play("fields", steps.map(step => "take {step}"))
+    }
+
+    disconnect("fields")
+    expect ask("fields", "resume r fields") == "resumed report=0 take=1002"
+    expect ask("fields", "look 1") == "error limit the oldest step that's still kept is 2"
+    expect ask("fields", "look 1001\nlook 2") == "levels 1001 60060 1001\nlevels 2 120 2"
+    expect ask("fields", "take 500") == "input 500 30000 30060 1"
+  })
+}
+
+test "a takeover drops a held look, and the gauge behind it" with scenarios {
+  with_polder(() => {
+    expect ask("fields", "look 0\ngauge 0 1 1 1 1") == ""
+    expect ask("new", "resume r fields force") == "resumed report=0 take=0"
+    expect is_closed_silently("fields")
+    expect ask("new", "gauge 0 2 2 2 2") == "gauged 0"
+    expect ask("river", "look 0") == "levels 0 0 2 2"
+  })
+}
+
+// Runs a model of one cell as README.md advises, with its step as its level. Returns what it saw.
+fn play_with_levels(name: Str, step_length: Int, steps: Size) -> List<Text> {
+  var lines: List<Text> = ["join r {name} {step_length} 0-1"]
+  for step in 0..steps {
+    lines.append(["gauge {step} {step}", "look {step}", "report {step} 1", "take {step}"])
+  }
+
+  play(name, lines).filter(line => line.starts_with("levels") or line.starts_with("error"))
+}
+
+test "models that run at once see the same levels in any order" with scenarios {
+  with_relay(() => {
+    seen = simulate(
+      only: [],
+      () => tasks.all(() => play_with_levels("a", 2, 5), () => play_with_levels("b", 5, 2)),
+    )
+
+    expect seen.0
+      == ["levels 0 0 0", "levels 1 0 0", "levels 2 0 0", "levels 3 5 1", "levels 4 5 1"]
+    expect seen.1 == ["levels 0 0 0", "levels 1 4 2"]
+  })
+}
+
 // ## Connections
 
 test "a silent connection is closed after a minute, unless it has a model" with scenarios {
@@ -1144,7 +1223,7 @@ test "a shutdown ends a wait" with scenarios {
 
 // Has one model do something, and returns what it sends. Most turns are fair reports and takes, so
 // that a run gets somewhere before its models finish.
-fn take_turn(edit run: PlainRun, side: Int, edit rng: random.Rng) -> Text {
+fn take_turn(edit run: PlainRun, side: Int, has_levels: Bool, edit rng: random.Rng) -> Text {
   player = run.players[side]
   roll = rng.below(40)
   if roll >= 38 {
@@ -1163,13 +1242,14 @@ fn take_turn(edit run: PlainRun, side: Int, edit rng: random.Rng) -> Text {
     return ""
   }
 
-  if player.is_waiting { return "" }
+  if player.wait is not none { return "" }
   if roll == 4 {
     run.finish(side)
     return "finish {player.reports.size}\n"
   }
 
   slip = rng.choice([-1, -1, 1, 0, 0, 0, 0, 0, 0, 0]) else panic("there are choices")
+  if has_levels and rng.below(2) == 0 { return use_levels(edit run, side, slip, edit rng) }
   if roll < 22 {
     step = max(player.reports.size + slip, 0)
     liters =
@@ -1184,9 +1264,40 @@ fn take_turn(edit run: PlainRun, side: Int, edit rng: random.Rng) -> Text {
   "take {step}\n"
 }
 
+// Has one model gauge or look. There are few heights, so that some gauges are repeats.
+fn use_levels(edit run: PlainRun, side: Int, slip: Int, edit rng: random.Rng) -> Text {
+  player = run.players[side]
+  if rng.below(2) == 0 {
+    step = rng.below(player.reports.size + 2)
+    run.look(side, step)
+    return "look {step}\n"
+  }
+
+  step = max(player.reports.size + slip, 0)
+  levels = List.filled_by(player.model.boundary.cells.size, _ => {
+    rng.choice([Level.dry, :wet(-3), :wet(2), :wet(1500)]) else panic("there are choices")
+  })
+
+  run.gauge(side, step, levels)
+  "gauge {step} {levels.map(level => plain_word(level)).join(" ")}\n"
+}
+
 test "every reply and status agrees with the plain model" (a: Layout, b: Layout, seed: u32)
     with scenarios {
   set_time_limit(120s)
+  compare_with_plain_run(a, b, seed, has_levels: false)
+}
+
+test "every reply and status agrees with the plain model, when levels pass too" (
+  a: Layout,
+  b: Layout,
+  seed: u32,
+) with scenarios {
+  set_time_limit(120s)
+  compare_with_plain_run(a, b, seed, has_levels: true)
+}
+
+fn compare_with_plain_run(a: Layout, b: Layout, seed: u32, has_levels: Bool) {
   with_relay(() => {
     var rng = random.new(seed)
     var run = PlainRun {
@@ -1202,7 +1313,7 @@ test "every reply and status agrees with the plain model" (a: Layout, b: Layout,
 
     for _ in 0..60 {
       mover = rng.below(2)
-      request = take_turn(edit run, mover, edit rng)
+      request = take_turn(edit run, mover, has_levels, edit rng)
       for side in [mover, 1 - mover] {
         edit player = run.players[side]
         if not player.is_connected { continue }

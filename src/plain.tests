@@ -83,16 +83,19 @@ fn plain_mean(levels: [Level]) -> Level? {
 // ## A run, as its models hear it
 // It's for runs too short to meet a limit, or to give up on a model that has disconnected.
 
+pub type Wait = input | levels(step: Int)
+
 pub data Player {
   name: Text,
   model: Model,
   reports: List<List<Liters>> = [],
+  gauges: Map<Int, List<Level>> = Map(),  // by step
   steps_taken: Int = 0,
   next_take: Int = 0,  // less than `steps_taken` while it's taking inputs again
   is_finished: Bool = false,
   is_connected: Bool = true,
   takeovers: Int = 0,
-  is_waiting: Bool = false,
+  wait: Wait? = none,
   may_choose: Bool = false,  // It has had no input since it resumed.
   unread: List<Text> = [],   // the replies that it should have been sent
 }
@@ -101,6 +104,14 @@ pub data PlainRun { players: List<Player>, circle: Text? = none }
 
 fn decimal(thousandths: Int) -> Text {
   "{thousandths / 1000}.{(thousandths % 1000).zero_pad(3)}".without_trailing_zeros()
+}
+
+pub fn plain_word(level: Level?) -> Text {
+  match level {
+    none => "none"
+    some(:dry) => "dry"
+    some(:wet(height)) => if height < 0 { "-{decimal(-height)}" } else { decimal(height) }
+  }
 }
 
 pub fn Player.declaration(self) -> Text {
@@ -125,16 +136,36 @@ fn PlainRun.tell(edit self, side: Int, take line: Text) {
   @players[side].unread.push(line)
 }
 
-pub fn PlainRun.report(edit self, side: Int, step: Int, liters: [Liters]) {
+// Tells the model if it can't gauge or report this step.
+fn PlainRun.refuses(edit self, side: Int, step: Int) -> Bool {
   next = @players[side].reports.size
   if @players[side].is_finished {
-    return @tell(side, "error ended {@players[side].name} has finished reporting")
+    @tell(side, "error ended {@players[side].name} has finished reporting")
+    return true
   }
 
   if step != next {
-    return @tell(side, "error out_of_step the next step to report is {next}")
+    @tell(side, "error out_of_step the next step to report is {next}")
   }
 
+  step != next
+}
+
+pub fn PlainRun.gauge(edit self, side: Int, step: Int, levels: [Level]) {
+  if @refuses(side, step) { return }
+  if @players[side].gauges.get(step) is some(earlier) and earlier != levels {
+    return @tell(side, "error exists this step has already been gauged, with other levels")
+  }
+
+  @players[side].gauges[step] = copy levels
+  @tell(side, "gauged {step}")
+  @answer_wait(1 - side)
+}
+
+pub fn PlainRun.look(edit self, side: Int, step: Int) { @begin_wait(side, :levels(step)) }
+
+pub fn PlainRun.report(edit self, side: Int, step: Int, liters: [Liters]) {
+  if @refuses(side, step) { return }
   @players[side].reports.push(copy liters)
   @tell(side, "reported {step}")
   @answer_wait(1 - side)
@@ -154,14 +185,18 @@ pub fn PlainRun.take_input(edit self, side: Int, step: Int) {
   }
 
   if step < taker.steps_taken { return @hand_over(side, step) }
-  @players[side].is_waiting = true
+  @begin_wait(side, :input)
+}
+
+fn PlainRun.begin_wait(edit self, side: Int, wait: Wait) {
+  @players[side].wait = wait
   @answer_wait(side)
-  if @players.all(player => player.is_waiting) {
-    circle = "{@wait_of(0)}; {@wait_of(1)}. To go on, {@cure_by(0)}, or {@cure_by(1)}"
-      + " before taking input."
+  if @players.all(player => player.wait is not none) {
+    when = if @players.all(player => player.wait == :input) { " before taking input" } else { "" }
+    circle = "{@wait_of(0)}; {@wait_of(1)}. To go on, {@cure_by(0)}, or {@cure_by(1)}{when}."
     @circle = circle
     for edit player in @players {
-      player.is_waiting = false
+      player.wait = none
       player.unread.push("error circular_wait {circle}")
     }
   }
@@ -169,7 +204,7 @@ pub fn PlainRun.take_input(edit self, side: Int, step: Int) {
 
 pub fn PlainRun.leave(edit self, side: Int) {
   @players[side].is_connected = false
-  @players[side].is_waiting = false
+  @players[side].wait = none
 }
 
 pub fn PlainRun.resume(edit self, side: Int) {
@@ -182,16 +217,54 @@ pub fn PlainRun.resume(edit self, side: Int) {
 
 pub fn PlainRun.take_over(edit self, side: Int) {
   @players[side].takeovers += 1
-  @players[side].is_waiting = false
+  @players[side].wait = none
   @resume(side)
 }
 
 fn PlainRun.answer_wait(edit self, side: Int) {
+  match @players[side].wait {
+    none => {}
+    some(:input) => @answer_take(side)
+    some(:levels(step)) => @answer_look(side, step)
+  }
+}
+
+// The partner's step in which this one starts.
+fn PlainRun.step_beside(self, side: Int, step: Int) -> Int {
+  var beside = 0
+  while (beside + 1) * @players[1 - side].model.step_length
+      <= step * @players[side].model.step_length {
+    beside += 1
+  }
+
+  beside
+}
+
+fn PlainRun.answer_look(edit self, side: Int, step: Int) {
+  partner = @players[1 - side]
+  beside = @step_beside(side, step)
+  if not (partner.is_finished or partner.gauges.has(beside) or beside < partner.reports.size) {
+    return
+  }
+
+  @players[side].wait = none
+  for gauged in reverse 0..=beside {
+    levels = partner.gauges.get(gauged) else continue
+    words = plain_levels(partner.model, @players[side].model, levels).map(plain_word)
+    time = decimal(gauged * partner.model.step_length)
+    return @tell(side, "levels {step} {time} {words.join(" ")}")
+  }
+
+  start = decimal(step * @players[side].model.step_length)
+  @tell(side, "error no_levels {partner.name} gave no levels at or before {start} s")
+}
+
+fn PlainRun.answer_take(edit self, side: Int) {
   partner = @players[1 - side]
   end = partner.reported_until()
   is_known = partner.is_finished or end >= @players[side].wanted_until()
-  if not (@players[side].is_waiting and is_known) { return }
-  @players[side].is_waiting = false
+  if not is_known { return }
+  @players[side].wait = none
   if @taken_until(side) == end {
     reason = "{partner.name} finished at {decimal(end)} s, so there's no more input"
     return @tell(side, "error ended {reason}")
@@ -219,20 +292,34 @@ fn PlainRun.hand_over(edit self, side: Int, step: Int) {
 fn PlainRun.wait_of(self, side: Int) -> Text {
   player = @players[side]
   partner = @players[1 - side]
+  if player.wait is some(:levels(step)) {
+    return "{player.name} waits for levels at {decimal(step * player.model.step_length)} s, "
+      + "but {partner.name} hasn't gauged or reported step {@step_beside(side, step)}"
+  }
+
   "{player.name} waits for input up to {decimal(player.wanted_until())} s, "
     + "but {partner.name} has reported up to {decimal(partner.reported_until())} s"
 }
 
 fn PlainRun.cure_by(self, side: Int) -> Text {
   player = @players[side]
+  if @players[1 - side].wait is some(:levels(step)) {
+    beside = @step_beside(1 - side, step)
+    missing = beside - player.reports.size
+    first = if missing > 0 { "report {more_steps(missing)} and " } else { "" }
+    return "{player.name} has to {first}gauge step {beside}"
+  }
+
   var more = 0
   while (player.reports.size + more) * player.model.step_length
       < @players[1 - side].wanted_until() {
     more += 1
   }
 
-  "{player.name} has to report {more} more {if more == 1 { "step" } else { "steps" }}"
+  "{player.name} has to report {more_steps(more)}"
 }
+
+fn more_steps(count: Int) -> Text { "{count} more {if count == 1 { "step" } else { "steps" }}" }
 
 pub fn PlainRun.status(self) -> Text {
   var lines = [0, 1].map(side => @model_line(side)) + [0, 1].map(side => @flow_line(side))
@@ -240,18 +327,19 @@ pub fn PlainRun.status(self) -> Text {
   "{lines.join("\n")}\nend"
 }
 
-table activity(is_connected: Bool, is_waiting: Bool, is_finished: Bool) -> Str {
-  false | _    | _    => "disconnected"
-  _     | true | _    => "waiting_for_input"
-  _     | _    | true => "finished"
-  _     | _    | _    => "running"
+table activity(is_connected: Bool, wait: Wait?, is_finished: Bool) -> Str {
+  false | _                | _    => "disconnected"
+  _     | some(:input)     | _    => "waiting_for_input"
+  _     | some(:levels(_)) | _    => "waiting_for_levels"
+  _     | _                | true => "finished"
+  _     | _                | _    => "running"
 }
 
 fn PlainRun.model_line(self, side: Int) -> Text {
   player = @players[side]
   "model {player.name} reported={decimal(player.reported_until())} "
     + "taken={decimal(@taken_until(side))} "
-    + "state={activity(player.is_connected, player.is_waiting, player.is_finished)}"
+    + "state={activity(player.is_connected, player.wait, player.is_finished)}"
 }
 
 fn PlainRun.flow_line(self, side: Int) -> Text {
