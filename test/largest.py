@@ -36,6 +36,14 @@ class Client:
         assert reply[:2] == ["input", str(step)], reply[:20]
         return [int(word) for word in reply[4:]]
 
+    def gauge(self, step, levels):
+        assert self.ask("gauge", step, *levels) == ["gauged", str(step)]
+
+    def look(self, step):
+        reply = self.ask("look", step)
+        assert reply[:2] == ["levels", str(step)], reply[:20]
+        return reply[3:]
+
     def close(self):
         self.replies.close()
         self.socket.close()
@@ -111,6 +119,49 @@ def the_most_kept_inputs():
         for step in range(10, steps):
             assert fields.take(step) == [10**9 + step] * cells
         assert river.balance(run, "river") == balance
+
+
+def most_cells_with_the_most_levels():
+    # Each of the fields' cells overlaps two of the river's equally, apart from its last.
+    river = join("levels", "river", 1, longest_cells(MAX_CELLS, 999_000_000))
+    fields = join("levels", "fields", 1, longest_cells(MAX_CELLS, 999_000_001))
+    for step in range(100):
+        river.gauge(step, [f"-{9900 + step}.999", f"-{9900 + step}.996"] * (MAX_CELLS // 2))
+        river.report(step, [0] * MAX_CELLS)
+        if step < 50:
+            fields.take(step)
+    for step in [99, 0]:
+        assert fields.look(step) == [f"-{9900 + step}.997"] * (MAX_CELLS - 1) + [f"-{9900 + step}.996"]
+    fields.take(50)
+    assert " ".join(fields.ask("look", 0)) == "error limit the oldest step that's still kept is 1"
+
+
+def levels_between_one_cell_and_the_most():
+    # Kept on the larger model's cells, either's gauges would be more than this relay's memory.
+    one = join("fan", "one", 1, [f"0-{2 * MAX_CELLS + 1}"])
+    many = join("fan", "many", 1, longest_cells(MAX_CELLS, 0))
+    zeros = " ".join(["0"] * MAX_CELLS)
+    for step in range(200):
+        one.gauge(step, [step])
+        one.report(step, [0])
+        many.gauge(step, [f"{step} dry " * (MAX_CELLS // 2)])
+        many.report(step, [zeros])
+        one.take(step)
+    for step in [0, 199]:
+        assert one.look(step) == [str(step)] and many.look(step) == [str(step)] * MAX_CELLS
+
+
+def levels_that_nobody_looks_at():
+    # All of these gauges would be more than this relay's memory, whichever step is the longer.
+    cells, steps = longest_cells(500, 0), 12_000
+    ones = " ".join(["1"] * len(cells))
+    for run, fields_step in [("level", 1), ("long", steps)]:
+        river, fields = join(run, "river", 1, cells), join(run, "fields", fields_step, cells)
+        for step in range(steps):
+            river.gauge(step, [ones])
+            river.report(step, [ones])
+            if fields_step == 1:
+                assert fields.ask("take", step)[0] == "input"
 
 
 def beyond_the_limits():
@@ -346,6 +397,9 @@ run_checks([
     taking_over_from_a_busy_model,
     taking_over_from_a_model_that_only_asks,
 ])
+run_checks([most_cells_with_the_most_levels])
+run_checks([levels_between_one_cell_and_the_most], STET_MEMORY="128M")
+run_checks([levels_that_nobody_looks_at], STET_MEMORY="48M")
 run_checks([more_sent_ahead_than_memory_holds], STET_MEMORY="128M")
 run_checks([more_large_inputs_than_memory_holds], STET_MEMORY="128M")
 run_checks([more_small_inputs_than_memory_holds], STET_MEMORY="128M")
