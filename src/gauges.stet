@@ -1,8 +1,8 @@
 // The levels that one model has given, for as long as its partner can look at them.
 import ./model { Model }
-import ./refusal { Refusal, beyond_time_limit }
+import ./refusal { Refusal }
 import ./surface { Level, project }
-import ./units { Time, max_time }
+import ./units { Time }
 
 // A gauge is kept on the cells of whichever model has fewer. The sender's cells limit how far it
 // can be ahead, and the receiver's how far back it can look, so both limits then bound the memory.
@@ -19,7 +19,7 @@ pub type Gauges {
   pub readonly sender: Model,
   pub readonly receiver: Model,
   pub readonly latest: Gauge? = none,  // just as it was given, so that a repeat can be recognized
-  pub readonly oldest: Size = 0,  // the receiver's first step that can still be looked at
+  pub readonly oldest: Size = 0,  // the receiver's first step that can still be read
   kept: Frozen<List<Frozen<Kept>>> = Frozen.of([]),  // oldest first
 }
 
@@ -83,17 +83,6 @@ fn Gauges.count_until(self, step: Int) -> Int {
 }
 
 // ## Looking
-
-// Returns the time at which the receiver's step starts, or fails if that can't be looked at.
-pub fn Gauges.check_look(self, step: Int) -> Time {
-  if step < @oldest {
-    fail Refusal(:limit, "the oldest step that's still kept is {@oldest}")
-  }
-
-  if step > max_time / @receiver.step_length { fail beyond_time_limit() }
-
-  step * @receiver.step_length
-}
 
 // Returns none if no gauge is from the start of the step or earlier.
 pub fn Gauges.read(self, step: Int) -> Reading? {

@@ -3,7 +3,7 @@ import ./flow { Flow, Input }
 import ./gauges { Gauges, Reading }
 import ./history { History, kept_count }
 import ./model { Model }
-import ./refusal { Refusal }
+import ./refusal { Refusal, beyond_time_limit }
 import ./surface { Level }
 import ./units { Liters, Time, max_time, seconds }
 
@@ -51,9 +51,9 @@ fn Seat.new(take model: Model, serial: Int) -> Seat {
 
 pub type Run {
   pub readonly seats: List<Seat> = [],
-  pub readonly flows: List<Flow> = [],     // by the side that sends
-  pub readonly gauges: List<Gauges> = [],  // likewise
-  pub readonly circle: Text? = none,       // explains the last circular wait, until a move is made
+  pub readonly flows: List<Flow> = [],  // by the side that sends
+  pub readonly gauges: List<Frozen<Gauges>> = [],  // likewise
+  pub readonly circle: Text? = none,  // explains the last circular wait, until a move is made
 }
   claim @seats.size <= 2 and @flows.size == if @seats.size == 2 { 2 } else { 0 }
   claim @seats.size < 2 or @seats[0].model.name != @seats[1].model.name
@@ -144,7 +144,7 @@ pub fn Run.join(edit self, take model: Model, serial: Int) -> Side {
   if @seats.size == 2 { fail Refusal(:exists, "this run already has two models") }
   if @seats.first() is some(first) {
     @flows = [Flow(first.model, model), Flow(model, first.model)]
-    @gauges = [Gauges(first.model, model), Gauges(model, first.model)]
+    @gauges = [Frozen.of(Gauges(first.model, model)), Frozen.of(Gauges(model, first.model))]
   }
 
   @seats.push(Seat(model, serial))
@@ -415,7 +415,7 @@ pub fn Run.attempt(edit self, side: Side, move: Move, now: MonotonicTime) -> Out
   }
 
   prove if move is :take_input(step) and step == taken { @seats[side].may_take(step) }
-  outcome = make_move(edit @flows, edit @gauges, side, move) catch refusal {
+  outcome = make_move(edit @flows, edit @gauges, @seats[side], side, move) catch refusal {
     prove lack is none
     prove refusal.code is not :absent | :circular_wait
     return :refused(refusal)
@@ -435,7 +435,7 @@ pub fn Run.attempt(edit self, side: Side, move: Move, now: MonotonicTime) -> Out
   :held(need) = outcome else {
     if outcome is :input(input) {
       @seats[side].remember(input)
-      @gauges[other(side)].forget_before(@seats[side].history.oldest())
+      forget_levels_before(edit @gauges[other(side)], @seats[side].history.oldest())
     }
 
     @circle = none
@@ -483,12 +483,15 @@ fn Seat.repeat_input(edit self, move: Move) -> Input? {
     fail Refusal(:out_of_step, "the next step to take is {next}")
   }
 
+  @check_kept(step)
+  @next_take = step + 1
+  @history.at(step)
+}
+
+fn Seat.check_kept(self, step: Int) {
   if step < @history.oldest() {
     fail Refusal(:limit, "the oldest step that's still kept is {@history.oldest()}")
   }
-
-  @next_take = step + 1
-  @history.at(step)
 }
 
 fn Seat.remember(edit self, input: Input) {
@@ -498,7 +501,8 @@ fn Seat.remember(edit self, input: Input) {
 
 inline fn make_move(
   edit flows: List<Flow>,
-  edit gauges: List<Gauges>,
+  edit gauges: List<Frozen<Gauges>>,
+  seat: Seat,
   side: Side,
   move: Move,
 ) -> Outcome {
@@ -506,20 +510,10 @@ inline fn make_move(
   match move {
     :gauge(step, levels) => {
       flows[side].check_open_step(step)
-      gauges[side].add(flows[side].backlog.reported_until, levels)
+      gauges[side].edit_value(own => own.add(flows[side].backlog.reported_until, levels))
       :gauged(step)
     }
-    :look(step) => {
-      given = gauges[other(side)]
-      moment = given.check_look(step)
-      if is_level_pending(flows[other(side)], given, moment) { return :held(:levels(moment)) }
-      :levels(
-        given.read(step) else fail Refusal(
-          :no_levels,
-          "{given.sender.name} gave no levels at or before {seconds(moment)} s",
-        )
-      )
-    }
+    :look(step) => look(seat, flows[other(side)], gauges[other(side)].value, step)
     :report(step, liters) => {
       if flows[side].is_full() {
         flows[side].check_report(step, liters)  // A mistake is refused at once.
@@ -549,10 +543,34 @@ inline fn make_move(
   }
 }
 
+fn look(seat: Seat, inflow: Flow, gauges: Gauges, step: Int) -> Outcome {
+  seat.check_kept(step)
+  if step > max_time / seat.model.step_length { fail beyond_time_limit() }
+  moment = Time(step * seat.model.step_length)
+  if is_level_pending(inflow, gauges, moment) { return :held(:levels(moment)) }
+  reading = gauges.read(step) else fail Refusal(
+    :no_levels,
+    "{inflow.sender.name} gave no levels at or before {seconds(moment)} s",
+  )
+
+  :levels(reading)
+}
+
+// An edit copies the gauges, which a run that has none needn't pay for.
+fn forget_levels_before(edit gauges: Frozen<Gauges>, step: Size) {
+  if gauges.latest is not none { gauges.edit_value(given => given.forget_before(step)) }
+}
+
 // ## Waiting
 
 // Whether it's the model's turn for this move, and the move is within the limits.
-spec fn is_in_order(seat: Seat, flows: [Flow], gauges: [Gauges], side: Side, move: Move) -> Bool {
+spec fn is_in_order(
+  seat: Seat,
+  flows: [Flow],
+  gauges: [Frozen<Gauges>],
+  side: Side,
+  move: Move,
+) -> Bool {
   if flows.size < 2 { return false }
   inflow = flows[1 - side]
   match move {
@@ -569,13 +587,19 @@ spec fn is_in_order(seat: Seat, flows: [Flow], gauges: [Gauges], side: Side, mov
 }
 
 // What a move has to wait for, if anything.
-spec fn lack_for(seat: Seat, flows: [Flow], gauges: [Gauges], side: Side, move: Move) -> Need? {
+spec fn lack_for(
+  seat: Seat,
+  flows: [Flow],
+  gauges: [Frozen<Gauges>],
+  side: Side,
+  move: Move,
+) -> Need? {
   if flows.size < 2 { return :partner }
   if not is_in_order(seat, flows, gauges, side, move) { return none }
   if move is :report(_, _) and flows[side].is_too_far_ahead() { return :room }
   if move is :take_input(_) and flows[1 - side].lacks_reports() { return :input }
   if move is :look(step)
-      and lacks_levels(flows[1 - side], gauges[1 - side], step * seat.model.step_length) {
+      and lacks_levels(flows[1 - side], gauges[1 - side].value, step * seat.model.step_length) {
     return :levels(step * seat.model.step_length)
   }
 
@@ -596,14 +620,14 @@ fn is_level_pending(flow: Flow, gauges: Gauges, moment: Time) -> Bool {
 }
 
 // The model was held back, and what it was held back for still hasn't come.
-spec fn is_waiting(seats: [Seat], flows: [Flow], gauges: [Gauges], side: Side) -> Bool {
+spec fn is_waiting(seats: [Seat], flows: [Flow], gauges: [Frozen<Gauges>], side: Side) -> Bool {
   match seats.get(side)?.need {
     none => false
     some(_) if flows.size < 2 => true
     some(:partner) => false
     some(:input) => flows[1 - side].lacks_reports()
     some(:room) => flows[side].is_too_far_ahead()
-    some(:levels(moment)) => lacks_levels(flows[1 - side], gauges[1 - side], moment)
+    some(:levels(moment)) => lacks_levels(flows[1 - side], gauges[1 - side].value, moment)
   }
 }
 
@@ -626,14 +650,14 @@ pub fn Run.is_due(self, side: Side, now: MonotonicTime) -> Bool {
 }
 
 // A model that has been woken keeps its `need` until it tries again, so that alone says too little.
-fn is_lacking(seats: [Seat], flows: [Flow], gauges: [Gauges], side: Side) -> Bool {
+fn is_lacking(seats: [Seat], flows: [Flow], gauges: [Frozen<Gauges>], side: Side) -> Bool {
   need = seats[side].need else return false
   if flows.is_empty() { return true }
   match need {
     :partner => false
     :input => flows[other(side)].is_input_pending()
     :room => flows[side].is_full()
-    :levels(moment) => is_level_pending(flows[other(side)], gauges[other(side)], moment)
+    :levels(moment) => is_level_pending(flows[other(side)], gauges[other(side)].value, moment)
   }
 }
 
