@@ -84,6 +84,19 @@ fn parse_join(arguments: [Str]) -> Request {
 }
 
 fn parse_gauge(arguments: [Str]) -> Move {
+  // Each word is read as the level of the cell in its place.
+  claim if succeeds {
+    result is :gauge(step, levels)
+      and arguments.size == levels.size + 1
+      and parsed_int(arguments[0]) == step
+      and every cell, level in levels {
+        match level {
+          :dry => arguments[cell + 1] == "dry"
+          :wet(height) => parse_thousandths(arguments[cell + 1]) == Int(height)
+        }
+      }
+  }
+
   [step, _, ..] = arguments else fail usage("gauge STEP LEVEL ...")
   :gauge(parse_step(step), arguments[1..].map(parse_level))
 }

@@ -60,6 +60,19 @@ pub type Run {
   claim every side, flow in @flows {
     flow.sender == @seats[side].model and flow.receiver == @seats[1 - side].model
   }
+  claim @gauges.size == @flows.size
+  claim every side, gauges in @gauges {
+    gauges.sender == @seats[side].model
+      and gauges.receiver == @seats[1 - side].model
+      and gauges.oldest <= @seats[1 - side].history.oldest()
+  }
+  // A model's latest gauge is of its next step, or of one that it has reported.
+  claim every side, gauges in @gauges {
+    if gauges.latest is some(latest) {
+      latest.time == @flows[side].backlog.reported_until
+        or latest.time + gauges.sender.step_length <= @flows[side].backlog.reported_until
+    }
+  }
   // A model's history has an input for each step that it has taken, and each is still the right
   // one.
   claim every side, seat in @seats {
@@ -77,6 +90,7 @@ pub type Run {
   }
   // No later method can get around what `join` and `attempt` claim.
   claim every method except [join, attempt] { @flows == old @flows }
+  claim every method except [join, attempt] { @gauges == old @gauges }
   claim every method except [join] {
     @seats.size == old @seats.size
       and every side, seat in @seats { seat.model == old @seats[side].model }
@@ -135,6 +149,10 @@ pub fn Run.join(edit self, take model: Model, serial: Int) -> Side {
         and flow.backlog.released_until == 0
         and not flow.is_finished
     }
+  }
+
+  claim if succeeds {
+    every gauges in @gauges { gauges.latest is none }
   }
 
   if @seats.any(seat => seat.model.name == model.name) {
@@ -365,6 +383,49 @@ pub fn Run.attempt(edit self, side: Side, move: Move, now: MonotonicTime) -> Out
     }
   }
 
+  // **Levels move no water.**
+  claim if move is :gauge(_, _) | :look(_) { @flows == old @flows }
+
+  // A gauge is booked just as it was made, at the start of its step. Nothing else adds one.
+  claim every each, gauges in @gauges {
+    if each == side and result is :gauged(step) and move is :gauge(_, levels) {
+      (old @gauges[side]).accepts(step * gauges.sender.step_length, levels)
+        and gauges.all
+          == (old @gauges[side].all).with_entry(step * gauges.sender.step_length, levels)
+    } else {
+      gauges.all == old @gauges[each].all
+    }
+  }
+
+  // **Never from later.** A look shows the partner's latest gauge by the start of the step, or says
+  // that there's none, and only once that's settled.
+  claim if result is :levels(reading) { @gauges[1 - side].shows(reading) }
+  claim if move is :look(step)
+      and result is :levels(_) | :refused(Refusal { code: :no_levels, .. }) {
+    not lacks_levels(
+      @flows[1 - side],
+      @gauges[1 - side].value,
+      step * @seats[side].model.step_length,
+    )
+      and (result is :refused(_))
+        == @gauges[1 - side].has_none_by(step * @seats[side].model.step_length)
+  }
+
+  // **Settled for good.** Once a moment is settled it stays so, and no gauge up to it ever changes.
+  claim every each, gauges in @gauges {
+    every moment: Time {
+      if not lacks_levels(old @flows[each], old @gauges[each].value, moment) {
+        not lacks_levels(@flows[each], gauges.value, moment)
+          and every time in 0..=moment { gauges.all.get(time) == (old @gauges[each].all).get(time) }
+      }
+    }
+  }
+
+  claim if @flows.size == 2 and untold is none and move is :look(step) {
+    (result is :refused(Refusal { code: :limit, .. }))
+      == (step < oldest or step * @seats[side].model.step_length > max_time)
+  }
+
   // No move is refused or held back if it's in order and lacks nothing.
   claim if untold is none
       and lack is none
@@ -544,6 +605,8 @@ inline fn make_move(
 }
 
 fn look(seat: Seat, inflow: Flow, gauges: Gauges, step: Int) -> Outcome {
+  proved require gauges.oldest <= seat.history.oldest()
+
   seat.check_kept(step)
   if step > max_time / seat.model.step_length { fail beyond_time_limit() }
   moment = Time(step * seat.model.step_length)
@@ -558,6 +621,8 @@ fn look(seat: Seat, inflow: Flow, gauges: Gauges, step: Int) -> Outcome {
 
 // An edit copies the gauges, which a run that has none needn't pay for.
 fn forget_levels_before(edit gauges: Frozen<Gauges>, step: Size) {
+  proved require gauges.oldest <= step
+
   if gauges.latest is not none { gauges.edit_value(given => given.forget_before(step)) }
 }
 
@@ -623,7 +688,7 @@ fn is_level_pending(flow: Flow, gauges: Gauges, moment: Time) -> Bool {
 spec fn is_waiting(seats: [Seat], flows: [Flow], gauges: [Frozen<Gauges>], side: Side) -> Bool {
   match seats.get(side)?.need {
     none => false
-    some(_) if flows.size < 2 => true
+    some(_) if flows.size < 2 or gauges.size < 2 => true
     some(:partner) => false
     some(:input) => flows[1 - side].lacks_reports()
     some(:room) => flows[side].is_too_far_ahead()
