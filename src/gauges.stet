@@ -1,7 +1,7 @@
 // The levels that one model has given, for as long as its partner can look at them.
 import ./model { Model }
 import ./refusal { Refusal }
-import ./surface { Level, is_projection, project, projection_is_unique }
+import ./surface { Level, is_projection, project }
 import ./units { StepLength, Time }
 
 // A gauge is kept on the cells of whichever model has fewer. The sender's cells limit how far it
@@ -181,12 +181,4 @@ pub proof fn same_gauges_give_same_reading(
   require slow.shows(first) and fast.shows(second) and first.step == second.step
 
   claim first == second
-
-  prove first.time == second.time
-
-  if slow.all.get(first.time) is some(levels) {
-    projection_is_unique(
-      first.levels, second.levels, levels, slow.sender.boundary.cells, slow.receiver.boundary.cells,
-    )
-  }
 }

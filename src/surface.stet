@@ -54,20 +54,6 @@ pub spec fn is_projection(
     and every cell, target in targets { is_beside(seen[cell], target, levels, sources) }
 }
 
-// The rule leaves no choice.
-pub proof fn projection_is_unique(
-  first: [Level?],
-  second: [Level?],
-  levels: [Level],
-  sources: [Stretch],
-  targets: [Stretch],
-) {
-  require is_projection(first, levels, sources, targets)
-  require is_projection(second, levels, sources, targets)
-
-  claim first == second
-}
-
 // **Still water stays still.** A height is within any bounds that hold for the wet sources that
 // share some of the dike with the target.
 pub proof fn height_is_between(
