@@ -959,6 +959,23 @@ test "a look can be part of a circular wait, with a take, a look or a report" wi
   })
 }
 
+test "a circular wait offers no cure that would take a model too far ahead" with scenarios {
+  (look, request, cure) = each(
+    (
+      1000,
+      "take 0",
+      "fields has to report 1 more step, or river has to report 1,000 more steps and gauge step 1000",
+    ),
+    (1001, "take 0", "fields has to report 1 more step"),
+    (1001, "look 0", "fields has to gauge step 0"),
+    (1001, "look 1001", "they have to report and take more steps before looking that far ahead"),
+  )
+  with_one_cell_each(() => {
+    expect ask("fields", "look {look}") == ""
+    expect ask("river", request).ends_with(". To go on, {cure}.")
+  })
+}
+
 test "a gauge or a look that goes through clears a circular wait from the status" with scenarios {
   with_polder(() => {
     report_zeros(0, 1)

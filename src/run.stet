@@ -747,14 +747,17 @@ fn explain_circle(flows: [Flow], waits: [Wait]) -> Text {
     return "{needs}. To go on, one of them has to take input before reporting."
   }
 
-  var cures = explained.map(((_, cure)) => cure).sorted()
-  cures.dedup()
+  cures = explained.filter_map(((_, cure)) => cure).sorted()
+  if cures.is_empty() {
+    return "{needs}. To go on, they have to report and take more steps before looking that far ahead."
+  }
+
   when = if waits.all(wait => wait.need is :input) { " before taking input" } else { "" }
   "{needs}. To go on, {cures.join(", or ")}{when}."
 }
 
-// Returns what the model needs, and what would bring that.
-fn explain_wait(flows: [Flow], wait: Wait) -> (Text, Text) {
+// Returns what the model needs, and what its partner could do to bring that.
+fn explain_wait(flows: [Flow], wait: Wait) -> (Text, Text?) {
   inflow = flows[other(wait.side)]
   match wait.need {
     :partner => panic("a circle has two models")
@@ -785,15 +788,11 @@ fn explain_level_wait(flow: Flow, moment: Time) -> Text {
   "{wanted}, but {flow.sender.name} hasn't gauged or reported step {moment / flow.sender.step_length}"
 }
 
-fn explain_missing_gauge(flow: Flow, moment: Time) -> Text {
+// Returns none if the sender may not get that far ahead.
+fn explain_missing_gauge(flow: Flow, moment: Time) -> Text? {
   step = moment / flow.sender.step_length
   if step == flow.next_report() { return "{flow.sender.name} has to gauge step {step}" }
-
-  // It's no use telling the sender to report further than it may.
-  if not flow.has_room_at((step - 1) * flow.sender.step_length) {
-    return explain_missing_takes(flow)
-  }
-
+  if not flow.has_room_at((step - 1) * flow.sender.step_length) { return none }
   steps = (step - flow.next_report()).with_noun("more step", "more steps")
   "{flow.sender.name} has to report {steps} and gauge step {step}"
 }
