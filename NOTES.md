@@ -36,6 +36,7 @@ None.
 - While a reply is unread, the relay takes in up to 4 MiB of later requests. A model that sends more, or closes its sending side, and still doesn't read is disconnected after a minute or two.
 - A `join`, a `report` or a `gauge`, even a repeated one, is refused as `limit` once runs fill 70% of the relay's memory. Past 73%, so is a `take` of a new step that would add to the inputs that its model already has kept. Nothing kept is given up to make room. Kept inputs take up to about 40 MB for each model.
 - A level is read as times and places are, by its value. So `1`, `+1.0`, `1.0000` and `1e0` are the same level.
+- A look that's further ahead than its partner may report is held like any other, until the partner finishes or it becomes a circular wait.
 - A gauge stands even if its model finishes without reporting that step.
 - A name is 1 to 64 of `A-Z a-z 0-9 - _ .`, and case matters.
 - The limits are 10,000 runs, 100,000 cells for a model, 4 MiB for a line, a step of 0.001 to 1,000,000 s, places from 0 to 1,000,000,000 m, 10^18 liters in each direction, and 10^15 s for a run. A line that's too long closes its connection.

@@ -1,6 +1,6 @@
 # Flood Model Coupler
 
-A TCP relay that passes water between a river simulation and a lowland simulation, whose time steps and boundary cells differ. It shares each reported volume among the partner's cells and steps, holds a model back until its input is known, keeps running balances and explains circular waits.
+A TCP relay that passes water between a river simulation and a lowland simulation, whose time steps and boundary cells differ. It shares each reported volume among the partner's cells and steps, shows each model the water level on the other side, holds a model back until its input is known, keeps running balances and explains circular waits.
 
     stet build
     tmp/main --listen 127.0.0.1:9000
@@ -32,12 +32,35 @@ The river has steps of 60 s and two cells. The fields have steps of 150 s and th
 
 The fields got no answer until the river had reported past 150 s. Half of the river's third step is queued for their next one.
 
+## Passing levels
+Flow over a dike depends on the level on both sides. So at each step, **gauge, look, report and take, in that order:**
+
+1. `gauge` gives your own levels at the start of the step.
+2. `look` gets your partner's, on your cells.
+3. `report` gives the water that leaves you, which you work out from both levels.
+4. `take` gets the water that comes in.
+
+Two models that do this never wait in a circle, whatever their steps. examples/breach.py shows it. With the models above, a run would begin:
+
+    river>  gauge 0 3.2 2.9
+    river<  gauged 0
+    fields> gauge 0 dry -0.5 -1.25
+    fields< gauged 0
+    fields> look 0
+    fields< levels 0 0 3.2 3.05 2.9
+    river>  look 0
+    river<  levels 0 0 -0.5 -0.875
+
+A level that you see is up to a step of your partner's old, or more if it skips gauges. So keep each step's flow well short of what would even the levels out. Levels move no water, and a model needn't use them.
+
 ## The protocol
-A request is one line of words, and replies come in order. Volumes are whole liters. Times are in seconds and places in meters along the dike, with up to three decimals. Both models start at time 0, and number their steps from 0.
+A request is one line of words, and replies come in order. Volumes are whole liters. Times are in seconds, and levels and places along the dike in meters, with up to three decimals. Both models start at time 0, and number their steps from 0.
 
 | Request | Reply | |
 |-|-|-|
 | `join RUN MODEL SECONDS FROM-TO ...` | `joined` | Declares a time step, and a stretch for each cell. List the cells in order along the dike. They may leave gaps, but not overlap. The two models that name the same run are partners. |
+| `gauge STEP LEVEL ...` | `gauged STEP` | The level in each cell at the start of the next step that you have to report. A level is `dry`, or -10000 to 10000. You may skip any step. Until you report it, you may send the same levels again, but not different ones. |
+| `look STEP` | `levels STEP TIME LEVEL ...` | The partner's level beside each cell, from its latest gauge at or before the start of the step. TIME is that gauge's. The reply waits until the partner has finished, or has gauged or reported its own step in which that moment falls. |
 | `report STEP LITERS ...` | `reported STEP` | The water that left each cell during the step. Report every step, even if it's all zeros. |
 | `take STEP` | `input STEP FROM TO LITERS ...` | The water that enters each cell during the step. The reply waits until the partner has reported all of it. |
 | `finish STEPS` | `finished` | Says that this model has reported STEPS steps, and will report no more. It can still take. Its partner's last input stops at that time, so its TO may be early. |
@@ -50,6 +73,8 @@ An input counts as delivered once the relay begins to send it. The relay can't k
 
 After each `resume`, the first input that you take may be that of any kept step, or the next new one. From there you take each step in order, through the kept ones and on into new ones. A step that's no longer kept is refused as `limit`, with the oldest step that is, and a refusal doesn't use up the choice. A repeated input is word for word the same, never waits, and changes no balance and no `taken` time.
 
+You may look at any step, in any order and as often as you like, back to the oldest whose input is still kept. An older one is refused as `limit` in the same way. A look doesn't use up the choice that `resume` gives.
+
 With `force`, the old connection is closed, and its held request is dropped with all that follow it. None of its requests is carried out after `resumed`, so the steps in that reply are right. The model stays connected throughout, and its old wait is over. A partner that's waiting goes on waiting, and the run is kept even if no partner has joined yet.
 
 A refused request changes no balance, and gets `error CODE explanation`:
@@ -59,12 +84,13 @@ A refused request changes no balance, and gets `error CODE explanation`:
 | `bad_request` | The line is malformed. If it isn't a command at all, the connection is closed. |
 | `out_of_step` | That isn't the next step. |
 | `circular_wait` | Each model was waiting for the other. Both are told who needs what, and what would let them go on. |
-| `ended` | The model that sends this water has finished. |
+| `ended` | The model that sends this water, or gives these levels, has finished. |
+| `no_levels` | The partner made no gauge at or before the start of that step. |
 | `absent` | The request has to wait for a partner that has been disconnected for a minute. You may ask again. |
-| `exists`, `unknown`, `in_use` | The run or model is already there, isn't there, or is still connected. |
-| `limit` | It's beyond a limit in NOTES.md, the input is no longer kept, or the relay is short of memory. |
+| `exists`, `unknown`, `in_use` | The run or model is already there, isn't there, or is still connected. A different gauge for the same step is `exists` too. |
+| `limit` | It's beyond a limit in NOTES.md, the step is no longer kept, or the relay is short of memory. |
 
-There's never a circular wait if both models report each step and then take its input, as in examples/breach.py. If both take first, neither can start. If just one does, they can still get stuck where their steps don't line up.
+There's never a circular wait if both models keep to the order above, or leave out levels, and report each step and then take its input. If both take first, neither can start. If just one does, they can still get stuck where their steps don't line up.
 
 ## How water is shared
 A report's water flows evenly through its step. It goes to the cells that overlap its stretch, in proportion to the overlap. Shares are taken of each cell's total since the run began, and rounded down, so rounding errors don't add up. What isn't delivered is held:
@@ -72,8 +98,13 @@ A report's water flows evenly through its step. It goes to the cells that overla
 - `rounding` is the fractions of liters that aren't whole yet. It's under one liter for each pair of cells that overlap.
 - `stranded` water came from a cell that none of the partner's overlaps.
 
+## How levels are shared
+Each cell sees the mean of the partner's wet cells that overlap it, weighted by overlap. That's rounded to the nearest millimeter, with halves going to the higher level. It sees `dry` if all that overlap it are dry, and `none` if none overlaps it.
+
+The relay keeps at most one gauge for each step that can still be looked at, on the cells of whichever model has fewer. A model's gauges take up to about 40 MB if it keeps pace with its partner, and twice that if it runs as far ahead as it may.
+
 ## What's proved
-These hold for all steps, cells and volumes, and any order of requests, in the code that keeps a run.
+These hold for all steps, cells, volumes and levels, and any order of requests, in the code that keeps a run.
 
 **Water**
 - Every liter sent is delivered or held. A run begins with none. "Sent" grows by exactly what's reported, and "delivered" by exactly what's handed over for the first time, whether or not the model reads it. No input and no held amount is negative.
@@ -85,24 +116,33 @@ These hold for all steps, cells and volumes, and any order of requests, in the c
 - A model that has resumed can take any kept input, by the numbers above, and then each that follows, with no wait. It has the same step, times and volumes as the first time, and isn't counted again. Choosing an older step is refused as `limit`.
 - Each input is for the step after the one before, unless the model has resumed in between. Only getting an input uses up the choice that `resume` gives.
 
+**Levels**
+- Each gauge is booked to the cells and the step that it was given for. Only a model's own `gauge` adds one, for its next step and before its `finish`, and none is ever changed.
+- A look shows the partner's latest gauge at or before the start of the step, with that gauge's time. Each cell gets exactly its level by the rule above. It's `no_levels` only if there's no such gauge.
+- A level lies between the lowest and the highest of the wet cells that overlap its cell.
+- A look is answered only once it's settled, and after that no gauge up to that moment is added. The same gauges give the same levels. So the answer doesn't depend on which model is faster, or on when you ask again.
+- A look is refused as `limit` just when its step is older than the kept inputs, or starts beyond the limit on a run's time.
+- A `gauge` or a `look` moves no water, and doesn't use up the choice that `resume` gives.
+
 **Waiting**
-- A `report`, `take` or `finish` goes through if it's the next step, is within the limits and has nothing to wait for. The exception is a request that a circular wait had already ended.
-- A model is held back only until its partner joins, until its input has been reported, or while it's as far ahead as NOTES.md allows. It's refused as `absent` only if it would have to wait, and its partner has been gone for a minute.
+- A `report`, `take` or `finish` goes through if it's the next step, is within the limits and has nothing to wait for. So does a `gauge`, unless it differs from one for the same step, and a `look` at any step within the limits is answered once it's settled. The exception is a request that a circular wait had already ended.
+- A model is held back only until its partner joins, until its input has been reported, until its look is settled, or while it's as far ahead as NOTES.md allows. It's refused as `absent` only if it would have to wait, and its partner has been gone for a minute.
 - The two models are never both held back. A circular wait is declared just when each would wait for the other. The one that asked last is told at once, and the same words are kept for the other, unless it disconnects.
 
 **Taking over**
 - `resume` succeeds just when the model is in the run, and is disconnected or `force` is given. It gives the model's next steps, ends its wait, and leaves its partner as it was.
 - Each `join` and `resume` gives its connection a new pass, which is its right to act for the model. After a `resume`, that pass alone is honored for the model, and one that has lapsed is never honored again, even in a later run of the same name.
-- A `report`, `take`, `finish` or disconnection that comes with a lapsed pass changes nothing.
+- A `gauge`, `look`, `report`, `take`, `finish` or disconnection that comes with a lapsed pass changes nothing.
 
-**Where the proofs stop.** Beyond one run, it's proved that a request to report, take or finish changes no other run, that joining, leaving and resuming move no water, and that `drop` is refused while a model is connected. On the wire, it's proved that the volumes of a `report` are read in order, and that those of an `input` are written in order. The proofs don't cover the loop that serves a connection (src/talk.stet), which holds the pass, waits, and sends the reply. Nor do they say anything of a request that a failed check stops.
+**Where the proofs stop.** Beyond one run, it's proved that a request to gauge, look, report, take or finish changes no other run, that joining, leaving and resuming move no water, and that `drop` is refused while a model is connected. On the wire, it's proved that the volumes of a `report` and the levels of a `gauge` are read in order, and that the volumes of an `input` are written in order. The proofs don't cover the loop that serves a connection (src/talk.stet), which holds the pass, waits, and sends the reply. Nor do they say anything of a request that a failed check stops.
 
 **Checked at run time:** indexes and the ranges of numbers. A bug there would close one connection, and undo any change to its run that was half made.
 
 **Only tested:**
-- That loop: that a connection acts for its own model, is woken at once, gets its reply however late it reads, and leaves its run when it ends. A connection that's taken over is closed at once, and its `status` and `drop` requests are dropped too. The loop also refuses a `report`, a `join` or a `take` that needs more memory, if the relay is short of it.
+- That loop: that a connection acts for its own model, is woken at once, gets its reply however late it reads, and leaves its run when it ends. A connection that's taken over is closed at once, and its `status` and `drop` requests are dropped too. The loop also refuses a `gauge`, a `report`, a `join` or a `take` that needs more memory, if the relay is short of it.
 - Splitting a line into words, reading the other requests, converting seconds and meters, and writing the other replies and the `model` lines of `status`.
-- The step that a refusal names, the words that explain a circular wait, and that reporting first avoids one.
+- The step that a refusal names, the words that explain a circular wait, and that the order above, or reporting first, avoids one.
+- That the memory for levels doesn't keep growing.
 - Forgetting a run after an hour, the limits on runs, connections, cells and lines, and the largest sizes.
 
-The tests also compare every reply and `status` with a plain model (src/plain.tests), in random runs of reports, takes, finishes, lost connections and takeovers. They race two models that lose replies, and a busy connection with those that take it over.
+The tests also compare every reply and `status` with a plain model (src/plain.tests), in random runs of gauges, looks, reports, takes, finishes, lost connections and takeovers. They race two models that lose replies, and a busy connection with those that take it over.
