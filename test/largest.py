@@ -360,6 +360,22 @@ def more_small_inputs_than_memory_holds():
     more_kept_than_memory_holds(5000)
 
 
+def more_levels_than_memory_holds():
+    runs, cells = [f"levels{number}" for number in range(3)], longest_cells(MAX_CELLS, 0)
+    rivers = [join(run, "river", 1, cells) for run in runs]
+    fields = [join(run, "fields", 1, cells) for run in runs]
+    levels, zeros = "-9999.999 " * MAX_CELLS, "0 " * MAX_CELLS
+    for step, river in product(range(50), rivers):
+        reply = river.ask("gauge", step, levels)
+        if reply[:1] == ["gauged"]:
+            reply = river.ask("report", step, zeros)
+        if reply[:1] != ["reported"]:
+            break
+    assert " ".join(reply) == "error limit the relay is short of memory"
+    for client in fields:
+        assert client.look(step - 1) == client.look(0) == ["-9999.999"] * MAX_CELLS
+
+
 def more_connections_than_fit():
     # Half of 32 MiB has room for 16 connections.
     models = [join(f"run{number // 2}", f"model{number}", 1, ["0-1"]) for number in range(16)]
@@ -403,4 +419,5 @@ run_checks([levels_that_nobody_looks_at], STET_MEMORY="48M")
 run_checks([more_sent_ahead_than_memory_holds], STET_MEMORY="128M")
 run_checks([more_large_inputs_than_memory_holds], STET_MEMORY="128M")
 run_checks([more_small_inputs_than_memory_holds], STET_MEMORY="128M")
+run_checks([more_levels_than_memory_holds], STET_MEMORY="128M")
 run_checks([more_connections_than_fit], STET_MEMORY="32M")
