@@ -1,7 +1,7 @@
 # Notes
 
 ## Open questions about the spec
-None.
+- **What should happen to a replayed `report` whose volumes differ from the first?** The ticket on replays says that a replay gets `reported STEP` and isn't booked. If the volumes differ, the model would then have lost water that its partner never gets, or the reverse, against rules 1 and 3. So that replay is refused as `exists`. A model that doesn't repeat its results exactly has to keep what it reported, and send that again. Is that enough, or should the relay hand the first volumes back, at up to 40 MB for each model?
 
 ## Rules that must always hold
 1. Every whole liter that I send is either delivered or still held, whatever the rounding. None is delivered twice.
@@ -16,6 +16,7 @@ None.
 10. A level is never from later than the start of my step. It's the same whichever model runs faster, and whenever I ask again, even after a lost connection.
 11. Levels move no water, and their memory doesn't keep growing as a run goes on, even if nobody looks.
 12. Two models that gauge, look, report and take at each step, in that order, never wait in a circle.
+13. A replay never changes the inputs or the levels that my partner gets.
 
 ## Other rules
 - A run has two models. A river with fields on both banks needs two runs, and the relay can't see a circular wait that passes through several runs.
@@ -27,16 +28,19 @@ None.
 - A report waits while its model is 1,000 steps ahead of what its partner has taken, counting in the longer of their steps. With over 5,000 cells, that's 5,000,000 divided by the number of cells. If both wait in this way, it's a circular wait.
 - A model can get only that usual distance ahead of a partner that has finished and left. Its reports are then refused as `absent`.
 - Fractions of liters that are left when a run ends stay held. Handing them out at `finish` would make an input depend on which model was faster.
-- `status` shows the last circular wait until either model gets a `gauge`, `look`, `report`, `take` or `finish` through. A look that's refused as `no_levels` hasn't gone through.
+- `status` shows the last circular wait until either model gets a `gauge`, `look`, `report`, `take` or `finish` through. A look that's refused as `no_levels` hasn't gone through, and a replay that gets its usual reply has.
 - A model's state is `running`, `waiting_for_partner`, `waiting_for_input`, `waiting_for_room`, `waiting_for_levels`, `finished` or `disconnected`.
 - A model that closes its sending side while it's held back counts as disconnected, and the request that was held is dropped, with any that follow it. The relay sees that within seconds, unless over 4 MiB of requests are in the way, or a quarter of its memory is in use. Until it does, only `resume` with `force` takes the model up, and its partner can be told of a circular wait with it.
 - A connection that's taken over is told nothing. If it was partway through being sent a reply, it's reset.
 - A run is forgotten an hour after both models have left, and its balances go to the log. If its first model leaves before a partner joins, it's forgotten at once.
 - A connection with a model may be silent for any time between requests, and take any time to read a reply. Any other is closed after a minute.
 - While a reply is unread, the relay takes in up to 4 MiB of later requests. A model that sends more, or closes its sending side, and still doesn't read is disconnected after a minute or two.
-- A `join`, a `report` or a `gauge`, even a repeated one, is refused as `limit` once runs fill 70% of the relay's memory. Past 73%, so is a `take` of a new step that would add to the inputs that its model already has kept. Nothing kept is given up to make room. Kept inputs take up to about 40 MB for each model.
+- A `join`, a `report` or a `gauge`, even a repeated one, is refused as `limit` once runs fill 70% of the relay's memory. A replay isn't. Past 73%, so is a `take` of a new step that would add to the inputs that its model already has kept. Nothing kept is given up to make room. Kept inputs take up to about 40 MB for each model.
 - A level is read as times and places are, by its value. So `1`, `+1.0`, `1.0000` and `1e0` are the same level.
 - A look that's further ahead than its partner may report is held like any other, until the partner finishes or it becomes a circular wait.
 - A gauge stands even if its model finishes without reporting that step.
+- A replayed `gauge` gets `gauged STEP` whatever its levels, even for a step that had no gauge. The partner never sees them.
+- A replay's step is checked before its count of cells, as for any `gauge` or `report`.
+- If all the steps before the N of `resumed report=N` have become too old to replay, the refusal names the oldest step that another `resume` would allow.
 - A name is 1 to 64 of `A-Z a-z 0-9 - _ .`, and case matters.
 - The limits are 10,000 runs, 100,000 cells for a model, 4 MiB for a line, a step of 0.001 to 1,000,000 s, places from 0 to 1,000,000,000 m, 10^18 liters in each direction, and 10^15 s for a run. A line that's too long closes its connection.
