@@ -41,7 +41,7 @@ pub data Seat {
   need: Need? = none,
   circle: Text? = none,  // explains the circular wait that ended its wait, until it has been told
   left_at: MonotonicTime? = none,  // none while it's connected
-  history: History,
+  history: History<Input>,
   next_take: Int? = 0,  // none after a resume, until it has chosen a step and got its input
 }
 
@@ -80,7 +80,7 @@ pub type Run {
       and seat.history.limit == kept_count(seat.model.boundary.cells.size)
   }
   claim every side, seat in @seats {
-    every step, input in seat.history.inputs {
+    every step, input in seat.history.all {
       @flows.size == 2 and input.step == step and @flows[1 - side].owes(input)
     }
   }
@@ -218,7 +218,7 @@ pub fn Run.resume(edit self, name: Str, serial: Int, is_forced: Bool) -> Progres
 
   claim if succeeds {
     result.next_report == if @flows.is_empty() { 0 } else { @flows[result.side].reports.size }
-      and result.next_input == @seats[result.side].history.inputs.size
+      and result.next_input == @seats[result.side].history.all.size
   }
 
   side = @seats.find_where(seat => seat.model.name == name)
@@ -321,11 +321,11 @@ pub fn Run.attempt(edit self, side: Side, move: Move, now: MonotonicTime) -> Out
   // counted again.
   claim if result is :input(input) {
     if input.step < taken {
-      input == old @seats[side].history.inputs[input.step]
+      input == old @seats[side].history.all[input.step]
         and @seats[side].history == old @seats[side].history
         and @flows == old @flows
     } else {
-      @seats[side].history.inputs == old @seats[side].history.inputs + [input]
+      @seats[side].history.all == old @seats[side].history.all + [input]
     }
   }
 
@@ -487,7 +487,7 @@ pub fn Run.attempt(edit self, side: Side, move: Move, now: MonotonicTime) -> Out
   prove steps_taken(@flows, side) == taken + if outcome is :input(_) { 1 } else { 0 }
   prove if outcome is :input(input) { input.step == taken and @flows[1 - side].owes(input) }
   prove every each, seat in @seats {
-    every step, input in seat.history.inputs {
+    every step, input in seat.history.all {
       @flows.size == 2 and input.step == step and @flows[1 - each].owes(input)
     }
   }
