@@ -2,11 +2,13 @@
 // it, so its claims hold whatever the connections do.
 import ./backlog { Backlog, portion, releases_what_was_reported }
 import ./dike { Stretch }
+import ./history { History, kept_count }
 import ./ledger {
   Reports, has_flowed, later_reports_change_nothing, outflow, outflow_after_report,
   outflow_needs_a_report, owed,
 }
 import ./model { Model }
+import ./receipt { Receipt }
 import ./refusal { Refusal, beyond_time_limit }
 import ./shares {
   Shares, apportion, due, due_follows_the_dike, neighbors, overlapping_pairs, with_nowhere_to_go,
@@ -21,8 +23,9 @@ pub type Flow {
   pub readonly sender: Model,
   pub readonly receiver: Model,
   pub readonly backlog: Backlog,
-  pub readonly shares: Frozen<Shares>,     // where the water that the backlog has released went
-  pub readonly is_finished: Bool = false,  // the sender has made its last report
+  pub readonly shares: Frozen<Shares>,      // where the water that the backlog has released went
+  pub readonly is_finished: Bool = false,   // the sender has made its last report
+  pub readonly receipts: History<Receipt>,  // for its latest reports
   pub readonly reports: ProofOnly<Reports> = proof_only([]),
 }
   claim @backlog.reported.size == @sender.boundary.cells.size
@@ -55,13 +58,18 @@ pub type Flow {
       }
     }
   }
+  // Each report has its receipt.
+  claim @receipts.steps == @reports.size
+    and @receipts.limit == kept_count(@sender.boundary.cells.size)
+  claim every step, liters in @reports { @receipts.all[step] == Receipt(liters) }
 
 pub fn Flow.new(take sender: Model, take receiver: Model) -> Flow {
   claim result.sent() == 0 and result.delivered() == 0 and result.backlog.reported_until == 0
 
   backlog = Backlog(sender.boundary.cells.size)
   shares = apportion(backlog.released.value, sender.boundary.value, receiver.boundary.value)
-  Flow { sender, receiver, backlog, shares: Frozen.of(shares) }
+  receipts = History<Receipt>(sender.boundary.cells.size)
+  Flow { sender, receiver, backlog, shares: Frozen.of(shares), receipts }
 }
 
 // ## Balances
@@ -189,6 +197,7 @@ pub fn Flow.report(edit self, step: Int, liters: [Liters]) {
   @check_report(step, liters)
   proof outflow_after_report(@reports, liters, @sender.step_length)
   @backlog.add(liters, @backlog.reported_until + @sender.step_length, @receiver.step_length)
+  @receipts.add(Receipt(liters))
   spec earlier = @reports
   @reports = proof_only(@reports + [liters])
   prove every time: Time {
@@ -231,10 +240,7 @@ pub fn Flow.check_report(self, step: Int, liters: [Liters]) {
   claim succeeds == @is_valid_report(step, liters)
 
   @check_open_step(step)
-  if liters.size != @sender.boundary.cells.size {
-    volumes = @sender.boundary.cells.size.with_noun("volume", "volumes")
-    fail Refusal(:bad_request, "a report needs {volumes}, one for each cell")
-  }
+  @check_count(liters)
 
   var room = max_liters - total(@backlog.reported.value)
   for cell, volume in liters {
@@ -248,6 +254,24 @@ pub fn Flow.check_report(self, step: Int, liters: [Liters]) {
   }
 
   if @backlog.reported_until > max_time - @sender.step_length { fail beyond_time_limit() }
+}
+
+fn Flow.check_count(self, liters: [Liters]) {
+  if liters.size != @sender.boundary.cells.size {
+    volumes = @sender.boundary.cells.size.with_noun("volume", "volumes")
+    fail Refusal(:bad_request, "a report needs {volumes}, one for each cell")
+  }
+}
+
+// A replay isn't booked, so to accept other volumes than the first would lose water or create it.
+pub fn Flow.check_same_report(self, step: Int, liters: [Liters]) {
+  proved require @receipts.oldest() <= step < @reports.size
+
+  @check_count(liters)
+  receipt = @receipts.at(step)
+  if Receipt(liters) != receipt {
+    fail Refusal(:exists, "this step was reported with other volumes, whose sum is {receipt.total}")
+  }
 }
 
 // ## Delivering

@@ -34,6 +34,17 @@ test "a report that's refused isn't counted" {
   expect flow.balance().sent == max_liters
 }
 
+test "a report can be recognized after its water was merged with others, or delivered" {
+  var flow = Flow(model("river", 1, [0, 1, 2]), model("fields", 2, [0, 2]))
+  for step in 0..4 { flow.report(step, [Liters(step), 9]) }
+  _ = flow.deliver()
+  for step in 0..4 {
+    flow.check_same_report(step, [Liters(step), 9])
+    expect flow.check_same_report(step, [9, Liters(step)]) fails Refusal { code: :exists, .. }
+    expect flow.check_same_report(step, [Liters(step + 9)]) fails Refusal { code: :bad_request, .. }
+  }
+}
+
 test "a sender with many cells gets a shorter lead" {
   var flow =
     Flow(model("river", 1, List.filled_by(100_001, i => Position(i))), model("fields", 1, [0, 1]))

@@ -1,4 +1,5 @@
 // Keeps an item for each of a model's latest steps, in case it has to go back to them.
+// Items get copied, so a large one should be Frozen.
 
 // These bound the memory that a history can take.
 const max_kept_steps = 1000
@@ -12,15 +13,13 @@ pub type History<T: Copy + Equal + Owned> {
   pub readonly limit: Int where 1 <= it <= max_kept_steps,  // how many items are kept
   pub readonly steps: Size = 0,                             // how many there have been
   pub readonly all: ProofOnly<List<T>> = proof_only([]),    // all of those, by step
-  older: Frozen<List<Frozen<T>>> = Frozen.of([]),
-  newer: Frozen<List<Frozen<T>>> = Frozen.of([]),
+  older: Frozen<List<T>> = Frozen.of([]),
+  newer: Frozen<List<T>> = Frozen.of([]),
 }
   claim @all.size == @steps
   claim @older.size == min(@steps - @newer.size, @limit) and @newer.size <= @limit / batches
-  claim every at, item in @newer.value { item.value == @all[@steps - @newer.size + at] }
-  claim every at, item in @older.value {
-    item.value == @all[@steps - @newer.size - @older.size + at]
-  }
+  claim every at, item in @newer.value { item == @all[@steps - @newer.size + at] }
+  claim every at, item in @older.value { item == @all[@steps - @newer.size - @older.size + at] }
 
 // The numbers are those of README.md, so that a slip in the constants is caught.
 pub spec fn kept_count(cell_count: Int) -> Int {
@@ -43,7 +42,7 @@ pub fn History.is_growing(self) -> Bool { 0 < @steps < @limit }
 pub fn History.add(edit self, item: T) {
   claim @all == old @all + [item] and @limit == old @limit
 
-  @newer.edit_value(newer => newer.push(Frozen.of(item)))
+  @newer.edit_value(newer => newer.push(item))
   if @newer.size > @limit / batches {
     batch = replace(edit @newer, Frozen.of([]))
     @older = Frozen.of(@older.last_items(@limit - batch.size) + batch.value)
@@ -58,5 +57,5 @@ pub fn History.at(self, step: Int) -> T {
   claim result == @all[step]
 
   at = step - (@steps - @newer.size)
-  if at >= 0 { @newer[at].value } else { @older[@older.size + at].value }
+  if at >= 0 { @newer[at] } else { @older[@older.size + at] }
 }

@@ -41,7 +41,7 @@ pub data Seat {
   need: Need? = none,
   circle: Text? = none,  // explains the circular wait that ended its wait, until it has been told
   left_at: MonotonicTime? = none,  // none while it's connected
-  history: History<Input>,
+  history: History<Frozen<Input>>,
   next_take: Int? = 0,  // none after a resume, until it has chosen a step and got its input
 }
 
@@ -81,7 +81,7 @@ pub type Run {
   }
   claim every side, seat in @seats {
     every step, input in seat.history.all {
-      @flows.size == 2 and input.step == step and @flows[1 - side].owes(input)
+      @flows.size == 2 and input.step == step and @flows[1 - side].owes(input.value)
     }
   }
   // A model that has gone back has only kept steps between it and the next new one.
@@ -321,11 +321,11 @@ pub fn Run.attempt(edit self, side: Side, move: Move, now: MonotonicTime) -> Out
   // counted again.
   claim if result is :input(input) {
     if input.step < taken {
-      input == old @seats[side].history.all[input.step]
+      input == old @seats[side].history.all[input.step].value
         and @seats[side].history == old @seats[side].history
         and @flows == old @flows
     } else {
-      @seats[side].history.all == old @seats[side].history.all + [input]
+      @seats[side].history.all == old @seats[side].history.all + [Frozen.of(input)]
     }
   }
 
@@ -488,7 +488,7 @@ pub fn Run.attempt(edit self, side: Side, move: Move, now: MonotonicTime) -> Out
   prove if outcome is :input(input) { input.step == taken and @flows[1 - side].owes(input) }
   prove every each, seat in @seats {
     every step, input in seat.history.all {
-      @flows.size == 2 and input.step == step and @flows[1 - each].owes(input)
+      @flows.size == 2 and input.step == step and @flows[1 - each].owes(input.value)
     }
   }
 
@@ -546,7 +546,7 @@ fn Seat.repeat_input(edit self, move: Move) -> Input? {
 
   @check_kept(step)
   @next_take = step + 1
-  @history.at(step)
+  @history.at(step).value
 }
 
 fn Seat.check_kept(self, step: Int) {
@@ -556,7 +556,7 @@ fn Seat.check_kept(self, step: Int) {
 }
 
 fn Seat.remember(edit self, input: Input) {
-  @history.add(input)
+  @history.add(Frozen.of(input))
   @next_take = input.step + 1
 }
 
