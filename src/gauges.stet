@@ -73,11 +73,7 @@ pub fn Gauges.add(edit self, time: Time, levels: [Level]) {
     @all == (old @all).with_entry(time, levels) and @latest?.time == time
   }
 
-  if levels.size != @sender.boundary.cells.size {
-    count = @sender.boundary.cells.size.with_noun("level", "levels")
-    fail Refusal(:bad_request, "a gauge needs {count}, one for each cell")
-  }
-
+  @check_count(levels)
   if @latest is some(latest) and latest.time == time {
     if latest.levels.value == levels { return }
     fail Refusal(:exists, "this step has already been gauged, with other levels")
@@ -100,6 +96,13 @@ pub fn Gauges.add(edit self, time: Time, levels: [Level]) {
 
   @latest = Gauge { time, levels: given }
   @all = proof_only(@all.with_entry(time, levels))
+}
+
+pub fn Gauges.check_count(self, levels: [Level]) {
+  if levels.size != @sender.boundary.cells.size {
+    count = @sender.boundary.cells.size.with_noun("level", "levels")
+    fail Refusal(:bad_request, "a gauge needs {count}, one for each cell")
+  }
 }
 
 // The first step that starts at or after `time`.

@@ -1054,6 +1054,156 @@ test "models that run at once see the same levels in any order" with scenarios {
   })
 }
 
+// ## Replaying steps
+
+// The river starts again, on the connection named "new".
+fn restart_river(run: Str) -> Text { ask("new", "resume {run} river force") }
+
+test "a replayed report gets the usual reply, and isn't booked again" with scenarios {
+  with_rhine(() => {
+    expect ask("river", "report 0 600 0\nreport 1 600 100\nreport 2 402 200")
+      == "reported 0\nreported 1\nreported 2"
+    expect ask("fields", "take 0") == "input 0 0 150 700 800 100"
+    expect restart_river("rhine") == "resumed report=3 take=0"
+    expect ask("new", "report 1 600 100\nreport 2 402 200") == "reported 1\nreported 2"
+    status = ask("new", "status rhine")
+    expect status.contains("model river reported=180 ")
+    expect status.contains(
+      "flow river fields sent=1902 delivered=1600 held=302 queued=301 rounding=1 stranded=0"
+    )
+    expect ask("new", "report 3 0 0\nreport 4 0 0") == "reported 3\nreported 4"
+    expect ask("fields", "take 1") == "input 1 150 300 101 151 50"
+  })
+}
+
+test "only the steps from before a resume can be replayed" with scenarios {
+  with_rhine(() => {
+    expect ask("river", "report 0 600 0\nreport 0 600 0")
+      == "reported 0\nerror out_of_step the next step to report is 1"
+    expect restart_river("rhine") == "resumed report=1 take=0"
+    expect ask("new", "report 1 5 5") == "reported 1"
+    for line in ["report 1 5 5", "gauge 1 1 1", "report 3 0 0"] {
+      expect ask("new", line) == "error out_of_step the next step to report is 2"
+    }
+
+    expect ask("new", "report 0 600")
+      == "error bad_request a report needs 2 volumes, one for each cell"
+    expect ask("new", "gauge 0 1") == "error bad_request a gauge needs 2 levels, one for each cell"
+    expect ask("new", "report 0 600 0\nreport 0 600 0") == "reported 0\nreported 0"
+
+    // The partner hasn't resumed, and a second resume counts like the first.
+    expect ask("fields", "report 0 0 0 0\nreport 0 0 0 0").contains("\nerror out_of_step")
+    disconnect("new")
+    expect ask("river2", "resume rhine river\nreport 1 5 5\nreport 0 600 0")
+      == "resumed report=2 take=0\nreported 1\nreported 0"
+  })
+}
+
+test "a restarted model catches up with its ordinary loop" with scenarios {
+  with_one_cell_each(() => {
+    for step in 0..3 {
+      _ = play("river", ["gauge {step} 3", "report {step} 10"])
+      _ = play("fields", ["gauge {step} {step}", "report {step} 4", "take {step}"])
+      _ = play("river", ["take {step}"])
+    }
+
+    expect restart_river("r") == "resumed report=3 take=3"
+    expect ask("new", "gauge 1 3\nlook 1\nreport 1 10\ntake 1")
+      == "gauged 1\nlevels 1 60 1\nreported 1\ninput 1 60 120 4"
+    expect ask("new", "gauge 2 3\nlook 2\nreport 2 10\ntake 2")
+      == "gauged 2\nlevels 2 120 2\nreported 2\ninput 2 120 180 4"
+    expect ask("new", "gauge 3 2.5") == "gauged 3" and ask("fields", "look 3") == "levels 3 180 2.5"
+    expect run_status().contains("flow river fields sent=30 delivered=30 ")
+    expect run_status().contains("flow fields river sent=12 delivered=12 ")
+  })
+}
+
+// The river gauges and reports these steps on the named connection, and the fields take them.
+fn run_steps(connection: Str, from: Int, to: Int) {
+  steps = List.filled_by(to - from, i => from + i)
+  _ = play(connection, steps.flat_map(step => ["gauge {step} 3", "report {step} 1"]))
+  _ = play("fields", steps.map(step => "take {step}"))
+}
+
+test "only the latest 1,000 reported steps can be replayed" with scenarios {
+  with_one_cell_each(() => {
+    run_steps("river", 0, 1000)
+    run_steps("river", 1000, 1002)
+    expect restart_river("r") == "resumed report=1002 take=0"
+    too_old = "error limit the oldest step that can be replayed is"
+    expect ask("new", "report 1 1\ngauge 1 3") == "{too_old} 2\n{too_old} 2"
+    expect ask("new", "report 1001 1\nreport 2 1\ngauge 2 3")
+      == "reported 1001\nreported 2\ngauged 2"
+    expect ask("new", "report 1002 1\nreport 2 1") == "reported 1002\n{too_old} 3"
+
+    run_steps("new", 1003, 2001)
+    expect ask("new", "report 1000 1\nreport 1001 1") == "{too_old} 1001\nreported 1001"
+    run_steps("new", 2001, 2002)
+    expect ask("new", "report 1001 1") == "{too_old} 1002, after another resume"
+    expect ask("new", "report 1002 1").starts_with("error out_of_step")
+  })
+}
+
+test "a replay doesn't wait for room" with scenarios {
+  with_rhine(() => {
+    report_zeros(0, 2500)
+    expect restart_river("rhine") == "resumed report=2500 take=0"
+    expect exchange_quickly("new", "report 2499 0 0\n") == "reported 2499"
+    expect ask("new", "report 2500 0 0") == ""
+    expect ask("onlooker", "status rhine")
+      .starts_with("model river reported=150000 taken=0 state=waiting_for_room")
+  })
+}
+
+test "a model can replay after its finish" with scenarios {
+  with_rhine(() => {
+    lines = "gauge 0 1 1\nreport 0 600 0\nfinish 1"
+    expect ask("river", lines) == "gauged 0\nreported 0\nfinished"
+    expect restart_river("rhine") == "resumed report=1 take=0"
+    expect ask("new", lines) == "gauged 0\nreported 0\nfinished"
+    expect ask("new", "report 1 0 0") == "error ended river has finished reporting"
+    expect ask("fields", "take 0") == "input 0 0 60 300 300 0"
+  })
+}
+
+test "a replay with other volumes is refused, since that water would be lost or made up"
+    with scenarios {
+  volumes = each("601 0", "599 0", "0 600", "1000000000000000000 1000000000000000000")
+  with_rhine(() => {
+    expect ask("river", "report 0 600 0") == "reported 0"
+    expect restart_river("rhine") == "resumed report=1 take=0"
+    status = ask("onlooker", "status rhine")
+    expect ask("new", "report 0 {volumes}")
+      == "error exists this step was reported with other volumes, whose sum is 600"
+    expect ask("onlooker", "status rhine") == status
+    expect ask("new", "report 0 600 0\nfinish 1") == "reported 0\nfinished"
+    expect ask("fields", "take 0") == "input 0 0 60 300 300 0"
+  })
+}
+
+test "a replay doesn't count toward the limit on all that a model sends" with scenarios {
+  with_one_cell_each(() => {
+    expect ask("river", "report 0 1000000000000000000") == "reported 0"
+    expect restart_river("r") == "resumed report=1 take=0"
+    expect ask("new", "report 0 1000000000000000000") == "reported 0"
+  })
+}
+
+test "the partner never sees a replayed gauge, even if it differs or its step had none"
+    with scenarios {
+  with_one_cell_each(() => {
+    _ = play("river", ["report 0 0", "gauge 1 3", "report 1 0", "report 2 0"])
+    looks = "look 0\nlook 1\nlook 2"
+    seen = "error no_levels river gave no levels at or before 0 s\nlevels 1 60 3\nlevels 2 60 3"
+    expect ask("fields", "{looks}\nlook 3") == seen
+    expect restart_river("r") == "resumed report=3 take=0"
+    expect ask("new", "gauge 2 9\ngauge 0 9\ngauge 1 9") == "gauged 2\ngauged 0\ngauged 1"
+    expect receive("fields") == ""
+    expect ask("new", "gauge 3 4") == "gauged 3"
+    expect ask("fields", looks) == "levels 3 180 4\n{seen}"
+  })
+}
+
 // ## Connections
 
 test "a silent connection is closed after a minute, unless it has a model" with scenarios {
@@ -1267,18 +1417,29 @@ fn take_turn(edit run: PlainRun, side: Int, has_levels: Bool, edit rng: random.R
 
   slip = rng.choice([-1, -1, 1, 0, 0, 0, 0, 0, 0, 0]) else panic("there are choices")
   if has_levels and rng.below(2) == 0 { return use_levels(edit run, side, slip, edit rng) }
+  if roll < 8 and not player.replayable.is_empty() {
+    step = rng.below(player.reports.size)
+    liters = if slip == 0 { player.reports[step] } else { player.reports[step].reversed() }
+    run.report(side, step, liters)
+    return report_line(step, liters)
+  }
+
   if roll < 22 {
     step = max(player.reports.size + slip, 0)
     liters =
       List.filled_by(player.model.boundary.cells.size, _ => Liters(rng.below(3) * rng.below(500)))
     run.report(side, step, liters)
-    return "report {step} {liters.map(volume => "{volume}").join(" ")}\n"
+    return report_line(step, liters)
   }
 
   steps_back = if player.may_choose { rng.below(player.steps_taken + 1) } else { 0 }
   step = max(player.next_take - steps_back + slip, 0)
   run.take_input(side, step)
   "take {step}\n"
+}
+
+fn report_line(step: Int, liters: [Liters]) -> Text {
+  "report {step} {liters.map(volume => "{volume}").join(" ")}\n"
 }
 
 // Has one model gauge or look. There are few heights, so that some gauges are repeats.

@@ -90,6 +90,7 @@ pub data Player {
   model: Model,
   reports: List<List<Liters>> = [],
   gauges: Map<Int, List<Level>> = Map(),  // by step
+  replayable: Set<Int> = Set(),           // the steps that it had reported when it resumed
   steps_taken: Int = 0,
   next_take: Int = 0,  // less than `steps_taken` while it's taking inputs again
   is_finished: Bool = false,
@@ -152,6 +153,7 @@ fn PlainRun.refuses(edit self, side: Int, step: Int) -> Bool {
 }
 
 pub fn PlainRun.gauge(edit self, side: Int, step: Int, levels: [Level]) {
+  if @players[side].replayable.has(step) { return @tell(side, "gauged {step}") }
   if @refuses(side, step) { return }
   if @players[side].gauges.get(step) is some(earlier) and earlier != levels {
     return @tell(side, "error exists this step has already been gauged, with other levels")
@@ -165,6 +167,13 @@ pub fn PlainRun.gauge(edit self, side: Int, step: Int, levels: [Level]) {
 pub fn PlainRun.look(edit self, side: Int, step: Int) { @begin_wait(side, :levels(step)) }
 
 pub fn PlainRun.report(edit self, side: Int, step: Int, liters: [Liters]) {
+  if @players[side].replayable.has(step) {
+    first = @players[side].reports[step]
+    if liters == first { return @tell(side, "reported {step}") }
+    sum = first.sum(volume => Int(volume))
+    return @tell(side, "error exists this step was reported with other volumes, whose sum is {sum}")
+  }
+
   if @refuses(side, step) { return }
   @players[side].reports.push(copy liters)
   @tell(side, "reported {step}")
@@ -212,6 +221,7 @@ pub fn PlainRun.resume(edit self, side: Int) {
   player.is_connected = true
   player.may_choose = true
   player.next_take = player.steps_taken
+  for step in 0..player.reports.size { player.replayable.add(step) }
   player.unread.push("resumed report={player.reports.size} take={player.steps_taken}")
 }
 

@@ -42,7 +42,8 @@ pub data Seat {
   circle: Text? = none,  // explains the circular wait that ended its wait, until it has been told
   left_at: MonotonicTime? = none,  // none while it's connected
   history: History<Frozen<Input>>,
-  next_take: Int? = 0,  // none after a resume, until it has chosen a step and got its input
+  next_take: Int? = 0,      // none after a resume, until it has chosen a step and got its input
+  replays_before: Int = 0,  // the next step to report, as of its latest resume
 }
 
 fn Seat.new(take model: Model, serial: Int) -> Seat {
@@ -213,6 +214,7 @@ pub fn Run.resume(edit self, name: Str, serial: Int, is_forced: Bool) -> Progres
         circle: none,
         left_at: none,
         next_take: none,
+        replays_before: result.next_report,
       })
   }
 
@@ -227,16 +229,14 @@ pub fn Run.resume(edit self, name: Str, serial: Int, is_forced: Bool) -> Progres
     fail Refusal(:in_use, "{name} is still connected")
   }
 
+  next_report = if @flows.is_empty() { 0 } else { @flows[side].next_report() }
   @seats[side].serial = serial
   @seats[side].need = none
   @seats[side].circle = none
   @seats[side].left_at = none
   @seats[side].next_take = none
-  Progress {
-    side,
-    next_report: if @flows.is_empty() { 0 } else { @flows[side].next_report() },
-    next_input: @seats[side].history.steps,
-  }
+  @seats[side].replays_before = next_report
+  Progress { side, next_report, next_input: @seats[side].history.steps }
 }
 
 // When the last model left, or none if one is connected.
@@ -560,6 +560,19 @@ fn Seat.remember(edit self, input: Input) {
   @next_take = input.step + 1
 }
 
+// A model that has never resumed has no replays, since a repeat is then a slip in its counter.
+pub fn Seat.is_replay(self, move: Move) -> Bool {
+  move is :gauge(step, _) | :report(step, _) and 0 <= step < @replays_before
+}
+
+fn Seat.check_replayable(self, outflow: Flow, step: Int) {
+  oldest = outflow.receipts.oldest()
+  if step < oldest {
+    when = if oldest < @replays_before { "" } else { ", after another resume" }
+    fail Refusal(:limit, "the oldest step that can be replayed is {oldest}{when}")
+  }
+}
+
 inline fn make_move(
   edit flows: List<Flow>,
   edit gauges: List<Frozen<Gauges>>,
@@ -569,6 +582,16 @@ inline fn make_move(
 ) -> Outcome {
   if flows.is_empty() { return :held(:partner) }
   match move {
+    :gauge(step, levels) if seat.is_replay(move) => {
+      seat.check_replayable(flows[side], step)
+      gauges[side].check_count(levels)
+      :gauged(step)
+    }
+    :report(step, liters) if seat.is_replay(move) => {
+      seat.check_replayable(flows[side], step)
+      flows[side].check_same_report(step, liters)
+      :reported(step)
+    }
     :gauge(step, levels) => {
       flows[side].check_open_step(step)
       gauges[side].edit_value(own => own.add(flows[side].backlog.reported_until, levels))
