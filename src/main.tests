@@ -1204,6 +1204,18 @@ test "the partner never sees a replayed gauge, even if it differs or its step ha
   })
 }
 
+test "a relay that's short of memory still answers replays" with scenarios {
+  with_one_cell_each(() => {
+    expect ask("river", "report 0 5") == "reported 0"
+    runtime.simulate_memory_shortage(true)
+    expect restart_river("r") == "resumed report=1 take=0"
+    expect ask("new", "gauge 0 3\nreport 0 5") == "gauged 0\nreported 0"
+    for line in ["gauge 1 3", "report 1 5"] {
+      expect ask("new", line) == "error limit the relay is short of memory"
+    }
+  })
+}
+
 // ## Connections
 
 test "a silent connection is closed after a minute, unless it has a model" with scenarios {

@@ -100,6 +100,10 @@ pub fn State.would_keep_more(self, pass: Pass, step: Int) -> Bool {
   step == history.steps and history.is_growing()
 }
 
+pub fn State.is_replay(self, pass: Pass, move: Move) -> Bool {
+  @runs.at(pass.run_name).seats[pass.side].is_replay(move)
+}
+
 pub fn State.leave(edit self, pass: Pass) {
   claim keeps_water(old self, self)
   claim not @honors(pass)

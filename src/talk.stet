@@ -143,7 +143,7 @@ fn join(run_name: Str, model: Model) -> Member {
 
 // Returns the reply, after holding the model back for as long as it has to.
 fn make_move(edit connection: listener.Connection, member: Member, move: Move) -> Text {
-  if move is :gauge(_, _) | :report(_, _) { check_memory() }
+  if move is :gauge(_, _) | :report(_, _) { check_memory_to_book(member, move) }
   if move is :take_input(step) { check_memory_to_keep(member, step) }
   loop {
     outcome = shared_state.change(Shared, (state, tx) => state.attempt(edit tx, member.pass, move))
@@ -195,6 +195,14 @@ fn has_memory_to_spare() -> Bool {
 
 fn check_memory() {
   if not config.has_memory_for_growth() { fail short_of_memory() }
+}
+
+// A replay adds nothing to its run, so it needs no room.
+fn check_memory_to_book(member: Member, move: Move) {
+  if not config.has_memory_for_growth()
+      and not shared_state.read(Shared, state => state.is_replay(member.pass, move)) {
+    fail short_of_memory()
+  }
 }
 
 // Taking may free the memory that reports took, so it goes on after they're refused, at 70%. But
