@@ -1216,6 +1216,69 @@ test "a relay that's short of memory still answers replays" with scenarios {
   })
 }
 
+test "a replay clears a circular wait from the status, unless it's refused" with scenarios {
+  with_one_cell_each(() => {
+    expect ask("river", "report 0 5\ntake 0") == "reported 0"
+    expect ask("fields", "take 0\ntake 1").contains("error circular_wait")
+    expect restart_river("r") == "resumed report=1 take=0"
+    expect ask("new", "report 0 6").starts_with("error exists")
+    expect run_status().contains("circular_wait")
+    expect ask("new", "report 0 5") == "reported 0" and not run_status().contains("circular_wait")
+  })
+}
+
+// A model makes some requests, crashes, and starts again from some steps back.
+data Restart { requests: Int where 1 <= it <= 12, steps_back: Int where 0 <= it <= 3 }
+
+// Runs a model of one cell in its ordinary loop. Returns the replies that it has at the end.
+fn play_with_restarts(name: Str, steps: Size, restarts: [Restart]) -> List<Text> {
+  lines = List.filled_by(steps, step => step).flat_map(step => {
+    ["gauge {step} {step}", "look {step}", "report {step} {60 * (step + 1)}", "take {step}"]
+  })
+
+  var replies = List<Text>(), connection: Text = name
+  for restart in restarts {
+    replies.append(play(connection, lines[replies.size..].first_items(restart.requests)))
+    replies.truncate(4 * max(replies.size / 4 - restart.steps_back, 0))
+    connection += "+"
+    expect ask(connection, "resume r {name} force").starts_with("resumed")
+  }
+
+  replies + play(connection, lines[replies.size..])
+}
+
+test "two models that restart as they run hear just what they would have without that" (
+  first: [Restart; 2],
+  second: [Restart; 2],
+) with scenarios {
+  set_time_limit(120s)
+  with_relay(() => {
+    expect ask("a", "join r a 2 0-1") == "joined" and ask("b", "join r b 4 0-1") == "joined"
+    replies = simulate(
+      only: [],
+      () => tasks.all(
+        () => play_with_restarts("a", 14, first),
+        () => play_with_restarts("b", 7, second),
+      ),
+    )
+
+    expect replies.0 == List.filled_by(14, i => i).flat_map(i => [
+      "gauged {i}",
+      "levels {i} {i / 2 * 4} {i / 2}",
+      "reported {i}",
+      "input {i} {2 * i} {2 * i + 2} {30 * (i / 2 + 1)}",
+    ])
+    expect replies.1 == List.filled_by(7, i => i).flat_map(i => [
+      "gauged {i}",
+      "levels {i} {4 * i} {2 * i}",
+      "reported {i}",
+      "input {i} {4 * i} {4 * i + 4} {60 * (4 * i + 3)}",
+    ])
+    expect run_status().contains("flow a b sent=6300 delivered=6300 held=0")
+    expect run_status().contains("flow b a sent=1680 delivered=1680 held=0")
+  })
+}
+
 // ## Connections
 
 test "a silent connection is closed after a minute, unless it has a model" with scenarios {

@@ -121,6 +121,30 @@ def the_most_kept_inputs():
         assert river.balance(run, "river") == balance
 
 
+def the_most_replays():
+    # Kept whole, these runs' reports would be more than this relay's memory.
+    for cells, kept in [(MAX_CELLS, 50), (5000, 1000), (5001, 999)]:
+        run, steps = f"replay{cells}", kept + 10
+        river = join(run, "river", 1, longest_cells(cells, 0))
+        fields = join(run, "fields", 1, [f"0-{2 * cells + 1}"])
+        others = " 1000000000" * (cells - 2)
+        for step in range(steps):
+            river.report(step, [others, step, 0])
+            assert fields.take(step) == [10**9 * (cells - 2) + step]
+        balance = fields.balance(run, "river")
+
+        river = Client()
+        assert river.ask("resume", run, "river", "force") == ["resumed", f"report={steps}", "take=0"]
+        refusal = river.ask("report", 9, others, 9, 0)
+        assert " ".join(refusal) == "error limit the oldest step that can be replayed is 10"
+        for step in reversed(range(10, steps)):
+            river.gauge(step, ["-9999.999 " * cells])
+            river.report(step, [others, step, 0])
+        assert river.ask("report", 10, others, 0, 10)[:2] == ["error", "exists"]
+        assert river.ask("report", 10, f"{10**18} " * cells)[:2] == ["error", "exists"]
+        assert fields.balance(run, "river") == balance
+
+
 def most_cells_with_the_most_levels():
     # Each of the fields' cells overlaps two of the river's equally, apart from its last.
     river = join("levels", "river", 1, longest_cells(MAX_CELLS, 999_000_000))
@@ -375,6 +399,12 @@ def more_levels_than_memory_holds():
     for client in fields:
         assert client.look(step - 1) == client.look(0) == ["-9999.999"] * MAX_CELLS
 
+    # A replay needs no room.
+    river = Client()
+    assert river.ask("resume", runs[0], "river", "force")[0] == "resumed"
+    river.gauge(0, [levels])
+    river.report(0, [zeros])
+
 
 def more_connections_than_fit():
     # Half of 32 MiB has room for 16 connections.
@@ -413,6 +443,7 @@ run_checks([
     taking_over_from_a_busy_model,
     taking_over_from_a_model_that_only_asks,
 ])
+run_checks([the_most_replays], STET_MEMORY="96M")
 run_checks([most_cells_with_the_most_levels])
 run_checks([levels_between_one_cell_and_the_most], STET_MEMORY="128M")
 run_checks([levels_that_nobody_looks_at], STET_MEMORY="48M")
