@@ -61,7 +61,9 @@ pub type Flow {
   // Each report has its receipt.
   claim @receipts.steps == @reports.size
     and @receipts.limit == kept_count(@sender.boundary.cells.size)
-  claim every step, liters in @reports { @receipts.all[step] == Receipt(liters) }
+  claim every step, liters in @reports {
+    liters.size == @sender.boundary.cells.size and @receipts.all[step] == Receipt(liters)
+  }
 
 pub fn Flow.new(take sender: Model, take receiver: Model) -> Flow {
   claim result.sent() == 0 and result.delivered() == 0 and result.backlog.reported_until == 0
@@ -266,6 +268,9 @@ fn Flow.check_count(self, liters: [Liters]) {
 // A replay isn't booked, so to accept other volumes than the first would lose water or create it.
 pub fn Flow.check_same_report(self, step: Int, liters: [Liters]) {
   proved require @receipts.oldest() <= step < @reports.size
+  claim if liters == @reports[step] { succeeds }
+  claim if succeeds { liters.sum() == @reports[step].sum() }
+  claim if succeeds { Receipt(liters) == Receipt(@reports[step]) }
 
   @check_count(liters)
   receipt = @receipts.at(step)

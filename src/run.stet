@@ -89,6 +89,14 @@ pub type Run {
   claim every seat in @seats {
     if seat.next_take is some(next) { seat.history.oldest() <= next <= seat.history.steps }
   }
+  // A model can replay only steps that it has reported, and only `resume` lets it.
+  claim every side, seat in @seats { seat.replays_before <= steps_reported(@flows, side) }
+  claim every method except [resume] {
+    every side, seat in @seats {
+      seat.replays_before
+        == if side < old @seats.size { old @seats[side].replays_before } else { 0 }
+    }
+  }
   // No later method can get around what `join` and `attempt` claim.
   claim every method except [join, attempt] { @flows == old @flows }
   claim every method except [join, attempt] { @gauges == old @gauges }
@@ -262,6 +270,8 @@ pub fn Run.attempt(edit self, side: Side, move: Move, now: MonotonicTime) -> Out
   spec untold = old @seats[side].circle
   spec taken = steps_taken(old @flows, side)
   spec oldest = max(taken - kept_count(old @seats[side].model.boundary.cells.size), 0)
+  spec replays =
+    move is :gauge(step, _) | :report(step, _) and 0 <= step < old @seats[side].replays_before
   spec lack = lack_for(old @seats[side], old @flows, old @gauges, side, move)
   spec closes_circle = untold is none
     and lack is not none
@@ -271,21 +281,21 @@ pub fn Run.attempt(edit self, side: Side, move: Move, now: MonotonicTime) -> Out
   // The outcome answers the move that was made.
   claim match result {
     :gauged(step) => move is :gauge(asked, _)
-      and step == asked == old @flows[side].reports.size
-      and not old @flows[side].is_finished
+      and step == asked
+      and (replays or (step == old @flows[side].reports.size and not old @flows[side].is_finished))
     :levels(reading) => move is :look(step) and reading.step == step
     :reported(step) => move is :report(asked, _)
-      and step == asked == old @flows[side].reports.size
-      and not old @flows[side].is_finished
+      and step == asked
+      and (replays or (step == old @flows[side].reports.size and not old @flows[side].is_finished))
     :input(input) => move is :take_input(step) and input.step == step
     :finished => move is :finish(steps) and steps == @flows[side].reports.size
     :refused(_) | :held(_) => @flows == old @flows
   }
 
-  // **Only its own word.** A report is booked just as it was made, cell by cell. Nothing else adds
-  // a report or ends a flow, and a model can do neither for its partner.
+  // **Only its own word.** A report is booked just as it was made, cell by cell, unless it's a
+  // replay. Nothing else adds a report or ends a flow, and a model can do neither for its partner.
   claim if @flows.size == 2 {
-    if result is :reported(_) and move is :report(_, liters) {
+    if not replays and result is :reported(_) and move is :report(_, liters) {
       @flows[side].reports == old @flows[side].reports + [liters]
     } else {
       @flows[side].reports == old @flows[side].reports
@@ -346,11 +356,15 @@ pub fn Run.attempt(edit self, side: Side, move: Move, now: MonotonicTime) -> Out
   claim if result is :input(input) { input.to <= @flows[1 - side].backlog.reported_until }
 
   // A model's outflow grows by just what it's told was reported, and its inflow's deliveries by
-  // just what it's handed, unless that's a repeat.
+  // just what it's handed, unless that's a replay or a repeat.
   claim if @flows.size == 2 {
     @flows[side].sent()
         == old @flows[side].sent()
-          + if result is :reported(_) and move is :report(_, liters) { liters.sum() } else { 0 }
+          + if not replays and result is :reported(_) and move is :report(_, liters) {
+            liters.sum()
+          } else {
+            0
+          }
       and @flows[side].delivered() == old @flows[side].delivered()
       and @flows[1 - side].sent() == old @flows[1 - side].sent()
   }
@@ -386,9 +400,10 @@ pub fn Run.attempt(edit self, side: Side, move: Move, now: MonotonicTime) -> Out
   // **Levels move no water.**
   claim if move is :gauge(_, _) | :look(_) { @flows == old @flows }
 
-  // A gauge is booked just as it was made, at the start of its step. Nothing else adds one.
+  // A gauge is booked just as it was made, at the start of its step, unless it's a replay. Nothing
+  // else adds one.
   claim every each, gauges in @gauges {
-    if each == side and result is :gauged(step) and move is :gauge(_, levels) {
+    if each == side and not replays and result is :gauged(step) and move is :gauge(_, levels) {
       (old @gauges[side]).accepts(step * gauges.sender.step_length, levels)
         and gauges.all
           == (old @gauges[side].all).with_entry(step * gauges.sender.step_length, levels)
@@ -424,6 +439,26 @@ pub fn Run.attempt(edit self, side: Side, move: Move, now: MonotonicTime) -> Out
   claim if @flows.size == 2 and untold is none and move is :look(step) {
     (result is :refused(Refusal { code: :limit, .. }))
       == (step < oldest or step * @seats[side].model.step_length > max_time)
+  }
+
+  // **A replay leaves no trace.** It books no water and no levels, and it never waits.
+  claim if replays {
+    @flows == old @flows and @gauges == old @gauges and result is not :held(_)
+  }
+
+  claim if replays and untold is none { answers_replay(@flows[side], move, result) }
+
+  // **No water unaccounted for.** Whenever a model is told that a step is reported, just as many
+  // liters are booked for that step as it sent.
+  claim if result is :reported(step) and move is :report(_, liters) {
+    0 <= step < @flows[side].reports.size and @flows[side].reports[step].sum() == liters.sum()
+  }
+
+  // A step that's neither a replay nor the next one is a slip.
+  claim if @flows.size == 2 and untold is none and move is :gauge(step, _) | :report(step, _) {
+    if not replays and step != old @flows[side].reports.size and not @flows[side].is_finished {
+      result is :refused(Refusal { code: :out_of_step, .. })
+    }
   }
 
   // No move is refused or held back if it's in order and lacks nothing.
@@ -530,6 +565,24 @@ pub fn Run.attempt(edit self, side: Side, move: Move, now: MonotonicTime) -> Out
 // How many of a model's steps have had their input, which is also the number of the next new one.
 spec fn steps_taken(flows: [Flow], side: Int) -> Int {
   if flows.get(1 - side) is some(inflow) { inflow.next_input() } else { 0 }
+}
+
+spec fn steps_reported(flows: [Flow], side: Int) -> Int {
+  if flows.get(side) is some(outflow) { outflow.reports.size } else { 0 }
+}
+
+// Whether this is the right outcome for a replay by the flow's sender.
+spec fn answers_replay(flow: Flow, move: Move, outcome: Outcome) -> Bool {
+  cells = flow.sender.boundary.cells.size
+  oldest = flow.reports.size - kept_count(cells)
+  match move {
+    :gauge(step, _) | :report(step, _) if step < oldest =>
+      outcome is :refused(Refusal { code: :limit, .. })
+    :gauge(_, levels) if levels.size == cells => outcome is :gauged(_)
+    :report(step, liters) if liters.size == cells => outcome is :reported(_)
+      or (outcome is :refused(Refusal { code: :exists, .. }) and flow.reports.get(step) != liters)
+    else => outcome is :refused(Refusal { code: :bad_request, .. })
+  }
 }
 
 spec fn Seat.may_take(self, step: Int) -> Bool { @next_take is none or @next_take == step }
