@@ -1,7 +1,7 @@
 # Notes
 
 ## Open questions about the spec
-- **What should happen to a replayed `report` whose volumes differ from the first?** The ticket on replays says that a replay gets `reported STEP` and isn't booked. If the volumes differ, the model would then have lost water that its partner never gets, or the reverse, against rules 1 and 3. So that replay is refused as `exists`. A model that doesn't repeat its results exactly has to keep what it reported, and send that again. Is that enough, or should the relay hand the first volumes back, at up to 40 MB for each model?
+- **What should happen to a replayed `report` whose volumes differ from the first?** The ticket on replays says that a replay gets `reported STEP` and isn't booked. If the volumes differ, the model would then have lost water that its partner never gets, or the reverse, against rules 1 and 3. So that replay is refused as `exists`, and so is one with the same total in other cells. A model that doesn't repeat its results exactly has to keep what it reported, and send that again. Is that enough, or should the relay hand the first volumes back, at up to 40 MB for each model?
 
 ## Rules that must always hold
 1. Every whole liter that I send is either delivered or still held, whatever the rounding. None is delivered twice.

@@ -53,6 +53,29 @@ Two models that do this never wait in a circle, whatever their steps. examples/b
 
 A level that you see is up to a step of your partner's old, or more if it skips gauges. So keep each step's flow well short of what would even the levels out. Levels move no water, and a model needn't use them.
 
+## Restarting from a saved state
+Save your model's state between steps, after a `take`, along with the number of its next step. After a crash:
+
+1. Load that state, and connect again.
+2. Send `resume RUN MODEL force` in place of `join`.
+3. Run your ordinary loop from the saved step.
+
+After `resumed report=N take=M`, a `gauge` or a `report` for a step before N is a **replay**. It gets the usual reply at once, but isn't booked again, so your partner's inputs and levels don't change. `look` and `take` give what they gave the first time. From step N on, all is as usual. If the river of the first example had saved its state before step 0:
+
+    river>  resume rhine river force
+    river<  resumed report=3 take=0
+    river>  report 0 600 0
+    river<  reported 0
+    river>  report 1 600 99
+    river<  error exists this step was reported with other volumes, whose sum is 700
+    river>  report 1 600 100
+    river<  reported 1
+
+- **Replay the same volumes.** Your partner gets the first ones, so any others would lose water or create it, and they're refused. If your model doesn't repeat its results to the liter, log each report before you send it, and use the logged volumes when you replay. A replayed gauge's levels are ignored.
+- **Save often enough.** You may replay your latest 1,000 reported steps. With over 5,000 cells, that's 5,000,000 divided by the number of cells, rounded down, as for inputs. An older step is refused as `limit`, with the oldest that you may replay.
+- You may replay steps in any order and as often as you like, even after your `finish`. A replay doesn't use up the choice of input that `resume` gives.
+- Once you've been disconnected for a minute, a partner that has to wait for you is told `absent`, and should ask again.
+
 ## The protocol
 A request is one line of words, and replies come in order. Volumes are whole liters. Times are in seconds, and levels and places along the dike in meters, with up to three decimals. Both models start at time 0, and number their steps from 0.
 
@@ -82,12 +105,12 @@ A refused request changes no balance, and gets `error CODE explanation`:
 | Code | Meaning |
 |-|-|
 | `bad_request` | The line is malformed. If it isn't a command at all, the connection is closed. |
-| `out_of_step` | That isn't the next step. |
+| `out_of_step` | That isn't the next step, or a replay. |
 | `circular_wait` | Each model was waiting for the other. Both are told who needs what, and what would let them go on. |
 | `ended` | The model that sends this water, or gives these levels, has finished. |
 | `no_levels` | The partner made no gauge at or before the start of that step. |
 | `absent` | The request has to wait for a partner that has been disconnected for a minute. You may ask again. |
-| `exists`, `unknown`, `in_use` | The run or model is already there, isn't there, or is still connected. A different gauge for the same step is `exists` too. |
+| `exists`, `unknown`, `in_use` | The run or model is already there, isn't there, or is still connected. A different gauge for your next step is `exists` too, and so is a replayed report with different volumes. |
 | `limit` | It's beyond a limit in NOTES.md, the step is no longer kept, or the relay is short of memory. |
 
 There's never a circular wait if both models keep to the order above, or leave out levels, and report each step and then take its input. If both take first, neither can start. If just one does, they can still get stuck where their steps don't line up.
@@ -107,8 +130,8 @@ The relay keeps at most one gauge for each step that can still be looked at, on 
 These hold for all steps, cells, volumes and levels, and any order of requests, in the code that keeps a run.
 
 **Water**
-- Every liter sent is delivered or held. A run begins with none. "Sent" grows by exactly what's reported, and "delivered" by exactly what's handed over for the first time, whether or not the model reads it. No input and no held amount is negative.
-- Each volume is booked to the cell and the step that it was reported for. Only a model's own `report` moves its reported time, and only its own `finish` ends its flow. A request that's refused or held back moves no water.
+- Every liter sent is delivered or held. A run begins with none. "Sent" grows by exactly what's reported for the first time, and "delivered" by exactly what's handed over for the first time, whether or not the model reads it. No input and no held amount is negative.
+- Apart from replays, each volume is booked to the cell and the step that it was reported for. Only a model's own `report` moves its reported time, and only its own `finish` ends its flow. A request that's refused or held back moves no water.
 - An input covers only a period that the partner has reported. Each new one begins where the last ended, and is cut short only by the partner's `finish`.
 - Each cell gets exactly its share of the reports, by the rule above. It gets water only if some was reported for an overlapping cell, in a step that overlaps the input's period.
 - The same reports give the same inputs, whichever model runs faster.
@@ -117,12 +140,18 @@ These hold for all steps, cells, volumes and levels, and any order of requests, 
 - Each input is for the step after the one before, unless the model has resumed in between. Only getting an input uses up the choice that `resume` gives.
 
 **Levels**
-- Each gauge is booked to the cells and the step that it was given for. Only a model's own `gauge` adds one, for its next step and before its `finish`, and none is ever changed.
+- Apart from replays, each gauge is booked to the cells and the step that it was given for. Only a model's own `gauge` adds one, for its next step and before its `finish`, and none is ever changed.
 - A look shows the partner's latest gauge at or before the start of the step, with that gauge's time. Each cell gets exactly its level by the rule above. It's `no_levels` only if there's no such gauge.
 - A level lies between the lowest and the highest of the wet cells that overlap its cell.
 - A look is answered only once it's settled, and after that no gauge up to that moment is added. The same gauges give the same levels. So the answer doesn't depend on which model is faster, or on when you ask again.
 - A look is refused as `limit` just when its step is older than the kept inputs, or starts beyond the limit on a run's time.
 - A `gauge` or a `look` moves no water, and doesn't use up the choice that `resume` gives.
+
+**Replaying**
+- A replay changes no balance, time, input or level, never waits, and doesn't use up the choice that `resume` gives.
+- Only `resume` allows replays, and only of the steps before the N that it answers. Until a model finishes, any other step but its next is `out_of_step`.
+- A replay is `limit` if it's too old by the numbers above, or else `bad_request` if it has the wrong count of cells. Otherwise a gauge gets its usual reply, and so does a report with the same volumes as the first time.
+- Whenever a model is told `reported`, just as many liters are booked for that step as it sent. So a replay with another total is refused.
 
 **Waiting**
 - A `report`, `take` or `finish` goes through if it's the next step, is within the limits and has nothing to wait for. So does a `gauge`, unless it differs from one for the same step, and a `look` at any step within the limits is answered once it's settled. The exception is a request that a circular wait had already ended.
@@ -139,10 +168,11 @@ These hold for all steps, cells, volumes and levels, and any order of requests, 
 **Checked at run time:** indexes and the ranges of numbers. A bug there would close one connection, and undo any change to its run that was half made.
 
 **Only tested:**
-- That loop: that a connection acts for its own model, is woken at once, gets its reply however late it reads, and leaves its run when it ends. A connection that's taken over is closed at once, and its `status` and `drop` requests are dropped too. The loop also refuses a `gauge`, a `report`, a `join` or a `take` that needs more memory, if the relay is short of it.
+- That loop: that a connection acts for its own model, is woken at once, gets its reply however late it reads, and leaves its run when it ends. A connection that's taken over is closed at once, and its `status` and `drop` requests are dropped too. The loop also refuses a `gauge`, a `report`, a `join` or a `take` that needs more memory, if the relay is short of it, but never a replay.
 - Splitting a line into words, reading the other requests, converting seconds and meters, and writing the other replies and the `model` lines of `status`.
+- That a replay is refused if it has the same total, but in other cells. The relay keeps each report's total and a 64-bit checksum, not its volumes, so a model that set out to fool it could.
 - The step that a refusal names, the words that explain a circular wait, and that the order above, or reporting first, avoids one.
 - That the memory for levels doesn't keep growing.
 - Forgetting a run after an hour, the limits on runs, connections, cells and lines, and the largest sizes.
 
-The tests also compare every reply and `status` with a plain model (src/plain.tests), in random runs of gauges, looks, reports, takes, finishes, lost connections and takeovers. They race two models that lose replies, and a busy connection with those that take it over.
+The tests also compare every reply and `status` with a plain model (src/plain.tests), in random runs of gauges, looks, reports, takes, finishes, replays, lost connections and takeovers. They race two models that lose replies, two that restart from saved states, and a busy connection with those that take it over.
