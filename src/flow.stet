@@ -174,6 +174,7 @@ pub fn Flow.report(edit self, step: Int, liters: [Liters]) {
       and old @sent() + liters.sum() <= max_liters
       and to <= max_time)
   claim if fails { self == old self }
+  claim succeeds or fails Refusal { code: :ended | :out_of_step | :bad_request | :limit, .. }
   claim @shares == old @shares
   claim if succeeds {
     @sent() == old @sent() + liters.sum() and @backlog.reported_until == to
@@ -271,6 +272,7 @@ pub fn Flow.check_same_report(self, step: Int, liters: [Liters]) {
   claim if liters == @reports[step] { succeeds }
   claim if succeeds { liters.sum() == @reports[step].sum() }
   claim if succeeds { Receipt(liters) == Receipt(@reports[step]) }
+  claim succeeds or fails Refusal { code: :bad_request | :exists, .. }
 
   @check_count(liters)
   receipt = @receipts.at(step)
