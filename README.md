@@ -149,7 +149,7 @@ These hold for all steps, cells, volumes and levels, and any order of requests, 
 
 **Replaying**
 - A replay changes no balance, time, input or level, never waits, and doesn't use up the choice that `resume` gives.
-- Only `resume` allows replays, and only of the steps before the N that it answers. Until a model finishes, any other step but its next is `out_of_step`.
+- Only `resume` allows replays, and only of the steps before the N that it answers. Until a model finishes, a gauge or a report for any other step but its next is `out_of_step`.
 - A replay is `limit` if it's too old by the numbers above, or else `bad_request` if it has the wrong count of cells. Otherwise a gauge gets its usual reply, and so does a report with the same volumes as the first time.
 - Whenever a model is told `reported`, just as many liters are booked for that step as it sent. So a replay with another total is refused.
 
