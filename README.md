@@ -116,7 +116,7 @@ A refused request changes no balance, and gets `error CODE explanation`:
 There's never a circular wait if both models keep to the order above, or leave out levels, and report each step and then take its input. If both take first, neither can start. If just one does, they can still get stuck where their steps don't line up.
 
 ## How water is shared
-A report's water flows evenly through its step. It goes to the cells that overlap its stretch, in proportion to the overlap. Shares are taken of each cell's total since the run began, and rounded down, so rounding errors don't add up. What isn't delivered is held:
+A report's water flows evenly through its step. It goes to the cells that overlap its stretch, in proportion to the overlap. They get all of it, even if they cover only a little of the stretch. Shares are taken of each cell's total since the run began, and rounded down, so rounding errors don't add up. What isn't delivered is held:
 - `queued` water belongs to a time that the partner hasn't taken yet.
 - `rounding` is the fractions of liters that aren't whole yet. It's under one liter for each pair of cells that overlap.
 - `stranded` water came from a cell that none of the partner's overlaps.
@@ -127,7 +127,7 @@ Each cell sees the mean of the partner's wet cells that overlap it, weighted by 
 The relay keeps at most one gauge for each step that can still be looked at, on the cells of whichever model has fewer. A model's gauges take up to about 40 MB if it keeps pace with its partner, and twice that if it runs as far ahead as it may.
 
 ## What's proved
-These hold for all steps, cells, volumes and levels, and any order of requests, in the code that keeps a run.
+These hold for all steps, cells, volumes and levels, and any order of requests, in the code that keeps a run. They assume that the relay has enough memory, and they end with the run: water that's still held is gone once the run is dropped or forgotten, or the relay stops.
 
 **Water**
 - Every liter sent is delivered or held. A run begins with none. "Sent" grows by exactly what's reported for the first time, and "delivered" by exactly what's handed over for the first time, whether or not the model reads it. No input and no held amount is negative.
@@ -136,43 +136,49 @@ These hold for all steps, cells, volumes and levels, and any order of requests, 
 - Each cell gets exactly its share of the reports, by the rule above. It gets water only if some was reported for an overlapping cell, in a step that overlaps the input's period.
 - The same reports give the same inputs, whichever model runs faster.
 - In the `flow` lines of `status`, water is `queued` only until the partner's steps reach it. After that it's `stranded` if its cell overlaps none of the partner's, and only then. `rounding` is 0, or less than the number of overlapping pairs.
-- A model that has resumed can take any kept input, by the numbers above, and then each that follows, with no wait. It has the same step, times and volumes as the first time, and isn't counted again. Choosing an older step is refused as `limit`.
+- A model that has resumed can take any of its kept inputs, and then each later one that's kept, with no wait. Each has the same step, times and volumes as the first time, and isn't counted again. An older step is refused as `limit`.
 - Each input is for the step after the one before, unless the model has resumed in between. Only getting an input uses up the choice that `resume` gives.
 
 **Levels**
 - Apart from replays, each gauge is booked to the cells and the step that it was given for. Only a model's own `gauge` adds one, for its next step and before its `finish`, and none is ever changed.
 - A look shows the partner's latest gauge at or before the start of the step, with that gauge's time. Each cell gets exactly its level by the rule above. It's `no_levels` only if there's no such gauge.
 - A level lies between the lowest and the highest of the wet cells that overlap its cell.
-- A look is answered only once it's settled, and after that no gauge up to that moment is added. The same gauges give the same levels. So the answer doesn't depend on which model is faster, or on when you ask again.
+- A look is answered only once it's settled, which means that the partner can add no gauge at or before the start of the step. The same gauges give the same levels. So the answer doesn't depend on which model is faster, or on when you ask again.
 - A look is refused as `limit` just when its step is older than the kept inputs, or starts beyond the limit on a run's time.
 - A `gauge` or a `look` moves no water, and doesn't use up the choice that `resume` gives.
 
 **Replaying**
 - A replay changes no balance, time, input or level, never waits, and doesn't use up the choice that `resume` gives.
 - Only `resume` allows replays, and only of the steps before the N that it answers. Until a model finishes, a gauge or a report for any other step but its next is `out_of_step`.
-- A replay is `limit` if it's too old by the numbers above, or else `bad_request` if it has the wrong count of cells. Otherwise a gauge gets its usual reply, and so does a report with the same volumes as the first time.
+- A replay is `limit` if it's older than the latest 1,000 reported steps (fewer with over 5,000 cells), or else `bad_request` if it has the wrong count of cells. Otherwise a gauge gets its usual reply, and so does a report with the same volumes as the first time.
 - Whenever a model is told `reported`, just as many liters are booked for that step as it sent. So a replay with another total is refused.
 
 **Waiting**
-- A `report`, `take` or `finish` goes through if it's the next step, is within the limits and has nothing to wait for. So does a `gauge`, unless it differs from one for the same step, and a `look` at any step within the limits is answered once it's settled. The exception is a request that a circular wait had already ended.
+- A `report`, `take` or `finish` goes through if it's the next step, is within the limits and has nothing to wait for. So does a `gauge`, unless it differs from one for the same step. A `look` at any step within the limits is answered once it's settled. But a held request that was part of a circular wait is refused, even if what it waited for has come since.
 - A model is held back only until its partner joins, until its input has been reported, until its look is settled, or while it's as far ahead as NOTES.md allows. It's refused as `absent` only if it would have to wait, and its partner has been gone for a minute.
-- The two models are never both held back. A circular wait is declared just when each would wait for the other. The one that asked last is told at once, and the same words are kept for the other, unless it disconnects.
+- The two models are never both held back. A circular wait is declared just when each would wait for the other. The one that asked last is told at once, and the same words are kept for the other, unless it disconnects or is taken over.
 
 **Taking over**
 - `resume` succeeds just when the model is in the run, and is disconnected or `force` is given. It gives the model's next steps, ends its wait, and leaves its partner as it was.
 - Each `join` and `resume` gives its connection a new pass, which is its right to act for the model. After a `resume`, that pass alone is honored for the model, and one that has lapsed is never honored again, even in a later run of the same name.
 - A `gauge`, `look`, `report`, `take`, `finish` or disconnection that comes with a lapsed pass changes nothing.
 
-**Where the proofs stop.** Beyond one run, it's proved that a request to gauge, look, report, take or finish changes no other run, that joining, leaving and resuming move no water, and that `drop` is refused while a model is connected. On the wire, it's proved that the volumes of a `report` and the levels of a `gauge` are read in order, and that the volumes of an `input` are written in order. The proofs don't cover the loop that serves a connection (src/talk.stet), which holds the pass, waits, and sends the reply. Nor do they say anything of a request that a failed check stops.
+**Other runs, and the wire**
+- A `gauge`, `look`, `report`, `take`, `finish` or `drop` changes no other run. Joining, leaving and resuming move no water in any run.
+- `drop` is refused while a model counts as connected.
+- The volumes of a `report` and the levels of a `gauge` are read in order, and the volumes of an `input` are written in order.
 
-**Checked at run time:** indexes and the ranges of numbers. A bug there would close one connection, and undo any change to its run that was half made.
+**Checked at run time:** indexes and the ranges of numbers. A bug there would close one connection, and undo any change to its run that was half made. The proofs say nothing of that request.
 
 **Only tested:**
-- That loop: that a connection acts for its own model, is woken at once, gets its reply however late it reads, and leaves its run when it ends. A connection that's taken over is closed at once, and its `status` and `drop` requests are dropped too. The loop also refuses a `gauge`, a `report`, a `join` or a `take` that needs more memory, if the relay is short of it, but never a replay.
+- Serving a connection (src/talk.stet): that it acts for its own model, is woken at once, gets its reply however late it reads, and leaves its run when it ends. A connection that's taken over is closed at once, and its `status` and `drop` requests are dropped too.
+- Handing a request to its run (src/state.stet): that the run gets the cells and step of a `join`, and the name and `force` of a `resume`, just as they were sent, that the run's change is kept, and that `status` shows the run that was named.
+- That a relay that's short of memory refuses a `gauge`, a `report`, a `join` or a `take` that needs more, but never a replay. **This has two known bugs** (REVIEWS.md): on a full relay, a first `take` can reset its connection, and a model that has left can go on counting as connected.
 - Splitting a line into words, reading the other requests, converting seconds and meters, and writing the other replies and the `model` lines of `status`.
 - That a replay is refused if it has the same total, but in other cells. The relay keeps each report's total and a 64-bit checksum, not its volumes, so a model that set out to fool it could.
 - The step that a refusal names, the words that explain a circular wait, and that the order above, or reporting first, avoids one.
 - That the memory for levels doesn't keep growing.
-- Forgetting a run after an hour, the limits on runs, connections, cells and lines, and the largest sizes.
+- That a run is forgotten only an hour after both models have left.
+- The limits on runs, connections, cells and lines, and the largest sizes.
 
 The tests also compare every reply and `status` with a plain model (src/plain.tests), in random runs of gauges, looks, reports, takes, finishes, replays, lost connections and takeovers. They race two models that lose replies, two that restart from saved states, and a busy connection with those that take it over.
