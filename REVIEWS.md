@@ -40,3 +40,45 @@ None of these is counted as a bug, but each could hurt a user. I tried each.
 - Up to 30 large runs in the ordinary loop until memory ran out, which were refused as `limit`, as they should be.
 
 I didn't wait the hour for a run to be forgotten.
+
+## 2027-01-07, a second look, at f7f211a
+There are two more bugs. In both, a model that sends its requests ahead and reads its inputs as it computes is cut off, and loses water for good. Neither needs a full relay. The code hasn't changed since the review above, so its two bugs stand.
+
+### Bugs
+**3. A model that's reading steadily is disconnected for not reading, and thousands of its inputs are lost.**
+- Input: on two connections, with the relay's defaults:
+
+      river>  join r river 36000 0-3
+      fields> join r fields 1 0-1 1-2 2-3
+      river>  report 0 108000000
+      river>  finish 1
+
+  The fields send `take 0` to `take 35999` at once (385 KB), and close their sending side, as `nc -N` does at the end of a file. They then read one line a second, from Python's `socket.makefile()`. None of these takes is held back. To save time, read at full speed after seven minutes.
+- Right answer: 36,000 inputs of `1000 1000 1000`. NOTES.md lets a model take any time to read a reply, and disconnects one only if it "still doesn't read".
+- What it did: after about 140 s, and as many lines read, the fields were `disconnected`. The log said `closing a connection that sends requests, but doesn't read the replies`. In one try, they could read 9,847 inputs (29,541,000 liters) before the reset, while `status` showed `delivered=52185000`. After `resume`, `take 9847` got `error limit the oldest step that's still kept is 16395`. So 19,644,000 liters count as delivered, and can never be had.
+- It happened in five tries of five, and also at 2 and 4 lines a second, but not at 10. If the sending side stays open, all 36,000 arrive.
+- It needs no close if over 4 MiB is sent ahead. With 200,000 steps of `report K 0 0 0` and `take K` from a second thread, three tries of three lost about 4,100 inputs. Models with 100 and 1,000 cells, at 1 s and 10 s a step, were cut off too, but their inputs were still kept.
+
+**4. With fewer such requests, the last inputs are lost, and the relay shows nothing wrong.**
+- Input: as for bug 3, but with `join r river 15000 0-3`, `report 0 45000000`, and `take 0` to `take 14999`.
+- Right answer: all 15,000 inputs, for the same reason.
+- What it did: the fields were `disconnected` within 16 s, and `status` showed `sent=45000000 delivered=45000000 held=0`. They went on reading, but got only 9,695 to 12,000 inputs before a reset, in five tries of five. Nothing was logged. After `resume`, the next unread step got `error limit the oldest step that's still kept is 14000`.
+- All arrived if the fields had caught up after 200 s, but not after 300 s. They also did with 7,200 takes, or with the sending side left open.
+
+### For the owner to decide
+None of these is counted as a bug, but each could hurt a user. I tried each.
+- **A model that asks far ahead can't get all its unread inputs back after a crash.** One sent 3,600 takes, read 10 and died. All 3,600 counted as delivered, and only the last 1,000 were kept. README.md gives that limit, but doesn't warn against asking further ahead.
+- **A model that sends its last lines and exits without reading loses most of them.** Of 10 reports and a `finish`, only 2 reports were booked, in ten tries of ten. NOTES.md speaks of dropping requests only behind one that's held.
+- **Finished runs can stall every live one for an hour.** With `STET_MEMORY=1G`, nine runs of 5,000 cells and 1,000 steps finished and left, with `held=0`. The tenth was refused as `limit` at step 77, and so was a report of 0 liters in a run of one cell. `drop` is the cure, but the refusal doesn't say so, and no request lists the runs.
+- **`resume` can't check a model's step or cells.** A model that restarts with an edited grid of the same size is taken up, and its water goes by the old grid.
+- **A restart before the partner has joined gets `unknown`,** if it follows README.md's steps. It has to `join` then, but that's `exists` once the partner has come.
+- **Two models whose cells don't overlap at all are both told `joined`.** Every input is zeros, and only `status` shows the water as stranded.
+- **Once a model has left, nothing shows whether it finished or crashed.** `status` and the log are the same for both.
+- **A model that pauses for a minute partway through a line is closed with no message.** That can happen if it writes each cell through a buffer as it computes.
+
+### What else I tried
+- 4,152 random circular waits, with takes, looks and full backlogs. Both models got the same words. I followed each cure that names a model, unless it took over 5,000 reports, and each ended the other's wait.
+- A run of 1,500,000 and 1,000,000 steps with levels, in which every liter arrived, and 20,000 runs that were joined, taken over and dropped. Memory stayed flat. Kept inputs and levels took no more than the pages say, at 5,000 and 100,000 cells.
+- 9,000 models that close or reset at once, half of them held back. All their runs could be dropped.
+- Up to 16 models of 100,000 cells that replay at once on a full relay, and 400 strangers that each leave 4 MB of a line unfinished. The models got every reply.
+- Huge exponents, numbers of 4 million digits, Fortran's spellings, blank lines, NUL and bytes that aren't UTF-8.
