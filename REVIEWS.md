@@ -42,7 +42,7 @@ None of these is counted as a bug, but each could hurt a user. I tried each.
 I didn't wait the hour for a run to be forgotten.
 
 ## 2027-01-07, a second look, at f7f211a
-There are two more bugs. In both, a model that sends its requests ahead and reads its inputs as it computes is cut off, and loses water for good. Neither needs a full relay. The code hasn't changed since the review above, so its two bugs stand.
+There are two more bugs. In both, a model that sends its requests ahead and reads its inputs as it computes is cut off, and loses water for good. Neither needs a full relay. The code hasn't changed since the review above, so its two bugs stand. Bug 1 also hit 27 of 54 runs when both models had steps of 60 s, so it doesn't need unequal steps.
 
 ### Bugs
 **3. A model that's reading steadily is disconnected for not reading, and thousands of its inputs are lost.**
@@ -82,3 +82,5 @@ None of these is counted as a bug, but each could hurt a user. I tried each.
 - 9,000 models that close or reset at once, half of them held back. All their runs could be dropped.
 - Up to 16 models of 100,000 cells that replay at once on a full relay, and 400 strangers that each leave 4 MB of a line unfinished. The models got every reply.
 - Huge exponents, numbers of 4 million digits, Fortran's spellings, blank lines, NUL and bytes that aren't UTF-8.
+- The hour before a run is forgotten. 10,000 runs were all there at 58 minutes, and all gone and logged at 62, as were those of a full relay. A run was kept if one model was still connected, or had resumed at 59 minutes.
+- Models that were silent, held back, or left large replies unread for that hour, with their sending side open. All went on as they should.
