@@ -1,0 +1,89 @@
+"""What the scripts share: a client, and a way to start the built relay."""
+import os
+import socket
+import subprocess
+import time
+
+PORT = int(os.environ["PORT"])
+MAX_CELLS = 100_000
+
+
+class Client:
+    def __init__(self):
+        self.socket = socket.create_connection(("127.0.0.1", PORT), timeout=120)
+        self.replies = self.socket.makefile()
+
+    def send(self, *words):
+        self.socket.sendall((" ".join(map(str, words)) + "\n").encode())
+
+    def read(self):
+        return self.replies.readline().split()
+
+    def ask(self, *words):
+        self.send(*words)
+        return self.read()
+
+    def report(self, step, liters):
+        assert self.ask("report", step, *liters) == ["reported", str(step)]
+
+    def take(self, step):
+        reply = self.ask("take", step)
+        assert reply[:2] == ["input", str(step)], reply[:20]
+        return [int(word) for word in reply[4:]]
+
+    def gauge(self, step, levels):
+        assert self.ask("gauge", step, *levels) == ["gauged", str(step)]
+
+    def look(self, step):
+        reply = self.ask("look", step)
+        assert reply[:2] == ["levels", str(step)], reply[:20]
+        return reply[3:]
+
+    def close(self):
+        self.replies.close()
+        self.socket.close()
+
+    def state(self, run, name):
+        """Returns none if there's no such run."""
+        first = self.ask("status", run)
+        if first[:2] == ["error", "unknown"]:
+            return None
+        [line] = [line for line in [first, *iter(self.read, ["end"])] if line[:2] == ["model", name]]
+        return line[-1].removeprefix("state=")
+
+    def balance(self, run, sender):
+        self.send("status", run)
+        lines = list(iter(self.read, ["end"]))
+        [line] = [line for line in lines if line[:2] == ["flow", sender]]
+        return {key: int(value) for key, value in (word.split("=") for word in line[3:])}
+
+
+def join(run, name, step, cells):
+    client = Client()
+    assert client.ask("join", run, name, step, *cells) == ["joined"]
+    return client
+
+
+def longest_cells(count, start):
+    return [f"{start + 2 * i}.001-{start + 2 * i + 2}.001" for i in range(count)]
+
+
+def wait_until(what, is_true):
+    deadline = time.monotonic() + 15
+    while not is_true():
+        assert time.monotonic() < deadline, f"gave up waiting until {what}"
+        time.sleep(0.05)
+
+
+def run_checks(checks, **settings):
+    command = [os.environ["PROGRAM"], "--listen", f"127.0.0.1:{PORT}"]
+    with subprocess.Popen(command, stdout=subprocess.PIPE, env=os.environ | settings) as relay:
+        try:
+            assert relay.stdout.readline().startswith(b"listening")
+            for check in checks:
+                start = time.monotonic()
+                check()
+                print(f"{check.__name__}: {time.monotonic() - start:.1f} s")
+        finally:
+            relay.terminate()
+    assert relay.returncode == 0
