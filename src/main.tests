@@ -1360,6 +1360,31 @@ test "however late a model reads, it stays connected and reads all that counts a
   })
 }
 
+// Returns what's left to read, and fails unless that ends cleanly.
+fn read_to_end(connection: net.Conn) -> Text {
+  var bytes = List<u8>()
+  while connection.next() is some(more) { bytes.extend(more) }
+  bytes.utf8_lossy()
+}
+
+test "a model that has closed its sending side isn't cut off while it reads slowly" with scenarios {
+  with_relay(() => {
+    expect ask("river", "join r river 3000 0-3") == "joined"
+    fields = net.connect("127.0.0.1", 8090)
+    fields.add("join r fields 1 0-1 1-2 2-3\n")
+    expect fields.next() is some(reply) and reply == "joined\n"
+    expect ask("river", "report 0 9000000\nfinish 1") == "reported 0\nfinished"
+
+    // A real system takes more for a slow reader only every few minutes.
+    fields.add(List.filled_by(3000, step => "take {step}\n").join(""))
+    Net.shutdown(fields)
+    wait(7m)
+    inputs = List.filled_by(3000, step => "input {step} {step} {step + 1} 1000 1000 1000\n")
+    expect read_to_end(fields) == inputs.join("")
+    expect run_status().contains("sent=9000000 delivered=9000000 held=0")
+  })
+}
+
 test "requests that arrive while a model is held back are answered in order" with scenarios {
   with_wide_fields(40_000, () => {
     reports = List.filled_by(3, step => "report {step}{" 1000".repeat(40_000)}")
