@@ -1385,6 +1385,65 @@ test "a model that has closed its sending side isn't cut off while it reads slow
   })
 }
 
+// What a model sends without waiting for replies, and how it reads them meanwhile.
+data Pipeline {
+  steps: Int where 1 <= it <= 40,
+  is_over_4_mib: Bool,
+  closes_sending_side: Bool,
+  minutes_between_reads: Int where 0 <= it <= 600,
+}
+
+test "however far ahead a model sends, and however slowly it reads, it gets every reply" (
+  pipeline: Pipeline,
+) with scenarios {
+  set_time_limit(120s)
+  steps = pipeline.steps
+  padding = " ".repeat(if pipeline.is_over_4_mib { 4_000_000 } else { 0 })
+  requests = List
+      .filled_by(steps, step => "report {step}{" 0".repeat(500)}\ntake {step}\n")
+      .join("")
+    + "finish {steps}{padding}\n".repeat(2)
+  liters = 10.pow(13)
+  expected = List
+      .filled_by(steps, step => {
+        "reported {step}\ninput {step} {step} {step + 1}{" {liters}".repeat(500)}\n"
+      })
+      .join("")
+    + "finished\n".repeat(2)
+
+  with_wide_fields(500, () => {
+    disconnect("fields")
+    for step in 0..steps {
+      expect ask("river", "report {step} {500 * liters}") == "reported {step}"
+    }
+
+    fields = net.connect("127.0.0.1", 8090)
+    fields.add("resume r fields\n")
+    expect fields.next() is some(reply) and reply == "resumed report=0 take=0\n"
+    (_, replies) = tasks.all(
+      () => {
+        expect net.write_counted(fields, requests, forever).0 is :sent
+        if pipeline.closes_sending_side { Net.shutdown(fields) }
+      },
+      () => read_slowly(fields, expected.size, 1m * pipeline.minutes_between_reads),
+    )
+
+    expect replies == expected
+    if pipeline.closes_sending_side { expect read_to_end(fields) == "" }
+    expect run_status().contains("sent={steps * 500 * liters} delivered={steps * 500 * liters} ")
+    expect run_status().contains("disconnected") == pipeline.closes_sending_side
+  })
+}
+
+fn read_slowly(connection: net.Conn, size: Int, pause: Duration) -> Text {
+  var bytes = List<u8>()
+  while bytes.size < size and tasks.sleep(pause) is :woke and connection.next() is some(more) {
+    bytes.extend(more)
+  }
+
+  bytes.utf8_lossy()
+}
+
 test "requests that arrive while a model is held back are answered in order" with scenarios {
   with_wide_fields(40_000, () => {
     reports = List.filled_by(3, step => "report {step}{" 1000".repeat(40_000)}")
