@@ -1456,16 +1456,33 @@ test "requests that arrive while a model is held back are answered in order" wit
   })
 }
 
-test "a model that goes on sending and never reads is disconnected" with scenarios {
+// Sends the line, and then more requests than the relay takes in, without reading any reply.
+fn flood_after(line: Str) -> net.Conn {
+  connection = net.connect("127.0.0.1", 8090)
+  requests = "{line}\n" + "status rhine{" ".repeat(1000)}\n".repeat(10_000)
+  expect net.write_counted(connection, requests, 1s).0 is :timed_out
+  connection
+}
+
+test "a model that goes on sending and never reads stays connected until it's taken over"
+    with scenarios {
   with_rhine(() => {
     disconnect("fields")
-    fields = net.connect("127.0.0.1", 8090)
-    requests = "resume rhine fields\n" + "status rhine{" ".repeat(1000)}\n".repeat(10_000)
-    expect tasks.limit_waits(1s, () => Net.write(fields, requests)) is :timed_out
-    wait(50s)
+    fields = flood_after("resume rhine fields")
+    wait(24h)
     expect not ask("river", "status rhine").contains("disconnected")
+    expect exchange_quickly("new", "resume rhine fields force\n") == "resumed report=0 take=0"
+    expect Net.peek(fields) is :broken
+  })
+}
+
+test "a connection with no model is closed if it reads nothing for a minute" with scenarios {
+  with_rhine(() => {
+    onlooker = flood_after("status rhine")
+    wait(50s)
+    expect Net.peek(onlooker) is :has_input
     wait(80s)
-    expect ask("river", "status rhine").contains("fields reported=0 taken=0 state=disconnected")
+    expect Net.peek(onlooker) is :broken
   })
 }
 

@@ -73,34 +73,20 @@ fn read_request(edit connection: listener.Connection, member: Member?) -> List<u
 }
 
 // A model may send its next report before it reads this reply, so the relay reads while it sends.
-// This fails with `:aborted` if the connection stays jammed, or is replaced while it waits.
+// This fails with `:aborted` if the connection is replaced while it waits.
 fn send(edit connection: listener.Connection, member: Member?, reply: Str) {
-  socket = connection.socket
   tasks.cancel_when(
     () => connection.send_while_reading(reply, max_read_ahead),
-    () => wait_until_jammed_or_replaced(socket, member),
+    () => wait_until_replaced(member),
   )
 }
 
-// Requests are left in the socket only if there's no room to read ahead. If they stay there, the
-// model is waiting for the relay to read, just as the relay is waiting for the model.
-fn wait_until_jammed_or_replaced(socket: net.ConnId, member: Member?) {
-  var had_unread = false
-  while stays_for(1m, member) {
-    has_unread = Net.peek(socket) is :has_input
-    if had_unread and has_unread {
-      return Log.line("closing a connection that sends requests, but doesn't read the replies")
-    }
-
-    had_unread = has_unread
+fn wait_until_replaced(member: Member?) {
+  if member is some(speaker) {
+    _ = model_resumed(speaker.pass.run_name).wait_until(forever, () => is_replaced(speaker))
+  } else {
+    _ = tasks.sleep(forever)
   }
-}
-
-// Waits for that long, and returns false if it's canceled or the connection is replaced first.
-fn stays_for(time: Duration, member: Member?) -> Bool {
-  speaker = member else return tasks.sleep(time) is :woke
-  not model_resumed(speaker.pass.run_name).wait_until(time, () => is_replaced(speaker))
-    and not tasks.is_canceled()
 }
 
 fn answer(edit connection: listener.Connection, edit member: Member?, request: Request) -> Text {
