@@ -12,6 +12,7 @@ class Client:
     def __init__(self):
         self.socket = socket.create_connection(("127.0.0.1", PORT), timeout=120)
         self.replies = self.socket.makefile()
+        self.port = self.socket.getsockname()[1]
 
     def send(self, *words):
         self.socket.sendall((" ".join(map(str, words)) + "\n").encode())
