@@ -8,9 +8,10 @@ import sys
 import time
 from concurrent.futures import ThreadPoolExecutor
 from contextlib import suppress
+from itertools import product
 from pathlib import Path
 
-from relay import PORT, Client, join, run_checks
+from relay import PORT, Client, join, run_checks, wait_until
 
 SLOW_SECONDS = int(sys.argv[1]) if sys.argv[1:] else 12
 SOCKETS = Path("/proc/net/tcp")
@@ -103,12 +104,61 @@ def never_reading():
     assert fields.balance("never", "river") == balance
 
 
+# These inputs are more than a small buffer takes in, but the relay can write them all.
+LAST_STEPS = 4000
+
+# Each way in which a sound connection ends: what follows the takes, whether the model then closes
+# its sending side, and how the relay's last line begins, if it has one.
+ENDINGS = {
+    "closing": ("", True, None),
+    "closing_in_a_line": ("status", True, None),
+    "closing_while_held": (f"take {LAST_STEPS}\n" + "report 0 7 7 7\n" * 50_000, True, None),
+    "no_command": ("hello\n" + "report 0 7 7 7\n" * 50_000, False, "error bad_request"),
+    "too_long": ("report 0" + " " * (5 << 20), False, "error limit"),
+}
+
+
+def end_with_inputs_unread(run, ending):
+    rest, closes, _ = ENDINGS[ending]
+    river, fields = join(run, "river", LAST_STEPS, ["0-3"]), Client(receive_buffer=30_000)
+    assert fields.ask("join", run, "fields", 1, "0-1 1-2 2-3") == ["joined"]
+    river.report(0, [3000 * LAST_STEPS])
+    fields.send(takes(LAST_STEPS))
+    fields.socket.sendall(rest.encode())
+    if closes:
+        fields.socket.shutdown(socket.SHUT_WR)
+    wait_until(f"{run} has left", lambda: river.state(run, "fields") == "disconnected")
+    assert river.balance(run, "fields")["sent"] == 0
+    return river, fields
+
+
+def reading_after_the_end(ending, sequel):
+    run = f"{ending}-{sequel}"
+    river, fields = end_with_inputs_unread(run, ending)
+    other = Client()
+    if sequel == "resumed":
+        assert other.ask("resume", run, "fields") == ["resumed", "report=0", f"take={LAST_STEPS}"]
+    if sequel == "run_replaced":
+        river.close()
+        wait_until(f"{run} is empty", lambda: other.state(run, "river") == "disconnected")
+        other.send("drop", run)
+        assert len(list(iter(other.read, ["end"]))) == 4
+        namesakes = [join(run, name, 1, ["0-1"]) for name in ["river", "fields"]]
+        assert other.ask("resume", run, "fields", "force") == ["resumed", "report=0", "take=0"]
+
+    read_slowly(fields, map(input_for, range(LAST_STEPS)))
+    if last_line := ENDINGS[ending][2]:
+        assert fields.read()[:2] == last_line.split()
+    assert fields.replies.read() == ""
+
+
 def slow_readers():
     cases = [
         (taking_all_and_closing, 36_000),
         (taking_all_and_closing, 15_000),
         (sending_over_4_mib_ahead,),
         (never_reading,),
+        *product([reading_after_the_end], ENDINGS, ["none", "resumed", "run_replaced"]),
     ]
     with ThreadPoolExecutor(len(cases)) as pool:
         for case in [pool.submit(*case) for case in cases]:

@@ -9,8 +9,12 @@ MAX_CELLS = 100_000
 
 
 class Client:
-    def __init__(self):
-        self.socket = socket.create_connection(("127.0.0.1", PORT), timeout=120)
+    def __init__(self, receive_buffer=None):
+        self.socket = socket.socket()
+        self.socket.settimeout(120)
+        if receive_buffer:
+            self.socket.setsockopt(socket.SOL_SOCKET, socket.SO_RCVBUF, receive_buffer)
+        self.socket.connect(("127.0.0.1", PORT))
         self.replies = self.socket.makefile()
         self.port = self.socket.getsockname()[1]
 
