@@ -37,7 +37,9 @@ pub type Need = partner | input | room | levels(moment: Time)
 
 pub data Seat {
   model: Model,
-  serial: Int,  // that of its latest join or resume
+  serial: Int,             // that of its latest join or resume
+  first_serial: Int,       // that of its join
+  forced_serial: Int = 0,  // that of its latest resume with `force`
   need: Need? = none,
   circle: Text? = none,  // explains the circular wait that ended its wait, until it has been told
   left_at: MonotonicTime? = none,  // none while it's connected
@@ -47,7 +49,7 @@ pub data Seat {
 }
 
 fn Seat.new(take model: Model, serial: Int) -> Seat {
-  Seat { history: History(model.boundary.cells.size), model, serial }
+  Seat { history: History(model.boundary.cells.size), model, serial, first_serial: serial }
 }
 
 pub type Run {
@@ -218,6 +220,7 @@ pub fn Run.resume(edit self, name: Str, serial: Int, is_forced: Bool) -> Progres
       and @seats == (old @seats).with_item_at(result.side, Seat {
         ..old @seats[result.side],
         serial,
+        forced_serial: if is_forced { serial } else { old @seats[result.side].forced_serial },
         need: none,
         circle: none,
         left_at: none,
@@ -239,6 +242,7 @@ pub fn Run.resume(edit self, name: Str, serial: Int, is_forced: Bool) -> Progres
 
   next_report = if @flows.is_empty() { 0 } else { @flows[side].next_report() }
   @seats[side].serial = serial
+  if is_forced { @seats[side].forced_serial = serial }
   @seats[side].need = none
   @seats[side].circle = none
   @seats[side].left_at = none

@@ -45,6 +45,13 @@ pub fn State.honors(self, pass: Pass) -> Bool {
     and seat.left_at is none
 }
 
+// Whether the pass's model has since been resumed with `force`, even if it had already left.
+pub fn State.is_taken_over(self, pass: Pass) -> Bool {
+  @runs.get(pass.run_name) is some(run)
+    and run.seats.get(pass.side) is some(seat)
+    and seat.first_serial <= pass.serial < seat.forced_serial
+}
+
 // Every run that had two models is still there, with its water as it was.
 spec fn keeps_water(before: State, after: State) -> Bool {
   every name: Text {

@@ -34,6 +34,36 @@ fn is_replaced(member: Member) -> Bool {
 
 pub fn handle_connection(edit connection: listener.Connection) {
   var member: Member? = none
+  answer_requests(edit connection, edit member) catch reason {
+    if reason is not :aborted {
+      see_off(connection.socket, member, goodbye(reason) is not none)
+    }
+
+    fail reason
+  }
+
+  see_off(connection.socket, member, false)
+}
+
+// The model leaves its run, but its socket stays open until its system has taken every reply. Ours
+// would give up on them a few minutes after a close.
+fn see_off(socket: net.ConnId, take member: Member?, has_goodbye: Bool) {
+  pass = copy (member?.pass else return)
+  member = none
+  if not has_goodbye { Net.shutdown(socket) }
+  while Net.unacked_bytes(socket) > 0
+      and Net.peek(socket) is not :broken
+      and not listener.is_draining()
+      and not tasks.is_canceled()
+      and not shared_state.read(Shared, state => state.is_taken_over(pass)) {
+    // Later requests are dropped, since the model may not read until it has sent them all.
+    var dropped = List<u8>()
+    outcome = tasks.limit_waits(1s, () => Net.read(socket, edit dropped, 64 << 10))
+    if outcome is not :ok(_) | :timed_out { _ = tasks.sleep(1s) }
+  }
+}
+
+fn answer_requests(edit connection: listener.Connection, edit member: Member?) {
   loop {
     connection.mark_idle()  // A shutdown doesn't wait for a connection that is between requests.
     line = read_request(edit connection, member)
@@ -214,13 +244,16 @@ pub fn forget_old_runs() {
   }
 }
 
-// The listener calls this whenever a connection ends, unless handle_connection returned normally.
-pub fn send_goodbye(socket: net.Conn, reason: listener.EndReason) {
-  refusal = match reason {
+fn goodbye(reason: listener.EndReason) -> Refusal? {
+  match reason {
     :full => Refusal(:limit, "the relay has no room for this connection")
     :too_long => Refusal(:limit, "a line can have {max_line_size} bytes at most")
-    :draining | :idle | :stopped(_) | :closed | :aborted => return
+    :draining | :idle | :stopped(_) | :closed | :aborted => none
   }
+}
 
+// The listener calls this whenever a connection ends, unless handle_connection returned normally.
+pub fn send_goodbye(socket: net.Conn, reason: listener.EndReason) {
+  refusal = goodbye(reason) else return
   _ = Net.write(socket, protocol.refusal_line(refusal))
 }

@@ -152,6 +152,32 @@ def reading_after_the_end(ending, sequel):
     assert fields.replies.read() == ""
 
 
+def has_room_for(count):
+    clients = [Client() for _ in range(count)]
+    try:
+        return all(client.ask("status", "none")[:2] == ["error", "unknown"] for client in clients)
+    finally:
+        for client in clients:
+            client.close()
+
+
+def giving_up_on_the_replies():
+    # A connection keeps its place only while its replies can still be read. This relay has 16.
+    for way in ["closes", "reads", "taken_over"]:
+        runs = {ending: end_with_inputs_unread(f"{ending}-{way}", ending) for ending in ENDINGS}
+        for ending, (river, fields) in runs.items():
+            if way == "closes":
+                fields.close()
+            elif way == "reads":
+                fields.replies.read()
+            else:
+                new = Client()
+                assert new.ask("resume", f"{ending}-{way}", "fields", "force")[0] == "resumed"
+                new.close()
+            river.close()
+        wait_until(f"there's room after each {way}", lambda: has_room_for(16))
+
+
 def slow_readers():
     cases = [
         (taking_all_and_closing, 36_000),
@@ -166,3 +192,4 @@ def slow_readers():
 
 
 run_checks([slow_readers])
+run_checks([giving_up_on_the_replies], STET_MEMORY="32M")
