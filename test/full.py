@@ -1,0 +1,92 @@
+#!/usr/bin/env python3
+"""Runs the built relay with as many runs as its memory holds."""
+import time
+from itertools import count
+
+from relay import MAX_CELLS, Client, run_checks, wait_until
+
+CELLS = " ".join(f"{cell}-{cell + 1}" for cell in range(MAX_CELLS))
+SHORT = "error limit the relay is short of memory".split()
+FIRST_INPUT = ["input", "0", "0", "60"] + ["4"] * MAX_CELLS
+
+
+class Run:
+    def __init__(self, name):
+        self.name, self.river, self.fields = name, Client(), Client()
+
+    def close(self):
+        self.river.close()
+        self.fields.close()
+
+    def has_left(self, onlooker):
+        return all(onlooker.state(self.name, name) == "disconnected" for name in ["river", "fields"])
+
+    def drop(self, onlooker):
+        assert onlooker.ask("drop", self.name)[0] == "model"
+        assert len(list(iter(onlooker.read, ["end"]))) == 3
+
+
+def fill(river_step=150, river_lines=("report 0 1000000",)):
+    """Starts runs until the first refusal, and returns those before it and the one that got it."""
+    runs = []
+    for number in count():
+        run = Run(f"r{number}")
+        for client, line in [
+            (run.river, f"join {run.name} river {river_step} 0-{MAX_CELLS}"),
+            (run.fields, f"join {run.name} fields 60 {CELLS}"),
+            *((run.river, line) for line in river_lines),
+        ]:
+            reply = client.ask(line)
+            if reply[0] == "error":
+                assert reply == SHORT, reply
+                return runs, run
+        runs.append(run)
+
+
+def leave_and_drop(runs):
+    for run in runs:
+        run.close()
+    onlooker, start = Client(), time.monotonic()
+    wait_until("every model has left", lambda: all(run.has_left(onlooker) for run in runs))
+    assert time.monotonic() - start < 3
+    for run in runs:
+        run.drop(onlooker)
+
+
+def take_first_inputs(runs):
+    """Returns the runs that were refused."""
+    refused = []
+    for run in runs:
+        reply = run.fields.ask("take", 0)
+        assert reply in [FIRST_INPUT, SHORT], reply[:20]
+        assert run.fields.balance(run.name, "river")["delivered"] == (0 if reply == SHORT else 400_000)
+        if reply == SHORT:
+            refused.append(run)
+    return refused
+
+
+def first_takes():
+    runs, _last = fill()
+    refused = take_first_inputs(runs)
+    assert runs[0] not in refused  # Takes go on for longer than reports.
+    leave_and_drop(runs[:20])
+    [run, *_] = [run for run in runs[20:] if run in refused]
+    assert run.fields.ask("take", 0) == FIRST_INPUT
+
+
+def leaving_after_first_takes():
+    runs, last = fill()
+    take_first_inputs(runs)
+    run = runs[-1]
+    run.fields.close()
+    wait_until("the fields have left", lambda: run.river.state(run.name, "fields") == "disconnected")
+    run.fields = Client()
+    assert run.fields.ask("resume", run.name, "fields")[0] == "resumed"
+    assert run.fields.ask("take", 0) in [FIRST_INPUT, SHORT]
+    last.close()
+    leave_and_drop(runs)
+
+
+run_checks([first_takes], STET_MEMORY="256M")
+run_checks([leaving_after_first_takes], STET_MEMORY="256M")
+run_checks([leaving_after_first_takes], STET_MEMORY="512M")
