@@ -1513,6 +1513,47 @@ test "a relay that's very short of memory keeps no more inputs, but repeats thos
   })
 }
 
+// Each way for a model's request to make its run larger.
+type Adding = gauge | report | first_take | later_take | take_past_kept | held_take
+
+// The fields take this many steps of 2 s, and the river reports half of the next.
+fn take_steps(steps: Size) {
+  for step in 0..steps {
+    expect ask("river", "report {2 * step} 1\nreport {2 * step + 1} 1").starts_with("reported")
+    expect ask("fields", "take {step}").starts_with("input")
+  }
+
+  expect ask("river", "report {2 * steps} 1") == "reported {2 * steps}"
+}
+
+test "no request makes a run larger on a relay that's very short of memory" with scenarios {
+  set_time_limit(120s)
+  adding = each(Adding.all)
+  (taken, request) = match adding {
+    :gauge => (0, "gauge 0 1")
+    :report => (0, "report 0 1")
+    :first_take | :held_take => (0, "take 0")
+    :later_take => (1, "take 1")
+    :take_past_kept => (1000, "take 1000")
+  }
+
+  with_relay(() => {
+    expect ask("river", "join r river 1 0-1") == "joined"
+    expect ask("fields", "join r fields 2 0-1") == "joined"
+    take_steps(taken)
+    if adding is :held_take { expect ask("fields", request) == "" }
+    runtime.simulate_memory_shortage(true)
+    expect ask("river", "finish {2 * taken + 1}") == "finished"
+    reply = if adding is :held_take { receive("fields") } else { ask("fields", request) }
+    expect reply == "error limit the relay is short of memory"
+    expect run_status().contains("model fields reported=0 taken={2 * taken} state=running")
+    expect run_status().contains("flow river fields sent={2 * taken + 1} delivered={2 * taken} ")
+
+    runtime.simulate_memory_shortage(false)
+    expect not ask("fields", request).starts_with("error")
+  })
+}
+
 test "a command with too few or too many words is refused with its form" with scenarios {
   with_rhine(() => {
     for form in [
