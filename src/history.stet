@@ -35,10 +35,6 @@ pub fn History.new(cell_count: Size) -> History<T> {
 // The first step whose item is still kept.
 pub fn History.oldest(self) -> Int { max(@steps - @limit, 0) }
 
-// Whether another item would be kept beside the earlier ones. It isn't so of the first, nor of one
-// that replaces the oldest.
-pub fn History.is_growing(self) -> Bool { 0 < @steps < @limit }
-
 pub fn History.add(edit self, item: T) {
   claim @all == old @all + [item] and @limit == old @limit
 

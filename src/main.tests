@@ -1486,18 +1486,17 @@ test "a connection with no model is closed if it reads nothing for a minute" wit
   })
 }
 
-test "a relay that's short of memory takes no more water, but hands out what it has"
-    with scenarios {
+test "a relay that's short of memory takes no more water" with scenarios {
   with_rhine(() => {
     expect ask("fields", "report 0 5 0 0") == "reported 0"
     runtime.simulate_memory_shortage(true)
     refusal = "error limit the relay is short of memory"
     expect ask("river", "report 0 3 4") == refusal and ask("new", "join meuse m 1 0-1") == refusal
-    expect ask("river", "take 0") == "input 0 0 60 2 0"
     expect ask("river", "status rhine").contains("flow river fields sent=0 ")
 
     runtime.simulate_memory_shortage(false)
     expect ask("river", "report 0 3 4") == "reported 0"
+    expect ask("river", "take 0") == "input 0 0 60 2 0"
   })
 }
 
@@ -1551,6 +1550,24 @@ test "no request makes a run larger on a relay that's very short of memory" with
 
     runtime.simulate_memory_shortage(false)
     expect not ask("fields", request).starts_with("error")
+  })
+}
+
+test "a wait that can't succeed is explained even if memory has run short meanwhile"
+    with scenarios {
+  with_one_cell_each(() => {
+    expect ask("fields", "take 0") == ""
+    runtime.simulate_memory_shortage(true)
+    circle = ask("river", "look 0")
+    expect circle.starts_with("error circular_wait") and receive("fields") == circle
+
+    runtime.simulate_memory_shortage(false)
+    expect ask("fields", "take 0") == ""
+    runtime.simulate_memory_shortage(true)
+    disconnect("river")
+    wait(1m)
+    expect receive("fields").starts_with("error absent")
+    expect run_status().contains("model fields reported=0 taken=0 state=running")
   })
 }
 

@@ -2,6 +2,7 @@
 import ./flow { Flow, Input }
 import ./gauges { Gauges, Reading }
 import ./history { History, kept_count }
+import ./memory { Growth }
 import ./model { Model }
 import ./refusal { Refusal, beyond_time_limit }
 import ./surface { Level }
@@ -566,6 +567,23 @@ pub fn Run.attempt(edit self, side: Side, move: Move, now: MonotonicTime) -> Out
   outcome
 }
 
+// How the move's next attempt may add to the run, or none if it needs no room.
+pub fn Run.growth(self, side: Side, move: Move) -> Growth? {
+  seat = @seats[side]
+
+  // Its wait has ended in a circle or in its partner's absence, and only an attempt tells it so.
+  if seat.circle is not none or @is_held(side) { return none }
+  match move {
+    :gauge(_, _) | :report(_, _) if not seat.is_replay(move) => :booking
+    :take_input(step) if step == seat.history.steps => if step < seat.history.limit {
+      :another_input
+    } else {
+      :newer_input
+    }
+    else => none
+  }
+}
+
 // How many of a model's steps have had their input, which is also the number of the next new one.
 spec fn steps_taken(flows: [Flow], side: Int) -> Int {
   if flows.get(1 - side) is some(inflow) { inflow.next_input() } else { 0 }
@@ -618,7 +636,7 @@ fn Seat.remember(edit self, input: Input) {
 }
 
 // A model that has never resumed has no replays, since a repeat is then a slip in its counter.
-pub fn Seat.is_replay(self, move: Move) -> Bool {
+fn Seat.is_replay(self, move: Move) -> Bool {
   move is :gauge(step, _) | :report(step, _) and 0 <= step < @replays_before
 }
 

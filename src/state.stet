@@ -2,6 +2,7 @@
 // state stays as it was and the other connections carry on.
 import shared_state { SharedState, Table, Tx, Visitor }
 import tasks
+import ./memory { Growth }
 import ./model { Model }
 import ./refusal { Refusal }
 import ./run { Move, Outcome, Progress, Run, Side }
@@ -102,13 +103,9 @@ pub fn State.is_due(self, pass: Pass) -> Bool {
   not @honors(pass) or @runs.at(pass.run_name).is_due(pass.side, Clock.monotonic())
 }
 
-pub fn State.would_keep_more(self, pass: Pass, step: Int) -> Bool {
-  history = @runs.at(pass.run_name).seats[pass.side].history
-  step == history.steps and history.is_growing()
-}
-
-pub fn State.is_replay(self, pass: Pass, move: Move) -> Bool {
-  @runs.at(pass.run_name).seats[pass.side].is_replay(move)
+pub fn State.growth(self, pass: Pass, move: Move) -> Growth? {
+  if not @honors(pass) { return none }
+  @runs.at(pass.run_name).growth(pass.side, move)
 }
 
 pub fn State.leave(edit self, pass: Pass) {

@@ -1,10 +1,9 @@
 // Handles one connection: it reads each request, carries it out, and sends the reply.
 import net
-import runtime
 import shared_state
 import tasks
-import server/config
 import server/listener
+import ./memory
 import ./model { Model }
 import ./protocol { Request, max_line_size }
 import ./refusal { Refusal }
@@ -153,15 +152,14 @@ fn check_no_model(member: Member?) {
 }
 
 fn join(run_name: Str, model: Model) -> Member {
-  check_memory()
+  if not memory.allows(:booking) { fail short_of_memory() }
   Member { pass: shared_state.change(Shared, (state, tx) => state.join(edit tx, run_name, model)) }
 }
 
 // Returns the reply, after holding the model back for as long as it has to.
 fn make_move(edit connection: listener.Connection, member: Member, move: Move) -> Text {
-  if move is :gauge(_, _) | :report(_, _) { check_memory_to_book(member, move) }
-  if move is :take_input(step) { check_memory_to_keep(member, step) }
   loop {
+    check_memory(member.pass, move)
     outcome = shared_state.change(Shared, (state, tx) => state.attempt(edit tx, member.pass, move))
       else fail listener.EndReason.closed
     match outcome {
@@ -197,37 +195,15 @@ fn hold_back(edit connection: listener.Connection, member: Member) {
 // A model's close arrives behind all that it has sent. This fails with `:closed` if it gets there.
 fn read_ahead(edit connection: listener.Connection) {
   while connection.buffered_size() < max_read_ahead
-      and has_memory_to_spare()
+      and memory.allows_reading_ahead()
       and Net.peek(connection.socket) is :has_input {
     connection.fill_buffer()
   }
 }
 
-// Reading ahead can be done without, so it mustn't take the memory that runs need.
-fn has_memory_to_spare() -> Bool {
-  limit = runtime.read(:memory_limit) else return true
-  runtime.read(:memory) is some(used) and used < limit / 4
-}
-
-fn check_memory() {
-  if not config.has_memory_for_growth() { fail short_of_memory() }
-}
-
-// A replay adds nothing to its run, so it needs no room.
-fn check_memory_to_book(member: Member, move: Move) {
-  if not config.has_memory_for_growth()
-      and not shared_state.read(Shared, state => state.is_replay(member.pass, move)) {
-    fail short_of_memory()
-  }
-}
-
-// Taking may free the memory that reports took, so it goes on after they're refused, at 70%. But
-// kept inputs mustn't reach 75%, where changes to the runs begin to panic, and later even leaving.
-fn check_memory_to_keep(member: Member, step: Int) {
-  limit = runtime.read(:memory_limit) else return
-  if runtime.read(:memory_long_lived) is some(used)
-      and used > limit / 100 * 73
-      and shared_state.read(Shared, state => state.would_keep_more(member.pass, step)) {
+fn check_memory(pass: Pass, move: Move) {
+  if shared_state.read(Shared, state => state.growth(pass, move)) is some(growth)
+      and not memory.allows(growth) {
     fail short_of_memory()
   }
 }

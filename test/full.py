@@ -3,7 +3,7 @@
 import time
 from itertools import count
 
-from relay import MAX_CELLS, Client, run_checks, wait_until
+from relay import MAX_CELLS, Client, join, run_checks, wait_until
 
 CELLS = " ".join(f"{cell}-{cell + 1}" for cell in range(MAX_CELLS))
 SHORT = "error limit the relay is short of memory".split()
@@ -87,6 +87,18 @@ def leaving_after_first_takes():
     leave_and_drop(runs)
 
 
+def takes_that_keep_no_more():
+    # These can free the memory that reports took, so they're the last to be refused.
+    river, fields = join("long", "river", 2000, ["0-1"]), join("long", "fields", 1, ["0-1"])
+    river.report(0, [2000])
+    for step in range(1000):
+        fields.take(step)
+    runs, _last = fill()
+    assert take_first_inputs(runs)
+    assert fields.take(1000) == [1]
+
+
 run_checks([first_takes], STET_MEMORY="256M")
 run_checks([leaving_after_first_takes], STET_MEMORY="256M")
 run_checks([leaving_after_first_takes], STET_MEMORY="512M")
+run_checks([takes_that_keep_no_more], STET_MEMORY="128M")
