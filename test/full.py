@@ -3,7 +3,7 @@
 import time
 from itertools import count
 
-from relay import MAX_CELLS, Client, join, run_checks, wait_until
+from relay import MAX_CELLS, Client, join, longest_cells, run_checks, wait_until
 
 CELLS = " ".join(f"{cell}-{cell + 1}" for cell in range(MAX_CELLS))
 SHORT = "error limit the relay is short of memory".split()
@@ -98,7 +98,16 @@ def takes_that_keep_no_more():
     assert fields.take(1000) == [1]
 
 
+def the_longest_join():
+    runs, _last = fill()
+    take_first_inputs(runs)
+    late = Client()
+    assert late.ask("join", "late", "river", 1, *longest_cells(MAX_CELLS, 999_000_000)) == SHORT
+    assert late.state("late", "river") is None
+
+
 run_checks([first_takes], STET_MEMORY="256M")
 run_checks([leaving_after_first_takes], STET_MEMORY="256M")
 run_checks([leaving_after_first_takes], STET_MEMORY="512M")
 run_checks([takes_that_keep_no_more], STET_MEMORY="128M")
+run_checks([the_longest_join], STET_MEMORY="256M")
