@@ -1,6 +1,8 @@
 #!/usr/bin/env python3
 """Runs the built relay with as many runs as its memory holds."""
+import random
 import time
+from concurrent.futures import ThreadPoolExecutor
 from itertools import count
 
 from relay import MAX_CELLS, Client, join, longest_cells, run_checks, wait_until
@@ -106,8 +108,68 @@ def the_longest_join():
     assert late.state("late", "river") is None
 
 
+def draw_request(rng, taken):
+    """Returns a request of the fields, of any size, and how its answer begins."""
+    width = rng.choice([1, 5, 10, 20, 40])
+    return rng.choice([
+        ("look 0", "levels 0 0 -9999.999"),
+        (f"take {taken}", f"input {taken}"),
+        ("report 0 " + f"{0:0{width}} " * MAX_CELLS, "reported 0"),
+        ("gauge 0 " + f"{0:0{width}} " * MAX_CELLS, "gauged 0"),
+        (f"join other river 1 {CELLS}", "error bad_request this connection already has a model"),
+        ("status none" + " " * (width * MAX_CELLS), "error unknown"),
+    ])
+
+
+def ask_at_random(run):
+    rng, taken, has_reported = random.Random(run.name), 0, False
+    for _ in range(8):
+        request, answer = draw_request(rng, taken)
+        if has_reported and request.startswith(("report", "gauge")):
+            continue
+        reply = run.fields.ask(request)
+        if reply[:8] != SHORT:
+            assert " ".join(reply).startswith(answer), (request[:20], reply[:20])
+            taken += reply[0] == "input"
+            has_reported |= reply[0] == "reported"
+
+    # Only what was answered has been carried out.
+    assert run.fields.balance(run.name, "river")["delivered"] == taken * 10**17
+    run.fields.send("status", run.name)
+    lines = list(iter(run.fields.read, ["end"]))
+    assert lines[1][2] == f"reported={60 * has_reported}"
+
+
+def fill_with_large_replies():
+    return fill(600, ["gauge 0 -9999.999", f"report 0 {10**18}"])
+
+
+def any_requests_at_once():
+    runs, _last = fill_with_large_replies()
+    with ThreadPoolExecutor(len(runs)) as pool:
+        list(pool.map(ask_at_random, runs))
+    leave_and_drop(runs)
+
+
+def replies_left_unread():
+    # Each of these takes a megabyte until it's read, which is more in all than the relay has left.
+    runs, _last = fill_with_large_replies()
+    for run in runs:
+        run.fields.send("look 0\n" * 7 + "look 0")
+    time.sleep(3)
+    leave_and_drop(runs[-1:])
+    for run in runs[:-1]:
+        for _ in range(8):
+            reply = run.fields.read()
+            assert reply[:8] == SHORT or reply[3:] == ["-9999.999"] * MAX_CELLS, reply[:20]
+    leave_and_drop(runs[:-1])
+
+
 run_checks([first_takes], STET_MEMORY="256M")
 run_checks([leaving_after_first_takes], STET_MEMORY="256M")
 run_checks([leaving_after_first_takes], STET_MEMORY="512M")
 run_checks([takes_that_keep_no_more], STET_MEMORY="128M")
 run_checks([the_longest_join], STET_MEMORY="256M")
+for memory in ["32M", "64M", "256M"]:
+    run_checks([any_requests_at_once], STET_MEMORY=memory)
+    run_checks([replies_left_unread], STET_MEMORY=memory)
