@@ -3,11 +3,11 @@ import net
 import shared_state
 import tasks
 import server/listener
-import ./memory
+import ./memory { Shortage }
 import ./model { Model }
 import ./protocol { Request, max_line_size }
 import ./refusal { Refusal }
-import ./run { Move }
+import ./run { Move, Outcome }
 import ./state { Pass, Shared, model_resumed, run_changed }
 
 pub const options: listener.Options = listener.Options {
@@ -15,7 +15,7 @@ pub const options: listener.Options = listener.Options {
   read_timeout: 60s,
   files_per_connection: 0,
   memory_per_connection: 1 << 20,
-  limits: tasks.Limits { cpu: :per_slice(10s), memory: 16 * max_line_size },
+  limits: tasks.Limits { cpu: :per_slice(10s), memory: memory.per_connection },
 }
 
 // How many bytes of later requests the relay takes in, while a connection waits on an earlier one.
@@ -65,17 +65,20 @@ fn see_off(socket: net.ConnId, take member: Member?, has_goodbye: Bool) {
 fn answer_requests(edit connection: listener.Connection, edit member: Member?) {
   loop {
     connection.mark_idle()  // A shutdown doesn't wait for a connection that is between requests.
-    line = read_request(edit connection, member)
     reply = {
       // Anything else closes the connection, since the client may be speaking some other protocol.
-      request = protocol.parse_request(line) else {
+      request = read_request(edit connection, member) else {
         refusal = Refusal(:bad_request, "no such command")
         return send(edit connection, member, protocol.refusal_line(refusal))
       }
 
       answer(edit connection, edit member, request)
-    } catch Refusal(refusal) {
-      protocol.refusal_line(refusal)
+    } catch failure {
+      match failure {
+        Refusal(refusal) => protocol.refusal_line(refusal)
+        Shortage(_) => protocol.refusal_line(Refusal(:limit, "the relay is short of memory"))
+        listener.EndReason(reason) => fail reason
+      }
     }
 
     // A model may compute for hours before it sends or reads anything. TCP drops a dead one.
@@ -88,17 +91,40 @@ fn answer_requests(edit connection: listener.Connection, edit member: Member?) {
   }
 }
 
-fn read_request(edit connection: listener.Connection, member: Member?) -> List<u8> {
-  speaker = member else return connection.read_line(max_line_size)
-  line = connection.read_line_or(
-    max_line_size,
-    model_resumed(speaker.pass.run_name),
-    () => is_replaced(speaker),
-  )
+// Returns none if the line doesn't begin with a command.
+fn read_request(edit connection: listener.Connection, member: Member?) -> Request? {
+  line = read_line(edit connection, member)
+  if line.size <= memory.small_size { return protocol.parse_request(line) }
+  request = memory.if_it_lasts(() => protocol.parse_request(line))
+  check_not_replaced(member)  // Other connections may have had a turn meanwhile.
+  request
+}
 
-  // A line that had already arrived is returned even after a takeover.
-  if is_replaced(speaker) { fail listener.EndReason.closed }
+// A long line is taken in stages, and skipped if there's no room for the next.
+fn read_line(edit connection: listener.Connection, member: Member?) -> List<u8> {
+  var size = memory.small_size
+  while size < max_line_size {
+    return read_line_up_to(edit connection, member, size) catch :too_long {
+      size = min(size + size / 4, max_line_size)
+      if 2 * size <= memory.room() { continue }  // The buffer doubles, and the line is a copy.
+      tasks.cancel_when(() => connection.skip_line(), () => wait_until_replaced(member))
+      fail Shortage {}
+    }
+  }
+
+  read_line_up_to(edit connection, member, max_line_size)
+}
+
+fn read_line_up_to(edit connection: listener.Connection, member: Member?, size: Int) -> List<u8> {
+  speaker = member else return connection.read_line(size)
+  line =
+    connection.read_line_or(size, model_resumed(speaker.pass.run_name), () => is_replaced(speaker))
+  check_not_replaced(member)  // A line that had already arrived is returned even after a takeover.
   line else panic("only a takeover ends the read, and that's final")
+}
+
+fn check_not_replaced(member: Member?) {
+  if member is some(speaker) and is_replaced(speaker) { fail listener.EndReason.closed }
 }
 
 // A model may send its next report before it reads this reply, so the relay reads while it sends.
@@ -152,25 +178,48 @@ fn check_no_model(member: Member?) {
 }
 
 fn join(run_name: Str, model: Model) -> Member {
-  if not memory.allows(:booking) { fail short_of_memory() }
-  Member { pass: shared_state.change(Shared, (state, tx) => state.join(edit tx, run_name, model)) }
+  pass = memory.if_it_lasts(() => {
+    if not memory.allows(:booking) { fail Shortage {} }
+    shared_state.change(Shared, (state, tx) => state.join(edit tx, run_name, model))
+  })
+
+  Member { pass }
 }
 
 // Returns the reply, after holding the model back for as long as it has to.
 fn make_move(edit connection: listener.Connection, member: Member, move: Move) -> Text {
   loop {
-    check_memory(member.pass, move)
-    outcome = shared_state.change(Shared, (state, tx) => state.attempt(edit tx, member.pass, move))
-      else fail listener.EndReason.closed
-    match outcome {
-      :gauged(step) => return "gauged {step}\n"
-      :levels(reading) => return protocol.levels_line(reading)
-      :reported(step) => return "reported {step}\n"
-      :input(input) => return protocol.input_line(input)
-      :finished => return "finished\n"
-      :refused(refusal) => fail refusal
-      :held(_) => hold_back(edit connection, member)
-    }
+    if memory.if_it_lasts(() => attempt(member.pass, move)) is some(reply) { return reply }
+    hold_back(edit connection, member)
+  }
+}
+
+// Returns the reply, or none if the model is held back.
+fn attempt(pass: Pass, move: Move) -> Text? {
+  if shared_state.read(Shared, state => state.growth(pass, move)) is some(growth)
+      and not memory.allows(growth) {
+    fail Shortage {}
+  }
+
+  // The reply is written inside the change, so no move is made whose reply there's no room for.
+  room = memory.room()
+  shared_state.change(Shared, (state, tx) => {
+    outcome = state.attempt(edit tx, pass, move) else fail listener.EndReason.closed
+    reply = reply_to(outcome) else return none
+    if reply.size > room { fail Shortage {} }
+    reply
+  })
+}
+
+fn reply_to(outcome: Outcome) -> Text? {
+  match outcome {
+    :gauged(step) => "gauged {step}\n"
+    :levels(reading) => protocol.levels_line(reading)
+    :reported(step) => "reported {step}\n"
+    :input(input) => protocol.input_line(input)
+    :finished => "finished\n"
+    :refused(refusal) => protocol.refusal_line(refusal)
+    :held(_) => none
   }
 }
 
@@ -200,15 +249,6 @@ fn read_ahead(edit connection: listener.Connection) {
     connection.fill_buffer()
   }
 }
-
-fn check_memory(pass: Pass, move: Move) {
-  if shared_state.read(Shared, state => state.growth(pass, move)) is some(growth)
-      and not memory.allows(growth) {
-    fail short_of_memory()
-  }
-}
-
-fn short_of_memory() -> Refusal { Refusal(:limit, "the relay is short of memory") }
 
 pub fn forget_old_runs() {
   while tasks.sleep(1m) is :woke {
