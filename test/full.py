@@ -1,6 +1,7 @@
 #!/usr/bin/env python3
 """Runs the built relay with as many runs as its memory holds."""
 import random
+import socket
 import time
 from concurrent.futures import ThreadPoolExecutor
 from itertools import count
@@ -165,11 +166,28 @@ def replies_left_unread():
     leave_and_drop(runs[:-1])
 
 
+def leave_while_held(run, request, reports, closes_both_sides):
+    # A close arrives behind what was sent before it, so the relay has to read ahead to see it.
+    run.river.send(request + "".join(f"\nreport {step} 7" for step in range(1, reports + 1)))
+    if closes_both_sides:
+        run.river.close()
+    else:
+        run.river.socket.shutdown(socket.SHUT_WR)
+    wait_until("the river has left", lambda: run.fields.state(run.name, "river") == "disconnected")
+    assert run.fields.balance(run.name, "river")["sent"] == 1_000_000
+
+
+def one_leaving_while_held():
+    runs, _last = fill()
+    leave_while_held(runs[0], "take 0", 50_000, True)
+
+
 run_checks([first_takes], STET_MEMORY="256M")
 run_checks([leaving_after_first_takes], STET_MEMORY="256M")
 run_checks([leaving_after_first_takes], STET_MEMORY="512M")
 run_checks([takes_that_keep_no_more], STET_MEMORY="128M")
 run_checks([the_longest_join], STET_MEMORY="256M")
+run_checks([one_leaving_while_held], STET_MEMORY="256M")
 for memory in ["32M", "64M", "256M"]:
     run_checks([any_requests_at_once], STET_MEMORY=memory)
     run_checks([replies_left_unread], STET_MEMORY=memory)
