@@ -182,12 +182,26 @@ def one_leaving_while_held():
     leave_while_held(runs[0], "take 0", 50_000, True)
 
 
+def all_leaving_while_held():
+    runs, _last = fill()
+
+    def leave(run):
+        rng = random.Random(run.name)
+        request = rng.choice(["take 0", "look 0"])
+        leave_while_held(run, request, rng.randrange(100_000), rng.choice([True, False]))
+
+    with ThreadPoolExecutor(len(runs)) as pool:
+        list(pool.map(leave, runs))
+    leave_and_drop(runs)
+
+
 run_checks([first_takes], STET_MEMORY="256M")
 run_checks([leaving_after_first_takes], STET_MEMORY="256M")
 run_checks([leaving_after_first_takes], STET_MEMORY="512M")
 run_checks([takes_that_keep_no_more], STET_MEMORY="128M")
 run_checks([the_longest_join], STET_MEMORY="256M")
 run_checks([one_leaving_while_held], STET_MEMORY="256M")
+run_checks([all_leaving_while_held], STET_MEMORY="256M")
 for memory in ["32M", "64M", "256M"]:
     run_checks([any_requests_at_once], STET_MEMORY=memory)
     run_checks([replies_left_unread], STET_MEMORY=memory)
