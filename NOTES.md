@@ -32,7 +32,7 @@
 - Fractions of liters that are left when a run ends stay held. Handing them out at `finish` would make an input depend on which model was faster.
 - `status` shows the last circular wait until either model gets a `gauge`, `look`, `report`, `take` or `finish` through. A look that's refused as `no_levels` hasn't gone through, and a replay that gets its usual reply has.
 - A model's state is `running`, `waiting_for_partner`, `waiting_for_input`, `waiting_for_room`, `waiting_for_levels`, `finished` or `disconnected`.
-- A model that closes its sending side while it's held back counts as disconnected, and the request that was held is dropped, with any that follow it. The relay sees that within seconds, unless over 4 MiB of requests are in the way, or a quarter of its memory is in use. Until it does, only `resume` with `force` takes the model up, and its partner can be told of a circular wait with it.
+- A model that closes its sending side while it's held back counts as disconnected, and the request that was held is dropped, with any that follow it. The relay sees that within seconds, unless more requests are in the way than it can take in. That's 4 MiB, or less once a quarter of its memory is in use and connections hold 4% of it, or on a full relay of under about 1 GB. Until it does, only `resume` with `force` takes the model up, and its partner can be told of a circular wait with it.
 - When a model's connection ends, the model counts as disconnected at once, but the relay goes on sending the replies that it's owed, for as long as that takes. A plain `resume` or a `drop` doesn't stop that, but `resume` with `force` does.
 - A connection that's taken over is told nothing. If it was partway through being sent a reply, it's reset.
 - A run is forgotten an hour after both models have left, and its balances go to the log. If its first model leaves before a partner joins, it's forgotten at once.

@@ -47,6 +47,9 @@ pub fn room() -> Int {
   max(min(serving.may_hold(used, limit), limit / 100 * 80 - used), small_size)
 }
 
+// A buffer needs room to double, and so does a line to be copied out of it.
+pub fn fits_buffer(size: Int) -> Bool { 2 * size <= room() }
+
 // If memory may run out, this does the work in a task of its own, so that the runtime stops just
 // that. Any change to the runs has to be the last thing that takes memory.
 pub fn if_it_lasts<R: Copy + Owned, E: Copy>(work: concurrent fn() -> R fails E) -> R
@@ -58,8 +61,13 @@ pub fn if_it_lasts<R: Copy + Owned, E: Copy>(work: concurrent fn() -> R fails E)
   }
 }
 
-// Reading ahead can be done without, so it mustn't take the memory that runs need.
-pub fn allows_reading_ahead() -> Bool {
+// Whether a held model's buffer may grow past this size. Reading ahead mustn't take the memory that
+// runs and requests need. But it shows that a model has left, so it has a little on a full relay
+// too.
+pub fn allows_reading_ahead(buffered: Int) -> Bool {
   limit = runtime.read(:memory_limit) else return true
-  runtime.read(:memory) is some(used) and used < limit / 4
+  runtime.read(:memory) is some(used)
+    and runtime.read(:memory_long_lived) is some(by_runs)
+    and (used < limit / 4 or used - by_runs < limit / 25)
+    and fits_buffer(buffered)
 }

@@ -106,7 +106,7 @@ fn read_line(edit connection: listener.Connection, member: Member?) -> List<u8> 
   while size < max_line_size {
     return read_line_up_to(edit connection, member, size) catch :too_long {
       size = min(size + size / 4, max_line_size)
-      if 2 * size <= memory.room() { continue }  // The buffer doubles, and the line is a copy.
+      if memory.fits_buffer(size) { continue }
       tasks.cancel_when(() => connection.skip_line(), () => wait_until_replaced(member))
       fail Shortage {}
     }
@@ -244,7 +244,7 @@ fn hold_back(edit connection: listener.Connection, member: Member) {
 // A model's close arrives behind all that it has sent. This fails with `:closed` if it gets there.
 fn read_ahead(edit connection: listener.Connection) {
   while connection.buffered_size() < max_read_ahead
-      and memory.allows_reading_ahead()
+      and memory.allows_reading_ahead(connection.buffered_size())
       and Net.peek(connection.socket) is :has_input {
     connection.fill_buffer()
   }
