@@ -1571,6 +1571,32 @@ test "a wait that can't succeed is explained even if memory has run short meanwh
   })
 }
 
+test "a refusal for memory names the run that has been left for longest" with scenarios {
+  with_relay(() => {
+    for run in ["r0", "r1", "r2", "r3"] {
+      for name in ["river", "fields"] {
+        expect ask("{run} {name}", "join {run} {name} 1 0-1") == "joined"
+      }
+    }
+
+    runtime.simulate_memory_shortage(true)
+    refusal = "error limit the relay is short of memory"
+    disconnect("r1 river")
+    disconnect("r2 river")
+    expect ask("r0 river", "report 0 0") == refusal
+    for model in ["r3 river", "r3 fields", "r1 fields"] { disconnect(model) }
+    for request in ["report 0 0", "gauge 0 1", "take 0"] {
+      expect ask("r0 river", request) == "{refusal}, try: drop r3"
+    }
+
+    expect ask("new", "join r4 river 1 0-1") == "{refusal}, try: drop r3"
+    expect ask("new", "resume r3 river") == "resumed report=0 take=0"
+    expect ask("r0 river", "report 0 0") == "{refusal}, try: drop r1"
+    expect ask("r0 river", "drop r1").ends_with("end")
+    expect ask("r0 river", "report 0 0") == refusal
+  })
+}
+
 test "a command with too few or too many words is refused with its form" with scenarios {
   with_rhine(() => {
     for form in [

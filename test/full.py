@@ -90,6 +90,19 @@ def leaving_after_first_takes():
     leave_and_drop(runs)
 
 
+def the_run_to_drop():
+    runs, _last = fill()
+    river = runs[0].river
+    assert river.ask("report 1 0") == SHORT
+    for run in [runs[3], runs[1]]:
+        run.close()
+        wait_until(f"{run.name} has been left", lambda: run.has_left(river))
+    assert " ".join(river.ask("report 1 0")) == f"{' '.join(SHORT)}, try: drop r3"
+    back = Client()
+    assert back.ask("resume r3 river")[0] == "resumed"
+    assert " ".join(river.ask("report 1 0")) == f"{' '.join(SHORT)}, try: drop r1"
+
+
 def takes_that_keep_no_more():
     # These can free the memory that reports took, so they're the last to be refused.
     river, fields = join("long", "river", 2000, ["0-1"]), join("long", "fields", 1, ["0-1"])
@@ -198,6 +211,7 @@ def all_leaving_while_held():
 run_checks([first_takes], STET_MEMORY="256M")
 run_checks([leaving_after_first_takes], STET_MEMORY="256M")
 run_checks([leaving_after_first_takes], STET_MEMORY="512M")
+run_checks([the_run_to_drop], STET_MEMORY="256M")
 run_checks([takes_that_keep_no_more], STET_MEMORY="128M")
 run_checks([the_longest_join], STET_MEMORY="256M")
 run_checks([one_leaving_while_held], STET_MEMORY="256M")
