@@ -1597,6 +1597,44 @@ test "a refusal for memory names the run that has been left for longest" with sc
   })
 }
 
+// A model that leaves if it's connected, and resumes if it isn't.
+data Mover { run: Int where 0 <= it <= 2, is_river: Bool }
+
+test "whoever leaves and resumes, a refusal for memory names a run that drop accepts, if any" (
+  movers: List<Mover>,
+) with scenarios {
+  set_time_limit(120s)
+  with_relay(() => {
+    for run in 0..3 {
+      for name in ["river", "fields"] {
+        expect ask("r{run} {name}", "join r{run} {name} 1 0-1") == "joined"
+      }
+    }
+
+    runtime.simulate_memory_shortage(true)
+    var gone = List<Text>(), left_runs = List<Text>()
+    for mover in movers {
+      run = "r{mover.run}"
+      model = "{run} {if mover.is_river { "river" } else { "fields" }}"
+      if gone.has(model) {
+        expect ask(model, "resume {model}").starts_with("resumed")
+        gone.retain(other => other != model)
+        left_runs.retain(other => other != run)
+      } else {
+        disconnect(model)
+        gone.push(model)
+        if gone.has("{run} river") and gone.has("{run} fields") { left_runs.push(run) }
+      }
+
+      advice = if left_runs.first() is some(oldest) { ", try: drop {oldest}" } else { "" }
+      expect ask("new", "join r3 river 1 0-1") == "error limit the relay is short of memory{advice}"
+    }
+
+    for run in left_runs { expect ask("new", "drop {run}").ends_with("end") }
+    expect ask("new", "join r3 river 1 0-1") == "error limit the relay is short of memory"
+  })
+}
+
 test "a command with too few or too many words is refused with its form" with scenarios {
   with_rhine(() => {
     for form in [
