@@ -162,6 +162,20 @@ pub fn State.drop(edit self, edit tx: Tx, run_name: Str) -> List<Text> {
   @forget(edit tx, run_name)
 }
 
+// Names the run that both models left longest ago, if there's one that `drop` would accept. This
+// makes no list of the runs, since it's for when memory is short.
+pub fn State.longest_left(self) -> Text? {
+  var longest: (MonotonicTime, Text)? = none
+  @runs.each((run_name, run) => {
+    if run.empty_since() is some(since)
+        and not (longest is some((earliest, _)) and earliest <= since) {
+      longest = (since, run_name)
+    }
+  })
+
+  longest.map(((_, run_name)) => run_name)
+}
+
 pub fn State.forget_old_runs(edit self, edit tx: Tx) {
   now = Clock.monotonic()
   names = @runs.keys_where(

@@ -76,7 +76,7 @@ fn answer_requests(edit connection: listener.Connection, edit member: Member?) {
     } catch failure {
       match failure {
         Refusal(refusal) => protocol.refusal_line(refusal)
-        Shortage(_) => protocol.refusal_line(Refusal(:limit, "the relay is short of memory"))
+        Shortage(_) => protocol.refusal_line(short_of_memory())
         listener.EndReason(reason) => fail reason
       }
     }
@@ -248,6 +248,12 @@ fn read_ahead(edit connection: listener.Connection) {
       and Net.peek(connection.socket) is :has_input {
     connection.fill_buffer()
   }
+}
+
+fn short_of_memory() -> Refusal {
+  run_to_drop = shared_state.read(Shared, state => state.longest_left())
+  advice = if run_to_drop is some(run_name) { ", try: drop {run_name}" } else { "" }
+  Refusal(:limit, "the relay is short of memory{advice}")
 }
 
 pub fn forget_old_runs() {

@@ -13,6 +13,10 @@ SHORT = "error limit the relay is short of memory".split()
 FIRST_INPUT = ["input", "0", "0", "60"] + ["4"] * MAX_CELLS
 
 
+def short_but_for(run_name):
+    return f"error limit the relay is short of memory, try: drop {run_name}".split()
+
+
 class Run:
     def __init__(self, name):
         self.name, self.river, self.fields = name, Client(), Client()
@@ -97,10 +101,10 @@ def the_run_to_drop():
     for run in [runs[3], runs[1]]:
         run.close()
         wait_until(f"{run.name} has been left", lambda: run.has_left(river))
-    assert " ".join(river.ask("report 1 0")) == f"{' '.join(SHORT)}, try: drop r3"
+    assert river.ask("report 1 0") == short_but_for("r3")
     back = Client()
     assert back.ask("resume r3 river")[0] == "resumed"
-    assert " ".join(river.ask("report 1 0")) == f"{' '.join(SHORT)}, try: drop r1"
+    assert river.ask("report 1 0") == short_but_for("r1")
 
 
 def takes_that_keep_no_more():
@@ -142,7 +146,7 @@ def ask_at_random(run):
         if has_reported and request.startswith(("report", "gauge")):
             continue
         reply = run.fields.ask(request)
-        if reply[:8] != SHORT:
+        if reply != SHORT:
             assert " ".join(reply).startswith(answer), (request[:20], reply[:20])
             taken += reply[0] == "input"
             has_reported |= reply[0] == "reported"
@@ -172,10 +176,11 @@ def replies_left_unread():
         run.fields.send("look 0\n" * 7 + "look 0")
     time.sleep(3)
     leave_and_drop(runs[-1:])
+    refusals = [SHORT, short_but_for(runs[-1].name)]  # It was there to drop for a moment.
     for run in runs[:-1]:
         for _ in range(8):
             reply = run.fields.read()
-            assert reply[:8] == SHORT or reply[3:] == ["-9999.999"] * MAX_CELLS, reply[:20]
+            assert reply in refusals or reply[3:] == ["-9999.999"] * MAX_CELLS, reply[:20]
     leave_and_drop(runs[:-1])
 
 
