@@ -1,7 +1,7 @@
 # Notes
 
 ## Open questions about the spec
-- **What should happen to a replayed `report` whose volumes differ from the first?** The ticket on replays says that a replay gets `reported STEP` and isn't booked. If the volumes differ, the model would then have lost water that its partner never gets, or the reverse, against rules 1 and 3. So that replay is refused as `exists`, and so is one with the same total in other cells. A model that doesn't repeat its results exactly has to keep what it reported, and send that again. Is that enough, or should the relay hand the first volumes back, at up to 40 MB for each model?
+- **What should happen to a held model whose later requests the relay has no memory to take in?** Rule 15 says that a model that has left counts as disconnected. But TCP delivers a close only after all that was sent before it, so the relay sees a held model leave only by keeping those requests. On a full relay of 256 MB it can keep about 2 MB of them, and less if many models send ahead at once. Past that, the model looks connected until its wait ends or `resume` with `force` takes it up, as it does past 4 MiB on any relay. The relay could refuse the held request as `limit` instead, but it would then carry out the later ones, and fail a live model that only had to wait. Is `force` enough?
 
 ## Rules that must always hold
 1. Every whole liter that I send is either delivered or still held, whatever the rounding. None is delivered twice.
@@ -32,17 +32,18 @@
 - Fractions of liters that are left when a run ends stay held. Handing them out at `finish` would make an input depend on which model was faster.
 - `status` shows the last circular wait until either model gets a `gauge`, `look`, `report`, `take` or `finish` through. A look that's refused as `no_levels` hasn't gone through, and a replay that gets its usual reply has.
 - A model's state is `running`, `waiting_for_partner`, `waiting_for_input`, `waiting_for_room`, `waiting_for_levels`, `finished` or `disconnected`.
-- A model that closes its sending side while it's held back counts as disconnected, and the request that was held is dropped, with any that follow it. The relay sees that within seconds, unless more requests are in the way than it can take in. That's 4 MiB, or less once a quarter of its memory is in use and connections hold 4% of it, or on a full relay of under about 1 GB. Until it does, only `resume` with `force` takes the model up, and its partner can be told of a circular wait with it.
+- A model that closes its sending side while it's held back counts as disconnected, and the request that was held is dropped, with any that follow it. The relay sees that within seconds, unless more requests are in the way than it can take in. That's 4 MiB, or less if memory is short. Once a quarter of it is in use, connections get 4% between them for this. Until it does, only `resume` with `force` takes the model up, and its partner can be told of a circular wait with it.
 - When a model's connection ends, the model counts as disconnected at once, but the relay goes on sending the replies that it's owed, for as long as that takes. A plain `resume` or a `drop` doesn't stop that, but `resume` with `force` does.
 - A connection that's taken over is told nothing. If it was partway through being sent a reply, it's reset.
 - A run is forgotten an hour after both models have left, and its balances go to the log. If its first model leaves before a partner joins, it's forgotten at once.
 - A connection with a model may be silent for any time between requests, and take any time to read a reply. Any other is closed after a minute.
 - While a reply is unread, the relay takes in up to 4 MiB of later requests. A model is never disconnected for not reading, so one that only writes can wait for good. `resume` with `force` is the cure.
 - A `join`, a `report` or a `gauge`, even a repeated one, is refused as `limit` once runs fill 70% of the relay's memory. A replay isn't refused for that. Past 73%, so is a `take` of a new step, even a model's first. If its model already has as many inputs kept as it may, that's past 75%. A request that was held back is checked again when its wait ends. Nothing kept is given up to make room. Kept inputs take up to about 40 MB for each model.
-- Any request, even a replay, a `look` or a repeated `take`, is refused as `limit` if there's no memory just then to read its line or to write its reply. That takes a line or a reply of over 16 KB, and the connection stays open.
+- Any request, even a replay, a `look` or a repeated `take`, is refused as `limit` if there's no memory just then to read its line or to write its reply. That takes a line or a reply of over 16 KB, and the connection stays open. But if long lines are arriving slowly while memory is short, their connections may be closed instead, with `error limit the relay has no room for this connection`.
 - A level is read as times and places are, by its value. So `1`, `+1.0`, `1.0000` and `1e0` are the same level.
 - A look that's further ahead than its partner may report is held like any other, until the partner finishes or it becomes a circular wait.
 - A gauge stands even if its model finishes without reporting that step.
+- A replayed `report` with other volumes than the first is refused as `exists`, even if its total is the same. The first volumes aren't handed back.
 - A replayed `gauge` gets `gauged STEP` whatever its levels, even for a step that had no gauge. The partner never sees them.
 - A replay's step is checked before its count of cells, as for any `gauge` or `report`.
 - If all the steps before the N of `resumed report=N` have become too old to replay, the refusal names the oldest step that another `resume` would allow.

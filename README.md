@@ -53,6 +53,12 @@ Two models that do this never wait in a circle, whatever their steps. examples/b
 
 A level that you see is up to a step of your partner's old, or more if it skips gauges. So keep each step's flow well short of what would even the levels out. Levels move no water, and a model needn't use them.
 
+## Sending ahead
+You needn't wait for one reply before you send the next request. However slowly you read, the relay keeps your connection, and you get the reply to every request that was carried out, even after you've closed your sending side.
+- **Read replies while you send.** A model that only writes can wait for good, since the relay takes in at most 4 MiB of requests while a reply is unread. `resume` with `force`, on a new connection, is the cure.
+- **Ask no further ahead than the relay keeps inputs,** which is 1,000 steps, or fewer with over 5,000 cells. An input counts as delivered before you read it, so a crash would lose the older ones.
+- **Read your last reply before you exit.** A report counts only once it's answered. If you close while a request is held back, it's dropped with all that follow it, and if you exit with replies unread, requests that are still on their way can be lost too.
+
 ## Restarting from a saved state
 Save your model's state between steps, after a `take`, along with the number of its next step. After a crash:
 
@@ -72,6 +78,7 @@ After `resumed report=N take=M`, a `gauge` or a `report` for a step before N is 
     river<  reported 1
 
 - **Replay the same volumes.** Your partner gets the first ones, so any others would lose water or create it, and they're refused. If your model doesn't repeat its results to the liter, log each report before you send it, and use the logged volumes when you replay. A replayed gauge's levels are ignored.
+- **After a crash between a step's gauge and its report,** that step isn't a replay, so a different gauge for it gets `exists`. The first one stands, and you can go on.
 - **Save often enough.** You may replay your latest 1,000 reported steps. With over 5,000 cells, that's 5,000,000 divided by the number of cells, rounded down, as for inputs. An older step is refused as `limit`, with the oldest that you may replay.
 - You may replay steps in any order and as often as you like, even after your `finish`. A replay doesn't use up the choice of input that `resume` gives.
 - Once you've been disconnected for a minute, a partner that has to wait for you is told `absent`, and should ask again.
@@ -112,6 +119,8 @@ A refused request changes no balance, and gets `error CODE explanation`:
 | `absent` | The request has to wait for a partner that has been disconnected for a minute. You may ask again. |
 | `exists`, `unknown`, `in_use` | The run or model is already there, isn't there, or is still connected. A different gauge for your next step is `exists` too, and so is a replayed report with different volumes. |
 | `limit` | It's beyond a limit in NOTES.md, the step is no longer kept, or the relay is short of memory. |
+
+Runs keep their memory for an hour after both models have left, so `drop` a run when you're done with it. If there's such a run when memory is short, the refusal names the one that has been left for longest, as in `error limit the relay is short of memory, try: drop rhine`. Drop it, and ask again.
 
 There's never a circular wait if both models keep to the order above, or leave out levels, and report each step and then take its input. If both take first, neither can start. If just one does, they can still get stuck where their steps don't line up.
 
@@ -171,9 +180,9 @@ These hold for all steps, cells, volumes and levels, and any order of requests, 
 **Checked at run time:** indexes and the ranges of numbers. A bug there would close one connection, and undo any change to its run that was half made. The proofs say nothing of that request.
 
 **Only tested:**
-- Serving a connection (src/talk.stet): that it acts for its own model, is woken at once, gets its reply however late it reads, and leaves its run when it ends. A connection that's taken over is closed at once, and its `status` and `drop` requests are dropped too.
+- Serving a connection (src/talk.stet): that it acts for its own model, is woken at once, and leaves its run when it ends. It gets every reply, however far ahead it sends, however slowly it reads, and whether or not it has closed its sending side. A connection that's taken over is closed at once, and its `status` and `drop` requests are dropped too.
 - Handing a request to its run (src/state.stet): that the run gets the cells and step of a `join`, and the name and `force` of a `resume`, just as they were sent, that the run's change is kept, and that `status` shows the run that was named.
-- That a relay that's short of memory refuses a `gauge`, a `report`, a `join` or a `take` that needs more, but never a replay. **This has two known bugs** (REVIEWS.md): on a full relay, a first `take` can reset its connection, and a model that has left can go on counting as connected.
+- That a relay that's short of memory answers each request or refuses it with nothing changed (src/memory.stet), and which run the refusal names. Leaving, `status` and `drop` still work, though a held model's close can be stuck behind its later requests (NOTES.md).
 - Splitting a line into words, reading the other requests, converting seconds and meters, and writing the other replies and the `model` lines of `status`.
 - That a replay is refused if it has the same total, but in other cells. The relay keeps each report's total and a 64-bit checksum, not its volumes, so a model that set out to fool it could.
 - The step that a refusal names, the words that explain a circular wait, and that the order above, or reporting first, avoids one.
@@ -182,3 +191,5 @@ These hold for all steps, cells, volumes and levels, and any order of requests, 
 - The limits on runs, connections, cells and lines, and the largest sizes.
 
 The tests also compare every reply and `status` with a plain model (src/plain.tests), in random runs of gauges, looks, reports, takes, finishes, replays, lost connections and takeovers. They race two models that lose replies, two that restart from saved states, and a busy connection with those that take it over.
+
+slow/readers.sh has models read one input a second for seven minutes. The gate runs only its quick form, so run it after a change to how replies are sent.

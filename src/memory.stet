@@ -62,8 +62,7 @@ pub fn if_it_lasts<R: Copy + Owned, E: Copy>(work: concurrent fn() -> R fails E)
 }
 
 // Whether a held model's buffer may grow past this size. Reading ahead mustn't take the memory that
-// runs and requests need. But it shows that a model has left, so it has a little on a full relay
-// too.
+// runs and requests need. But it shows that a model has left, so even a full relay spares a little.
 pub fn allows_reading_ahead(buffered: Int) -> Bool {
   limit = runtime.read(:memory_limit) else return true
   runtime.read(:memory) is some(used)

@@ -45,10 +45,10 @@ pub fn handle_connection(edit connection: listener.Connection) {
 }
 
 // The model leaves its run, but its socket stays open until its system has taken every reply. Ours
-// would give up on them a few minutes after a close.
+// would give up on them a few minutes after a close. A goodbye is written after this returns.
 fn see_off(socket: net.ConnId, take member: Member?, has_goodbye: Bool) {
   pass = copy (member?.pass else return)
-  member = none
+  member = none  // This runs its cleanup.
   if not has_goodbye { Net.shutdown(socket) }
   while Net.unacked_bytes(socket) > 0
       and Net.peek(socket) is not :broken
