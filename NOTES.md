@@ -38,8 +38,8 @@
 - A run is forgotten an hour after both models have left, and its balances go to the log. If its first model leaves before a partner joins, it's forgotten at once.
 - A connection with a model may be silent for any time between requests, and take any time to read a reply. Any other is closed after a minute.
 - While a reply is unread, the relay takes in up to 4 MiB of later requests. A model is never disconnected for not reading, so one that only writes can wait for good. `resume` with `force` is the cure.
-- A `join`, a `report` or a `gauge`, even a repeated one, is refused as `limit` once runs fill 70% of the relay's memory. A replay isn't refused for that. Past 73%, so is a `take` of a new step, even a model's first. If its model already has as many inputs kept as it may, that's past 75%. A request that was held back is checked again when its wait ends. Nothing kept is given up to make room. Kept inputs take up to about 40 MB for each model.
-- Any request, even a replay, a `look` or a repeated `take`, is refused as `limit` if there's no memory just then to read its line or to write its reply. That takes a line or a reply of over 16 KB, and the connection stays open. But if long lines are arriving slowly while memory is short, their connections may be closed instead, with `error limit the relay has no room for this connection`.
+- A `join`, a `report` or a `gauge`, even a repeated one, is refused as `limit` once runs fill 70% of the relay's memory. A replay isn't. A `take` of a new step, even a model's first, is refused past 73%, or past 75% if its model already has as many inputs kept as it may. A request that was held back is checked again when its wait ends. Nothing kept is given up to make room. Kept inputs take up to about 40 MB for each model.
+- Any request, even a replay, a `look` or a repeated `take`, is refused as `limit` if there's no memory just then to read its line or to work out its reply. That can happen to a line of over 16 KB, or in a run with thousands of cells. The connection stays open. But if long lines are arriving slowly while memory is short, their connections may be closed instead, with `error limit the relay has no room for this connection`.
 - A level is read as times and places are, by its value. So `1`, `+1.0`, `1.0000` and `1e0` are the same level.
 - A look that's further ahead than its partner may report is held like any other, until the partner finishes or it becomes a circular wait.
 - A gauge stands even if its model finishes without reporting that step.
