@@ -1,8 +1,5 @@
 # Notes
 
-## Open questions about the spec
-- **What should happen to a held model whose later requests the relay has no memory to take in?** Rule 15 says that a model that has left counts as disconnected. But TCP delivers a close only after all that was sent before it, so the relay sees a held model leave only by keeping those requests. On a full relay of 256 MB it can keep about 2 MB of them, and less if many models send ahead at once. Past that, the model looks connected until its wait ends or `resume` with `force` takes it up, as it does past 4 MiB on any relay. The relay could refuse the held request as `limit` instead, but it would then carry out the later ones, and fail a live model that only had to wait. Is `force` enough?
-
 ## Rules that must always hold
 1. Every whole liter that I send is either delivered or still held, whatever the rounding. None is delivered twice.
 2. I never receive input for a period that my partner hasn't finished reporting.
@@ -18,7 +15,7 @@
 12. Two models that gauge, look, report and take at each step, in that order, never wait in a circle.
 13. A replay never changes the inputs or the levels that my partner gets.
 14. While my connection is sound and not taken over, I get the reply to every request that was carried out, however slowly I read.
-15. However full the runs make the relay, my request gets its answer or a refusal, and a model that has left counts as disconnected.
+15. However full the runs make the relay, my request gets its answer or a refusal, and a model that has left counts as disconnected. The exception is a held model whose close is stuck behind more requests than the relay can take in. It goes on looking connected, and `resume` with `force` takes it up.
 
 ## Other rules
 - A run has two models. A river with fields on both banks needs two runs, and the relay can't see a circular wait that passes through several runs.
