@@ -204,6 +204,18 @@ test "a model that has finished can take input, but can't report" with scenarios
   })
 }
 
+test "a finish can be repeated, and only the first step after the end is ended" with scenarios {
+  with_relay(() => {
+    expect ask("river", "join r river 90 0-100") == "joined"
+    expect ask("fields", "join r fields 60 0-100") == "joined"
+    expect ask("river", "report 0 10\nfinish 1\nfinish 1") == "reported 0\nfinished\nfinished"
+    expect ask("fields", "take 0\ntake 1") == "input 0 0 60 6\ninput 1 60 90 4"
+    ended = "error ended river finished at 90 s, so there's no more input"
+    for _ in 0..3 { expect ask("fields", "take 2") == ended }
+    expect ask("fields", "take 3") == "error out_of_step the next step to take is 2"
+  })
+}
+
 // ## Balances
 
 test "anyone can see where each model is, and where the water is" with scenarios {
@@ -222,6 +234,19 @@ test "anyone can see where each model is, and where the water is" with scenarios
       flow fields river sent=0 delivered=0 held=0 queued=0 rounding=0 stranded=0
       end
       """
+  })
+}
+
+test "water from a cell that only touches its partner's is queued, and then stranded"
+    with scenarios {
+  with_relay(() => {
+    expect ask("river", "join r river 60 0-100") == "joined"
+    expect ask("fields", "join r fields 60 100-200") == "joined"
+    expect ask("river", "gauge 0 2\nreport 0 500") == "gauged 0\nreported 0"
+    flow = "flow river fields sent=500 delivered=0 held=500"
+    expect run_status().contains("\n{flow} queued=500 rounding=0 stranded=0\n")
+    expect ask("fields", "look 0\ntake 0") == "levels 0 0 none\ninput 0 0 60 0"
+    expect run_status().contains("\n{flow} queued=0 rounding=0 stranded=500\n")
   })
 }
 
@@ -330,6 +355,15 @@ test "a model that leaves before its partner comes frees the run" with scenarios
     expect ask("a", "join r a 1 0-1\nreport 0 5") == "joined"
     disconnect("a")
     expect ask("b", "status r") == "error unknown there's no run named r"
+  })
+}
+
+test "a model that left before its partner came can't resume, but can join again" with scenarios {
+  with_relay(() => {
+    expect ask("river", "join r river 60 0-100") == "joined"
+    disconnect("river")
+    expect ask("new", "resume r river force") == "error unknown there's no run named r"
+    expect ask("new", "join r river 30 0-50") == "joined"
   })
 }
 
@@ -815,6 +849,16 @@ test "a model gauges its next step, and may repeat that but not change it" with 
   })
 }
 
+test "a level is read by its value, however it's spelled" with scenarios {
+  with_one_cell_each(() => {
+    for level in ["1", "+1.0", "1.0000", "1e0"] {
+      expect ask("river", "gauge 0 {level}") == "gauged 0"
+    }
+
+    expect ask("fields", "look 0") == "levels 0 0 1"
+  })
+}
+
 test "a gauge waits for the partner to join, but not for room" with scenarios {
   with_relay(() => {
     expect ask("a", "join r a 1 0-1\ngauge 0 1") == "joined"
@@ -1178,6 +1222,17 @@ test "a replay with other volumes is refused, since that water would be lost or 
     expect ask("onlooker", "status rhine") == status
     expect ask("new", "report 0 600 0\nfinish 1") == "reported 0\nfinished"
     expect ask("fields", "take 0") == "input 0 0 60 300 300 0"
+  })
+}
+
+test "after a crash between a gauge and its report, the first gauge stands" with scenarios {
+  with_one_cell_each(() => {
+    expect ask("river", "gauge 0 3.001") == "gauged 0"
+    expect restart_river("r") == "resumed report=0 take=0"
+    expect ask("new", "gauge 0 3.002")
+      == "error exists this step has already been gauged, with other levels"
+    expect ask("new", "report 0 7") == "reported 0"
+    expect ask("fields", "look 0\ntake 0") == "levels 0 0 3.001\ninput 0 0 60 7"
   })
 }
 
@@ -1661,6 +1716,18 @@ test "a line that isn't a command closes the connection" with scenarios {
     reply = write_bytes("a", "hello\njoin r m 60 0-1\n", 1s)
     expect reply.bytes() == "error bad_request no such command\n"
     expect reply.is_closed()
+  })
+}
+
+test "spaces, tabs and CR LF are allowed in a line, but an empty one closes the connection"
+    with scenarios {
+  with_one_cell_each(() => {
+    expect write_bytes("river", "  report\t0   5\r\n", 1s).bytes() == "reported 0\n"
+    reply = write_bytes("river", "\n", 1s)
+    expect reply.bytes() == "error bad_request no such command\n" and reply.is_closed()
+    expect ask("fields", "take 0") == "input 0 0 60 5"
+    expect run_status().starts_with("model river reported=60 taken=0 state=disconnected\n")
+    expect ask("new", "resume r river") == "resumed report=1 take=0"
   })
 }
 
