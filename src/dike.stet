@@ -1,4 +1,4 @@
-// Where a model's cells lie along the dike.
+// Where a model's cells lie along the dike, and which of another's they overlap.
 import ./units { Position }
 
 pub data Stretch { from: Position, to: Position } where from < to
@@ -26,4 +26,26 @@ pub fn Boundary.new(take cells: List<Stretch>) -> Boundary {
   }
 
   Boundary { cells }
+}
+
+// ## Overlaps
+
+// The length of dike that two stretches have in common. The claims use this and the code uses
+// `shared_length`, so that one slip can't change both.
+pub spec fn overlap(a: Stretch, b: Stretch) -> Int { max(min(a.to, b.to) - max(a.from, b.from), 0) }
+
+pub fn shared_length(a: Stretch, b: Stretch) -> Int {
+  max(min(a.to, b.to) - max(a.from, b.from), 0)
+}
+
+// Finds the range of targets that overlap the source.
+pub fn overlapping(source: Stretch, targets: Boundary) -> (Int, Int) {
+  claim 0 <= result.0 <= result.1 <= targets.cells.size
+  claim every cell, target in targets.cells {
+    (overlap(source, target) > 0) == (result.0 <= cell < result.1)
+  }
+
+  first = targets.cells.partition_point(target => target.to <= source.from)
+  end = targets.cells.partition_point(target => target.from < source.to)
+  (first, end)
 }

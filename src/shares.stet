@@ -2,12 +2,10 @@
 //
 // Shares are always taken of a cell's total since the run began, and rounded down. So a fraction of
 // a liter waits until later water makes it whole, and rounding errors can't add up over the steps.
-import ./dike { Boundary, Stretch }
+import ./dike { Boundary, Stretch, overlap, overlapping, shared_length }
 import ./units { Liters }
 
 // ## The rule
-
-pub spec fn overlap(a: Stretch, b: Stretch) -> Int { max(min(a.to, b.to) - max(a.from, b.from), 0) }
 
 // How much of a stretch has one of the targets beside it.
 pub spec fn covered(source: Stretch, targets: [Stretch]) -> Int {
@@ -170,20 +168,4 @@ fn Shares.pour(edit self, liters: Liters, source: Stretch, targets: Boundary) {
   prove 0 <= (liters - poured) * whole <= (end - first) * (whole - 1)
   prove 0 <= liters - poured < end - first
   @rounding += liters - poured
-}
-
-// Finds the range of targets that overlap the source.
-pub fn overlapping(source: Stretch, targets: Boundary) -> (Int, Int) {
-  claim 0 <= result.0 <= result.1 <= targets.cells.size
-  claim every cell, target in targets.cells {
-    (overlap(source, target) > 0) == (result.0 <= cell < result.1)
-  }
-
-  first = targets.cells.partition_point(target => target.to <= source.from)
-  end = targets.cells.partition_point(target => target.from < source.to)
-  (first, end)
-}
-
-pub fn shared_length(a: Stretch, b: Stretch) -> Int {
-  max(min(a.to, b.to) - max(a.from, b.from), 0)
 }

@@ -1,6 +1,5 @@
 // Carries water levels across the dike, from one model's cells to the other's.
-import ./dike { Boundary, Stretch }
-import ./shares { overlap, overlapping, shared_length }
+import ./dike { Boundary, Stretch, overlap, overlapping, shared_length }
 import ./units { Height }
 
 pub type Level = dry | wet(Height)
