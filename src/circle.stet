@@ -1,6 +1,7 @@
 // The sentences that explain a circular wait: who needs what, and what would let them go on.
 import ./flow { Flow }
-import ./run { Need, Side, other }
+import ./run { Need }
+import ./seat { Side, other }
 import ./units { Time, seconds }
 
 pub data Wait { side: Side, need: Need }

@@ -2,20 +2,16 @@
 import ./circle { Wait, explain_circle }
 import ./flow { Flow, Input }
 import ./gauges { Gauges, Reading }
-import ./history { History, kept_count }
+import ./history { kept_count }
 import ./memory { Growth }
 import ./model { Model }
 import ./refusal { Refusal, beyond_time_limit }
+import ./seat { Seat, Side, other }
 import ./surface { Level }
 import ./units { Liters, Time, max_time, seconds }
 
 // A model whose partner has been disconnected for this long is told so, and not held back.
 const absence_grace = 60s
-
-// Says which of a run's models is meant, by the order in which they joined.
-pub type Side = Int where 0 <= it <= 1
-
-pub fn other(side: Side) -> Side { 1 - side }
 
 // What a model can ask of its run.
 pub type Move =
@@ -37,28 +33,11 @@ pub type Outcome =
 // What a model is held back for. It needs `room` to report if it's too far ahead of its partner.
 pub type Need = partner | input | room | levels(moment: Time)
 
-pub data Seat {
-  model: Model,
-  serial: Int,             // that of its latest join or resume
-  first_serial: Int,       // that of its join
-  forced_serial: Int = 0,  // that of its latest resume with `force`
-  need: Need? = none,
-  circle: Text? = none,  // explains the circular wait that ended its wait, until it has been told
-  left_at: MonotonicTime? = none,  // none while it's connected
-  history: History<Frozen<Input>>,
-  next_take: Int? = 0,      // none after a resume, until it has chosen a step and got its input
-  replays_before: Int = 0,  // the next step to report, as of its latest resume
-}
-
-fn Seat.new(take model: Model, serial: Int) -> Seat {
-  Seat { history: History(model.boundary.cells.size), model, serial, first_serial: serial }
-}
-
 pub type Run {
   pub readonly seats: List<Seat> = [],
   pub readonly flows: List<Flow> = [],  // by the side that sends
   pub readonly gauges: List<Frozen<Gauges>> = [],  // likewise
-  pub readonly circle: Text? = none,  // explains the last circular wait, until a move is made
+  pub readonly last_circle: Text? = none,  // explains the last circular wait, until a move is made
 }
   claim @seats.size <= 2 and @flows.size == if @seats.size == 2 { 2 } else { 0 }
   claim @seats.size < 2 or @seats[0].model.name != @seats[1].model.name
@@ -132,7 +111,7 @@ pub type Run {
     }
   }
   // A model that has a circular wait to be told of isn't held back.
-  claim every seat in @seats { seat.circle is none or seat.need is none }
+  claim every seat in @seats { seat.untold_circle is none or seat.need is none }
   // **No deadlock.** The two models are never both held back.
   claim @seats.size < 2
     or not (is_waiting(@seats, @flows, @gauges, 0) and is_waiting(@seats, @flows, @gauges, 1))
@@ -192,12 +171,12 @@ pub fn Run.leave(edit self, side: Side, now: MonotonicTime) {
   claim @seats == (old @seats).with_item_at(side, Seat {
     ..old @seats[side],
     need: none,
-    circle: none,
+    untold_circle: none,
     left_at: now,
   })
 
   @seats[side].need = none
-  @seats[side].circle = none
+  @seats[side].untold_circle = none
   @seats[side].left_at = now
 }
 
@@ -224,7 +203,7 @@ pub fn Run.resume(edit self, name: Str, serial: Int, is_forced: Bool) -> Progres
         serial,
         forced_serial: if is_forced { serial } else { old @seats[result.side].forced_serial },
         need: none,
-        circle: none,
+        untold_circle: none,
         left_at: none,
         next_take: none,
         replays_before: result.next_report,
@@ -246,7 +225,7 @@ pub fn Run.resume(edit self, name: Str, serial: Int, is_forced: Bool) -> Progres
   @seats[side].serial = serial
   if is_forced { @seats[side].forced_serial = serial }
   @seats[side].need = none
-  @seats[side].circle = none
+  @seats[side].untold_circle = none
   @seats[side].left_at = none
   @seats[side].next_take = none
   @seats[side].replays_before = next_report
@@ -273,7 +252,7 @@ fn Run.is_partner_absent(self, side: Side, now: MonotonicTime) -> Bool {
 pub fn Run.attempt(edit self, side: Side, move: Move, now: MonotonicTime) -> Outcome {
   require side < @seats.size
 
-  spec untold = old @seats[side].circle
+  spec untold = old @seats[side].untold_circle
   spec taken = steps_taken(old @flows, side)
   spec oldest = max(taken - kept_count(old @seats[side].model.boundary.cells.size), 0)
   spec replays =
@@ -394,7 +373,9 @@ pub fn Run.attempt(edit self, side: Side, move: Move, now: MonotonicTime) -> Out
 
   // A model gets its next input if that has been reported, once it's been told of any circular
   // wait.
-  claim if @flows.size == 2 and old @seats[side].circle is none and move is :take_input(step) {
+  claim if @flows.size == 2
+      and old @seats[side].untold_circle is none
+      and move is :take_input(step) {
     if step == taken
         and (old @seats[side]).may_take(step)
         and (step + 1) * @seats[side].model.step_length
@@ -490,20 +471,24 @@ pub fn Run.attempt(edit self, side: Side, move: Move, now: MonotonicTime) -> Out
   claim (result is :refused(Refusal { code: :circular_wait, .. }))
     == (closes_circle or untold is not none)
   claim if untold is some(words) { result is :refused(refusal) and refusal.reason == words }
-  claim @seats[side].circle is none and @seats[side].left_at == old @seats[side].left_at
+  claim @seats[side].untold_circle is none and @seats[side].left_at == old @seats[side].left_at
   claim if closes_circle {
     result is :refused(refusal)
-      and @circle == refusal.reason
-      and @seats[1 - side] == Seat { ..old @seats[1 - side], need: none, circle: refusal.reason }
+      and @last_circle == refusal.reason
+      and @seats[1 - side]
+        == Seat { ..old @seats[1 - side], need: none, untold_circle: refusal.reason }
   } else {
     (@seats.size < 2 or @seats[1 - side] == old @seats[1 - side])
-      and @circle == if result is :refused(_) | :held(_) { old @circle } else { none }
+      and @last_circle == if result is :refused(_) | :held(_) { old @last_circle } else { none }
   }
 
   // The steps from here on tie the history to the flows, and say which paths lack nothing.
   prove @seats[side].history.steps == taken and @seats[side].history.oldest() == oldest
   @seats[side].need = none
-  if @seats[side].circle.take() is some(circle) { return :refused(Refusal(:circular_wait, circle)) }
+  if @seats[side].untold_circle.take() is some(circle) {
+    return :refused(Refusal(:circular_wait, circle))
+  }
+
   repeat = @seats[side].repeat_input(move) catch refusal {
     prove lack is none
     prove refusal.code is not :absent | :circular_wait
@@ -512,7 +497,7 @@ pub fn Run.attempt(edit self, side: Side, move: Move, now: MonotonicTime) -> Out
 
   if repeat is some(input) {
     prove lack is none
-    @circle = none
+    @last_circle = none
     return :input(input)
   }
 
@@ -540,7 +525,7 @@ pub fn Run.attempt(edit self, side: Side, move: Move, now: MonotonicTime) -> Out
       forget_levels_before(edit @gauges[other(side)], @seats[side].history.oldest())
     }
 
-    @circle = none
+    @last_circle = none
     return outcome
   }
 
@@ -553,9 +538,9 @@ pub fn Run.attempt(edit self, side: Side, move: Move, now: MonotonicTime) -> Out
       and @seats[other(side)].need is some(partner_need) {
     circle =
       explain_circle(@flows, [Wait { side, need }, Wait { side: other(side), need: partner_need }])
-    @circle = circle
+    @last_circle = circle
     @seats[other(side)].need = none
-    @seats[other(side)].circle = circle
+    @seats[other(side)].untold_circle = circle
     return :refused(Refusal(:circular_wait, circle))
   }
 
@@ -573,7 +558,7 @@ pub fn Run.growth(self, side: Side, move: Move) -> Growth? {
   seat = @seats[side]
 
   // Its wait has ended in a circle or in its partner's absence, and only an attempt tells it so.
-  if seat.circle is not none or @is_held(side) { return none }
+  if seat.untold_circle is not none or @is_held(side) { return none }
   match move {
     :gauge(_, _) | :report(_, _) if not seat.is_replay(move) => :booking
     :take_input(step) if step == seat.history.steps => if step < seat.history.limit {
@@ -605,47 +590,6 @@ spec fn answers_replay(flow: Flow, move: Move, outcome: Outcome) -> Bool {
     :report(step, liters) if liters.size == cells => outcome is :reported(_)
       or (outcome is :refused(Refusal { code: :exists, .. }) and flow.reports.get(step) != liters)
     else => outcome is :refused(Refusal { code: :bad_request, .. })
-  }
-}
-
-spec fn Seat.may_take(self, step: Int) -> Bool { @next_take is none or @next_take == step }
-
-// Returns none if the move doesn't concern the kept inputs. A model can go back only once for each
-// resume. Otherwise one that forgot to count its steps would pour in the same water again.
-fn Seat.repeat_input(edit self, move: Move) -> Input? {
-  :take_input(step) = move else return none
-  next = @next_take else step
-  if not (0 <= next < @history.steps) { return none }
-  if step != next {
-    fail Refusal(:out_of_step, "the next step to take is {next}")
-  }
-
-  @check_kept(step)
-  @next_take = step + 1
-  @history.at(step).value
-}
-
-fn Seat.check_kept(self, step: Int) {
-  if step < @history.oldest() {
-    fail Refusal(:limit, "the oldest step that's still kept is {@history.oldest()}")
-  }
-}
-
-fn Seat.remember(edit self, input: Input) {
-  @history.add(Frozen.of(input))
-  @next_take = input.step + 1
-}
-
-// A model that has never resumed has no replays, since a repeat is then a slip in its counter.
-fn Seat.is_replay(self, move: Move) -> Bool {
-  move is :gauge(step, _) | :report(step, _) and 0 <= step < @replays_before
-}
-
-fn Seat.check_replayable(self, outflow: Flow, step: Int) {
-  oldest = outflow.receipts.oldest()
-  if step < oldest {
-    when = if oldest < @replays_before { "" } else { ", after another resume" }
-    fail Refusal(:limit, "the oldest step that can be replayed is {oldest}{when}")
   }
 }
 

@@ -5,7 +5,8 @@ import tasks
 import ./memory { Growth }
 import ./model { Model }
 import ./refusal { Refusal }
-import ./run { Move, Outcome, Progress, Run, Side }
+import ./run { Move, Outcome, Progress, Run }
+import ./seat { Side }
 import ./status
 
 const max_runs = 10_000

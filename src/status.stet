@@ -1,6 +1,7 @@
 // Writes a run's progress and its running balances.
 import ./flow { Flow }
-import ./run { Need, Run, Side, other }
+import ./run { Need, Run }
+import ./seat { Side, other }
 import ./units { seconds }
 
 pub fn lines(run: Run) -> List<Text> {
@@ -8,7 +9,7 @@ pub fn lines(run: Run) -> List<Text> {
   claim every side, flow in run.flows { result[run.seats.size + side] == flow_line(flow) }
 
   var all = List.filled_by(run.seats.size, side => model_line(run, side)) + run.flows.map(flow_line)
-  if run.circle is some(circle) { all.push("circular_wait {circle}") }
+  if run.last_circle is some(circle) { all.push("circular_wait {circle}") }
   all
 }
 

@@ -1,0 +1,72 @@
+// A model's place in a run: which connection acts for it, what it's waiting for, and which of its
+// steps it may go back to.
+import ./flow { Flow, Input }
+import ./history { History }
+import ./model { Model }
+import ./refusal { Refusal }
+import ./run { Move, Need }
+
+// Says which of a run's models is meant, by the order in which they joined.
+pub type Side = Int where 0 <= it <= 1
+
+pub fn other(side: Side) -> Side { 1 - side }
+
+pub data Seat {
+  model: Model,
+  serial: Int,             // that of its latest join or resume
+  first_serial: Int,       // that of its join
+  forced_serial: Int = 0,  // that of its latest resume with `force`
+  need: Need? = none,
+  untold_circle: Text? = none,     // explains a circular wait that ended its wait, until it's told
+  left_at: MonotonicTime? = none,  // none while it's connected
+  history: History<Frozen<Input>>,
+  next_take: Int? = 0,      // none after a resume, until it has chosen a step and got its input
+  replays_before: Int = 0,  // the next step to report, as of its latest resume
+}
+
+pub fn Seat.new(take model: Model, serial: Int) -> Seat {
+  Seat { history: History(model.boundary.cells.size), model, serial, first_serial: serial }
+}
+
+// ## Going back to earlier steps
+
+pub spec fn Seat.may_take(self, step: Int) -> Bool { @next_take is none or @next_take == step }
+
+// Returns none if the move doesn't concern the kept inputs. A model can go back only once for each
+// resume. Otherwise one that forgot to count its steps would pour in the same water again.
+pub fn Seat.repeat_input(edit self, move: Move) -> Input? {
+  :take_input(step) = move else return none
+  next = @next_take else step
+  if not (0 <= next < @history.steps) { return none }
+  if step != next {
+    fail Refusal(:out_of_step, "the next step to take is {next}")
+  }
+
+  @check_kept(step)
+  @next_take = step + 1
+  @history.at(step).value
+}
+
+pub fn Seat.check_kept(self, step: Int) {
+  if step < @history.oldest() {
+    fail Refusal(:limit, "the oldest step that's still kept is {@history.oldest()}")
+  }
+}
+
+pub fn Seat.remember(edit self, input: Input) {
+  @history.add(Frozen.of(input))
+  @next_take = input.step + 1
+}
+
+// A model that has never resumed has no replays, since a repeat is then a slip in its counter.
+pub fn Seat.is_replay(self, move: Move) -> Bool {
+  move is :gauge(step, _) | :report(step, _) and 0 <= step < @replays_before
+}
+
+pub fn Seat.check_replayable(self, outflow: Flow, step: Int) {
+  oldest = outflow.receipts.oldest()
+  if step < oldest {
+    when = if oldest < @replays_before { "" } else { ", after another resume" }
+    fail Refusal(:limit, "the oldest step that can be replayed is {oldest}{when}")
+  }
+}
