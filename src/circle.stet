@@ -1,8 +1,8 @@
 // The sentences that explain a circular wait: who needs what, and what would let them go on.
 import ./flow { Flow }
-import ./run { Need }
 import ./seat { Side, other }
 import ./units { Time, seconds }
+import ./waiting { Need }
 
 pub data Wait { side: Side, need: Need }
 

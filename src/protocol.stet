@@ -3,8 +3,8 @@ import ./dike { Boundary, Stretch }
 import ./flow { Input }
 import ./gauges { Reading }
 import ./model { Model }
+import ./move { Move }
 import ./refusal { Refusal, beyond_time_limit }
-import ./run { Move }
 import ./surface { Level }
 import ./units {
   Height, Liters, Position, StepLength, max_liters, meters, parse_thousandths, seconds,

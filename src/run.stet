@@ -1,37 +1,18 @@
 // One run: two models that exchange water and levels, and what each is waiting for.
 import ./circle { Wait, explain_circle }
-import ./flow { Flow, Input }
-import ./gauges { Gauges, Reading }
+import ./flow { Flow }
+import ./gauges { Gauges }
 import ./history { kept_count }
 import ./memory { Growth }
 import ./model { Model }
-import ./refusal { Refusal, beyond_time_limit }
+import ./move { Move, Outcome, forget_levels_before, make_move }
+import ./refusal { Refusal }
 import ./seat { Seat, Side, other }
-import ./surface { Level }
-import ./units { Liters, Time, max_time, seconds }
-
-// A model whose partner has been disconnected for this long is told so, and not held back.
-const absence_grace = 60s
-
-// What a model can ask of its run.
-pub type Move =
-  | gauge(step: Int, levels: List<Level>)
-  | look(step: Int)
-  | report(step: Int, liters: List<Liters>)
-  | take_input(step: Int)
-  | finish(steps: Int)
-
-pub type Outcome =
-  | gauged(step: Int)
-  | levels(Reading)
-  | reported(step: Int)
-  | input(Input)
-  | finished
-  | refused(Refusal)
-  | held(Need)
-
-// What a model is held back for. It needs `room` to report if it's too far ahead of its partner.
-pub type Need = partner | input | room | levels(moment: Time)
+import ./units { Time, max_time }
+import ./waiting {
+  has_absent_partner, is_in_order, is_lacking, is_partner_absent, is_waiting, lack_for,
+  lacks_levels,
+}
 
 pub type Run {
   pub readonly seats: List<Seat> = [],
@@ -240,10 +221,6 @@ pub fn Run.empty_since(self) -> MonotonicTime? {
 
   if @seats.any(seat => seat.left_at is none) { return none }
   @seats.filter_map(seat => seat.left_at).max()
-}
-
-fn Run.is_partner_absent(self, side: Side, now: MonotonicTime) -> Bool {
-  @seats.get(other(side))?.left_at is some(left_at) and now - left_at >= absence_grace
 }
 
 // ## Exchanging water and levels
@@ -544,7 +521,7 @@ pub fn Run.attempt(edit self, side: Side, move: Move, now: MonotonicTime) -> Out
     return :refused(Refusal(:circular_wait, circle))
   }
 
-  if @is_partner_absent(side, now) {
+  if is_partner_absent(@seats, side, now) {
     partner = @seats[other(side)].model.name
     return :refused(Refusal(:absent, "this has to wait for {partner}, which has disconnected"))
   }
@@ -593,155 +570,7 @@ spec fn answers_replay(flow: Flow, move: Move, outcome: Outcome) -> Bool {
   }
 }
 
-inline fn make_move(
-  edit flows: List<Flow>,
-  edit gauges: List<Frozen<Gauges>>,
-  seat: Seat,
-  side: Side,
-  move: Move,
-) -> Outcome {
-  if flows.is_empty() { return :held(:partner) }
-  match move {
-    :gauge(step, levels) if seat.is_replay(move) => {
-      seat.check_replayable(flows[side], step)
-      gauges[side].check_count(levels)
-      :gauged(step)
-    }
-    :report(step, liters) if seat.is_replay(move) => {
-      seat.check_replayable(flows[side], step)
-      flows[side].check_same_report(step, liters)
-      :reported(step)
-    }
-    :gauge(step, levels) => {
-      flows[side].check_open_step(step)
-      gauges[side].edit_value(own => own.add(flows[side].backlog.reported_until, levels))
-      :gauged(step)
-    }
-    :look(step) => look(seat, flows[other(side)], gauges[other(side)].value, step)
-    :report(step, liters) => {
-      if flows[side].is_full() {
-        flows[side].check_report(step, liters)  // A mistake is refused at once.
-        return :held(:room)
-      }
-
-      flows[side].report(step, liters)
-      :reported(step)
-    }
-    :take_input(step) => {
-      edit inflow = flows[other(side)]
-      if step != inflow.next_input() {
-        fail Refusal(:out_of_step, "the next step to take is {inflow.next_input()}")
-      }
-
-      if inflow.has_ended() {
-        end = seconds(inflow.backlog.reported_until)
-        fail Refusal(:ended, "{inflow.sender.name} finished at {end} s, so there's no more input")
-      }
-
-      :input(inflow.deliver() else return :held(:input))
-    }
-    :finish(steps) => {
-      flows[side].finish(steps)
-      :finished
-    }
-  }
-}
-
-fn look(seat: Seat, inflow: Flow, gauges: Gauges, step: Int) -> Outcome {
-  proved require gauges.oldest <= seat.history.oldest()
-
-  seat.check_kept(step)
-  if step > max_time / seat.model.step_length { fail beyond_time_limit() }
-  moment = Time(step * seat.model.step_length)
-  if is_level_pending(inflow, gauges, moment) { return :held(:levels(moment)) }
-  reading = gauges.read(step) else fail Refusal(
-    :no_levels,
-    "{inflow.sender.name} gave no levels at or before {seconds(moment)} s",
-  )
-
-  :levels(reading)
-}
-
-// An edit copies the gauges, which a run that has none needn't pay for.
-fn forget_levels_before(edit gauges: Frozen<Gauges>, step: Size) {
-  proved require gauges.oldest <= step
-
-  if gauges.latest is not none { gauges.edit_value(given => given.forget_before(step)) }
-}
-
 // ## Waiting
-
-// Whether it's the model's turn for this move, and the move is within the limits.
-spec fn is_in_order(
-  seat: Seat,
-  flows: [Flow],
-  gauges: [Frozen<Gauges>],
-  side: Side,
-  move: Move,
-) -> Bool {
-  if flows.size < 2 { return false }
-  inflow = flows[1 - side]
-  match move {
-    :gauge(step, levels) => not flows[side].is_finished
-      and step == flows[side].reports.size
-      and gauges[side].accepts(flows[side].backlog.reported_until, levels)
-    :look(step) => seat.history.oldest() <= step and step * seat.model.step_length <= max_time
-    :report(step, liters) => flows[side].is_valid_report(step, liters)
-    :take_input(step) => seat.may_take(step)
-      and step * inflow.receiver.step_length == inflow.backlog.released_until
-      and (not inflow.is_finished or inflow.backlog.released_until < inflow.backlog.reported_until)
-    :finish(steps) => steps == flows[side].reports.size
-  }
-}
-
-// What a move has to wait for, if anything.
-spec fn lack_for(
-  seat: Seat,
-  flows: [Flow],
-  gauges: [Frozen<Gauges>],
-  side: Side,
-  move: Move,
-) -> Need? {
-  if flows.size < 2 { return :partner }
-  if not is_in_order(seat, flows, gauges, side, move) { return none }
-  if move is :report(_, _) and flows[side].is_too_far_ahead() { return :room }
-  if move is :take_input(_) and flows[1 - side].lacks_reports() { return :input }
-  if move is :look(step)
-      and lacks_levels(flows[1 - side], gauges[1 - side].value, step * seat.model.step_length) {
-    return :levels(step * seat.model.step_length)
-  }
-
-  none
-}
-
-// The sender hasn't finished, and has neither reported nor gauged its step that has this moment.
-spec fn lacks_levels(flow: Flow, gauges: Gauges, moment: Int) -> Bool {
-  next_start = flow.reports.size * flow.sender.step_length
-  not flow.is_finished
-    and moment >= next_start
-    and not (gauges.latest?.time == next_start and moment < next_start + flow.sender.step_length)
-}
-
-fn is_level_pending(flow: Flow, gauges: Gauges, moment: Time) -> Bool {
-  gauged_until = gauges.latest.map(latest => latest.time + flow.sender.step_length) else 0
-  not flow.is_finished and moment >= max(flow.backlog.reported_until, gauged_until)
-}
-
-// The model was held back, and what it was held back for still hasn't come.
-spec fn is_waiting(seats: [Seat], flows: [Flow], gauges: [Frozen<Gauges>], side: Side) -> Bool {
-  match seats.get(side)?.need {
-    none => false
-    some(_) if flows.size < 2 or gauges.size < 2 => true
-    some(:partner) => false
-    some(:input) => flows[1 - side].lacks_reports()
-    some(:room) => flows[side].is_too_far_ahead()
-    some(:levels(moment)) => lacks_levels(flows[1 - side], gauges[1 - side].value, moment)
-  }
-}
-
-spec fn has_absent_partner(seats: [Seat], side: Side, now: MonotonicTime) -> Bool {
-  seats.size == 2 and seats[1 - side].left_at is some(left_at) and now - left_at >= 60s
-}
 
 pub fn Run.is_held(self, side: Side) -> Bool {
   claim result == is_waiting(@seats, @flows, @gauges, side)
@@ -754,17 +583,5 @@ pub fn Run.is_due(self, side: Side, now: MonotonicTime) -> Bool {
   claim result
     == (not is_waiting(@seats, @flows, @gauges, side) or has_absent_partner(@seats, side, now))
 
-  not @is_held(side) or @is_partner_absent(side, now)
-}
-
-// A model that has been woken keeps its `need` until it tries again, so that alone says too little.
-fn is_lacking(seats: [Seat], flows: [Flow], gauges: [Frozen<Gauges>], side: Side) -> Bool {
-  need = seats[side].need else return false
-  if flows.is_empty() { return true }
-  match need {
-    :partner => false
-    :input => flows[other(side)].is_input_pending()
-    :room => flows[side].is_full()
-    :levels(moment) => is_level_pending(flows[other(side)], gauges[other(side)].value, moment)
-  }
+  not @is_held(side) or is_partner_absent(@seats, side, now)
 }

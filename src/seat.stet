@@ -3,8 +3,9 @@
 import ./flow { Flow, Input }
 import ./history { History }
 import ./model { Model }
+import ./move { Move }
 import ./refusal { Refusal }
-import ./run { Move, Need }
+import ./waiting { Need }
 
 // Says which of a run's models is meant, by the order in which they joined.
 pub type Side = Int where 0 <= it <= 1

@@ -4,8 +4,9 @@ import shared_state { SharedState, Table, Tx, Visitor }
 import tasks
 import ./memory { Growth }
 import ./model { Model }
+import ./move { Move, Outcome }
 import ./refusal { Refusal }
-import ./run { Move, Outcome, Progress, Run }
+import ./run { Progress, Run }
 import ./seat { Side }
 import ./status
 

@@ -1,8 +1,9 @@
 // Writes a run's progress and its running balances.
 import ./flow { Flow }
-import ./run { Need, Run }
+import ./run { Run }
 import ./seat { Side, other }
 import ./units { seconds }
+import ./waiting { Need }
 
 pub fn lines(run: Run) -> List<Text> {
   claim result.size >= run.seats.size + run.flows.size

@@ -5,9 +5,9 @@ import tasks
 import server/listener
 import ./memory { Shortage }
 import ./model { Model }
+import ./move { Move, Outcome }
 import ./protocol { Request, max_line_size }
 import ./refusal { Refusal }
-import ./run { Move, Outcome }
 import ./state { Pass, Shared, model_resumed, run_changed }
 
 pub const options: listener.Options = listener.Options {
