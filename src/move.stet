@@ -24,12 +24,13 @@ pub type Outcome =
   | refused(Refusal)
   | held(Need)
 
-// This is `inline` for the prover, and not for speed. Its calls have a `proved require` that only
-// Run's claims can meet, and inline code is proved inside its caller, where those are known.
+// This and `take_input` are `inline` for the prover, and not for speed. Each makes calls whose
+// `proved require` only Run's claims can meet, and inline code is proved inside its caller, where
+// those are known.
 pub inline fn make_move(
   edit flows: List<Flow>,
   edit gauges: List<Frozen<Gauges>>,
-  seat: Seat,
+  edit seat: Seat,
   side: Side,
   move: Move,
 ) -> Outcome {
@@ -60,24 +61,38 @@ pub inline fn make_move(
       flows[side].report(step, liters)
       :reported(step)
     }
-    :take_input(step) => {
-      edit inflow = flows[other(side)]
-      if step != inflow.next_input() {
-        fail Refusal(:out_of_step, "the next step to take is {inflow.next_input()}")
-      }
-
-      if inflow.has_ended() {
-        end = seconds(inflow.backlog.reported_until)
-        fail Refusal(:ended, "{inflow.sender.name} finished at {end} s, so there's no more input")
-      }
-
-      :input(inflow.deliver() else return :held(:input))
-    }
+    :take_input(step) =>
+      take_input(edit seat, edit flows[other(side)], edit gauges[other(side)], step)
     :finish(steps) => {
       flows[side].finish(steps)
       :finished
     }
   }
+}
+
+inline fn take_input(
+  edit seat: Seat,
+  edit inflow: Flow,
+  edit gauges: Frozen<Gauges>,
+  step: Int,
+) -> Outcome {
+  seat.check_next_take(step)
+  if step < seat.history.steps {
+    seat.check_kept(step)
+    seat.next_take = step + 1
+    return :input(seat.history.at(step).value)
+  }
+
+  if inflow.has_ended() {
+    end = seconds(inflow.backlog.reported_until)
+    fail Refusal(:ended, "{inflow.sender.name} finished at {end} s, so there's no more input")
+  }
+
+  input = inflow.deliver() else return :held(:input)
+  seat.history.add(Frozen.of(input))
+  seat.next_take = step + 1
+  forget_levels_before(edit gauges, seat.history.oldest())
+  :input(input)
 }
 
 fn look(seat: Seat, inflow: Flow, gauges: Gauges, step: Int) -> Outcome {
@@ -96,7 +111,7 @@ fn look(seat: Seat, inflow: Flow, gauges: Gauges, step: Int) -> Outcome {
 }
 
 // An edit copies the gauges, which a run that has none needn't pay for.
-pub fn forget_levels_before(edit gauges: Frozen<Gauges>, step: Size) {
+fn forget_levels_before(edit gauges: Frozen<Gauges>, step: Size) {
   proved require gauges.oldest <= step
 
   if gauges.latest is not none { gauges.edit_value(given => given.forget_before(step)) }

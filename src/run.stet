@@ -5,7 +5,7 @@ import ./gauges { Gauges }
 import ./history { kept_count }
 import ./memory { Growth }
 import ./model { Model }
-import ./move { Move, Outcome, forget_levels_before, make_move }
+import ./move { Move, Outcome, make_move }
 import ./refusal { Refusal }
 import ./seat { Seat, Side, other }
 import ./units { Time, max_time }
@@ -466,20 +466,7 @@ pub fn Run.attempt(edit self, side: Side, move: Move, now: MonotonicTime) -> Out
     return :refused(Refusal(:circular_wait, circle))
   }
 
-  repeat = @seats[side].repeat_input(move) catch refusal {
-    prove lack is none
-    prove refusal.code is not :absent | :circular_wait
-    return :refused(refusal)
-  }
-
-  if repeat is some(input) {
-    prove lack is none
-    @last_circle = none
-    return :input(input)
-  }
-
-  prove if move is :take_input(step) and step == taken { @seats[side].may_take(step) }
-  outcome = make_move(edit @flows, edit @gauges, @seats[side], side, move) catch refusal {
+  outcome = make_move(edit @flows, edit @gauges, edit @seats[side], side, move) catch refusal {
     prove lack is none
     prove refusal.code is not :absent | :circular_wait
     return :refused(refusal)
@@ -487,8 +474,9 @@ pub fn Run.attempt(edit self, side: Side, move: Move, now: MonotonicTime) -> Out
 
   // Only a new input adds a step, and no move changes what was owed for an earlier one.
   prove steps_taken(@flows, 1 - side) == steps_taken(old @flows, 1 - side)
-  prove steps_taken(@flows, side) == taken + if outcome is :input(_) { 1 } else { 0 }
-  prove if outcome is :input(input) { input.step == taken and @flows[1 - side].owes(input) }
+  prove steps_taken(@flows, side)
+    == taken + if outcome is :input(input) and input.step == taken { 1 } else { 0 }
+  prove if outcome is :input(input) { input.step <= taken and @flows[1 - side].owes(input) }
   prove every each, seat in @seats {
     every step, input in seat.history.all {
       @flows.size == 2 and input.step == step and @flows[1 - each].owes(input.value)
@@ -497,11 +485,6 @@ pub fn Run.attempt(edit self, side: Side, move: Move, now: MonotonicTime) -> Out
 
   prove (outcome is :held(_)) == (lack is not none)
   :held(need) = outcome else {
-    if outcome is :input(input) {
-      @seats[side].remember(input)
-      forget_levels_before(edit @gauges[other(side)], @seats[side].history.oldest())
-    }
-
     @last_circle = none
     return outcome
   }

@@ -33,30 +33,19 @@ pub fn Seat.new(take model: Model, serial: Int) -> Seat {
 
 pub spec fn Seat.may_take(self, step: Int) -> Bool { @next_take is none or @next_take == step }
 
-// Returns none if the move doesn't concern the kept inputs. A model can go back only once for each
-// resume. Otherwise one that forgot to count its steps would pour in the same water again.
-pub fn Seat.repeat_input(edit self, move: Move) -> Input? {
-  :take_input(step) = move else return none
-  next = @next_take else step
-  if not (0 <= next < @history.steps) { return none }
+// A model can go back only once for each resume. Otherwise one that forgot to count its steps would
+// pour in the same water again.
+pub fn Seat.check_next_take(self, step: Int) {
+  next = @next_take else if 0 <= step < @history.steps { step } else { @history.steps }
   if step != next {
     fail Refusal(:out_of_step, "the next step to take is {next}")
   }
-
-  @check_kept(step)
-  @next_take = step + 1
-  @history.at(step).value
 }
 
 pub fn Seat.check_kept(self, step: Int) {
   if step < @history.oldest() {
     fail Refusal(:limit, "the oldest step that's still kept is {@history.oldest()}")
   }
-}
-
-pub fn Seat.remember(edit self, input: Input) {
-  @history.add(Frozen.of(input))
-  @next_take = input.step + 1
 }
 
 // A model that has never resumed has no replays, since a repeat is then a slip in its counter.
