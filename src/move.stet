@@ -34,7 +34,6 @@ pub inline fn make_move(
   side: Side,
   move: Move,
 ) -> Outcome {
-  if flows.is_empty() { return :held(:partner) }
   match move {
     :gauge(step, levels) if seat.is_replay(move) => {
       seat.check_replayable(flows[side], step)

@@ -132,7 +132,7 @@ pub fn Run.join(edit self, take model: Model, serial: Int) -> Side {
     fail Refusal(:exists, "{model.name} has already joined this run")
   }
 
-  if @seats.size == 2 { fail Refusal(:exists, "this run already has two models") }
+  if @is_paired() { fail Refusal(:exists, "this run already has two models") }
   if @seats.first() is some(first) {
     @flows = [Flow(first.model, model), Flow(model, first.model)]
     @gauges = [Frozen.of(Gauges(first.model, model)), Frozen.of(Gauges(model, first.model))]
@@ -141,6 +141,9 @@ pub fn Run.join(edit self, take model: Model, serial: Int) -> Side {
   @seats.push(Seat(model, serial))
   @seats.size - 1
 }
+
+// Whether both models have joined. Until they have, there are no flows and no gauges.
+pub fn Run.is_paired(self) -> Bool { @seats.size == 2 }
 
 // ## Leaving and resuming
 
@@ -192,7 +195,7 @@ pub fn Run.resume(edit self, name: Str, serial: Int, is_forced: Bool) -> Progres
   }
 
   claim if succeeds {
-    result.next_report == if @flows.is_empty() { 0 } else { @flows[result.side].reports.size }
+    result.next_report == steps_reported(@flows, result.side)
       and result.next_input == @seats[result.side].history.all.size
   }
 
@@ -202,7 +205,7 @@ pub fn Run.resume(edit self, name: Str, serial: Int, is_forced: Bool) -> Progres
     fail Refusal(:in_use, "{name} is still connected")
   }
 
-  next_report = if @flows.is_empty() { 0 } else { @flows[side].next_report() }
+  next_report = if @is_paired() { @flows[side].next_report() } else { 0 }
   @seats[side].serial = serial
   if is_forced { @seats[side].forced_serial = serial }
   @seats[side].need = none
@@ -466,6 +469,11 @@ pub fn Run.attempt(edit self, side: Side, move: Move, now: MonotonicTime) -> Out
     return :refused(Refusal(:circular_wait, circle))
   }
 
+  if not @is_paired() {
+    @seats[side].need = :partner
+    return :held(:partner)
+  }
+
   outcome = make_move(edit @flows, edit @gauges, edit @seats[side], side, move) catch refusal {
     prove lack is none
     prove refusal.code is not :absent | :circular_wait
@@ -493,9 +501,8 @@ pub fn Run.attempt(edit self, side: Side, move: Move, now: MonotonicTime) -> Out
   prove lack == need
 
   // Both models are told of a circular wait, so what they see doesn't depend on who asked last.
-  if @seats.size == 2
-      and is_lacking(@seats, @flows, @gauges, other(side))
-      and @seats[other(side)].need is some(partner_need) {
+  if @seats[other(side)].need is some(partner_need)
+      and is_lacking(@flows, @gauges, other(side), partner_need) {
     circle =
       explain_circle(@flows, [Wait { side, need }, Wait { side: other(side), need: partner_need }])
     @last_circle = circle
@@ -555,10 +562,12 @@ spec fn answers_replay(flow: Flow, move: Move, outcome: Outcome) -> Bool {
 
 // ## Waiting
 
+// A model that has been woken keeps its `need` until it tries again, so that alone says too little.
 pub fn Run.is_held(self, side: Side) -> Bool {
   claim result == is_waiting(@seats, @flows, @gauges, side)
 
-  is_lacking(@seats, @flows, @gauges, side)
+  need = @seats[side].need else return false
+  not @is_paired() or is_lacking(@flows, @gauges, side, need)
 }
 
 // Whether a move that was held would now have another outcome.

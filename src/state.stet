@@ -58,7 +58,7 @@ pub fn State.is_taken_over(self, pass: Pass) -> Bool {
 // Every run that had two models is still there, with its water as it was.
 spec fn keeps_water(before: State, after: State) -> Bool {
   every name: Text {
-    if before.runs.get(name) is some(run) and not run.flows.is_empty() {
+    if before.runs.get(name) is some(run) and run.seats.size == 2 {
       after.runs.get(name) is some(kept) and kept.flows == run.flows
     }
   }
@@ -120,7 +120,7 @@ pub fn State.leave(edit self, pass: Pass) {
   run.leave(pass.side, Clock.monotonic())
 
   // A run that never had two models has no water to keep.
-  if run.flows.is_empty() { @runs.remove(pass.run_name) }
+  if not run.is_paired() { @runs.remove(pass.run_name) }
 }
 
 pub fn State.resume(

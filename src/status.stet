@@ -15,10 +15,10 @@ pub fn lines(run: Run) -> List<Text> {
 }
 
 fn model_line(run: Run, side: Side) -> Text {
-  (reported, taken) = if run.flows.is_empty() {
-    (0, 0)
-  } else {
+  (reported, taken) = if run.is_paired() {
     (run.flows[side].backlog.reported_until, run.flows[other(side)].backlog.released_until)
+  } else {
+    (0, 0)
   }
 
   progress = "reported={seconds(reported)} taken={seconds(taken)}"

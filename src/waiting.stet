@@ -82,10 +82,8 @@ pub spec fn has_absent_partner(seats: [Seat], side: Side, now: MonotonicTime) ->
 
 // ## Working it out
 
-// A model that has been woken keeps its `need` until it tries again, so that alone says too little.
-pub fn is_lacking(seats: [Seat], flows: [Flow], gauges: [Frozen<Gauges>], side: Side) -> Bool {
-  need = seats[side].need else return false
-  if flows.is_empty() { return true }
+// Whether a model of a paired run is still without what it needed.
+pub fn is_lacking(flows: [Flow], gauges: [Frozen<Gauges>], side: Side, need: Need) -> Bool {
   match need {
     :partner => false
     :input => flows[other(side)].is_input_pending()
