@@ -6,9 +6,9 @@ import ./history { kept_count }
 import ./memory { Growth }
 import ./model { Model }
 import ./move { Move, Outcome, make_move }
+import ./promises { Attempt }
 import ./refusal { Refusal }
 import ./seat { Seat, Side, other }
-import ./units { Time, max_time }
 import ./waiting {
   has_absent_partner, is_in_order, is_lacking, is_partner_absent, is_waiting, lack_for,
   lacks_levels,
@@ -229,238 +229,51 @@ pub fn Run.empty_since(self) -> MonotonicTime? {
 // ## Exchanging water and levels
 
 // Makes the move if it can be made now. If it's held, try it again once `is_due`.
+// promises.stet spells out each claim.
 pub fn Run.attempt(edit self, side: Side, move: Move, now: MonotonicTime) -> Outcome {
   require side < @seats.size
 
-  spec untold = old @seats[side].untold_circle
-  spec taken = steps_taken(old @flows, side)
-  spec oldest = max(taken - kept_count(old @seats[side].model.boundary.cells.size), 0)
-  spec replays =
-    move is :gauge(step, _) | :report(step, _) and 0 <= step < old @seats[side].replays_before
-  spec lack = lack_for(old @seats[side], old @flows, old @gauges, side, move)
-  spec closes_circle = untold is none
-    and lack is not none
-    and old @seats.size == 2
-    and is_waiting(old @seats, old @flows, old @gauges, 1 - side)
+  spec call = Attempt { before: old self, side, move, now }
 
-  // The outcome answers the move that was made.
-  claim match result {
-    :gauged(step) => move is :gauge(asked, _)
-      and step == asked
-      and (replays or (step == old @flows[side].reports.size and not old @flows[side].is_finished))
-    :levels(reading) => move is :look(step) and reading.step == step
-    :reported(step) => move is :report(asked, _)
-      and step == asked
-      and (replays or (step == old @flows[side].reports.size and not old @flows[side].is_finished))
-    :input(input) => move is :take_input(step) and input.step == step
-    :finished => move is :finish(steps) and steps == @flows[side].reports.size
-    :refused(_) | :held(_) => @flows == old @flows
-  }
+  // Any move
+  claim call.answers_the_move(result, self)
+  claim call.goes_through_if_it_can(result)
+  claim call.refuses_a_slip(result)
 
-  // **Only its own word.** A report is booked just as it was made, cell by cell, unless it's a
-  // replay. Nothing else adds a report or ends a flow, and a model can do neither for its partner.
-  claim if @flows.size == 2 {
-    if not replays and result is :reported(_) and move is :report(_, liters) {
-      @flows[side].reports == old @flows[side].reports + [liters]
-    } else {
-      @flows[side].reports == old @flows[side].reports
-    }
-  }
+  // Reports
+  claim call.books_the_report(result, self)
+  claim call.does_nothing_for_the_partner(self)
+  claim call.accounts_for_what_was_sent(result, self)
 
-  claim if @flows.size == 2 {
-    @flows[side].is_finished == (old @flows[side].is_finished or result is :finished)
-      and @flows[1 - side].reports == old @flows[1 - side].reports
-      and @flows[1 - side].is_finished == old @flows[1 - side].is_finished
-  }
+  // Inputs
+  claim call.hands_over_what_is_owed(result, self)
+  claim call.counts_a_new_input(result, self)
+  claim call.repeats_an_old_input(result, self)
+  claim call.passes_over_no_period(result, self)
+  claim call.keeps_inputs_in_order(result, self)
+  claim call.gives_back_kept_inputs(result)
 
-  // No period is passed over, even a dry one, unless its input is handed to the receiver.
-  claim if @flows.size == 2 {
-    @flows[side].backlog.released_until == old @flows[side].backlog.released_until
-      and (result is :input(_) or @flows[1 - side] == old @flows[1 - side])
-  }
+  // Levels
+  claim call.levels_move_no_water(self)
+  claim call.books_the_gauge(result, self)
+  claim call.shows_the_settled_gauge(result, self)
+  claim call.leaves_settled_levels(self)
+  claim call.limits_a_look(result)
 
-  // **On time.** Each cell is handed just what the partner's reports owe it for the step.
-  claim if result is :input(input) { @flows[1 - side].owes(input) }
+  // Replays
+  claim call.replay_leaves_no_trace(result, self)
+  claim call.answers_a_replay(result, self)
 
-  // **Never twice.** Each input follows the one before, unless the model has resumed since. Any
-  // input uses up that choice. Nothing else does, nor any move of the partner.
-  claim every each, seat in @seats {
-    if each == side and result is :input(input) {
-      (old @seats[side]).may_take(input.step) and seat.next_take == input.step + 1
-    } else {
-      seat.next_take == old @seats[each].next_take and seat.history == old @seats[each].history
-    }
-  }
+  // Waiting
+  claim call.holds_back_for_a_reason(result, self)
+  claim call.waits_unless_absent(result, self)
+  claim call.tells_of_a_circle(result, self)
+  claim call.keeps_a_circle(result, self)
+  claim call.stays_connected(self)
 
-  // An input for a step that was already taken is just what it was the first time, and it isn't
-  // counted again.
-  claim if result is :input(input) {
-    if input.step < taken {
-      input == old @seats[side].history.all[input.step].value
-        and @seats[side].history == old @seats[side].history
-        and @flows == old @flows
-    } else {
-      @seats[side].history.all == old @seats[side].history.all + [Frozen.of(input)]
-    }
-  }
-
-  // **Nothing lost.** A model that has resumed can have any of its latest inputs again, at once,
-  // and then each that follows. It's told if the step that it chose is too old.
-  claim if untold is none and move is :take_input(step) and (old @seats[side]).may_take(step) {
-    (if oldest <= step < taken { result is :input(_) })
-      and (if 0 <= step < oldest { result is :refused(Refusal { code: :limit, .. }) })
-  }
-
-  claim if @flows.size == 2 and untold is none and move is :take_input(step) {
-    if step > taken or not (old @seats[side]).may_take(step) {
-      result is :refused(Refusal { code: :out_of_step, .. })
-    }
-  }
-
-  // An input comes from the partner, which has reported all of its period.
-  claim if result is :input(input) { input.to <= @flows[1 - side].backlog.reported_until }
-
-  // A model's outflow grows by just what it's told was reported, and its inflow's deliveries by
-  // just what it's handed, unless that's a replay or a repeat.
-  claim if @flows.size == 2 {
-    @flows[side].sent()
-        == old @flows[side].sent()
-          + if not replays and result is :reported(_) and move is :report(_, liters) {
-            liters.sum()
-          } else {
-            0
-          }
-      and @flows[side].delivered() == old @flows[side].delivered()
-      and @flows[1 - side].sent() == old @flows[1 - side].sent()
-  }
-
-  claim if result is :input(input) and input.step >= taken {
-    input.from == old @flows[1 - side].backlog.released_until
-      and input.to == @flows[1 - side].backlog.released_until
-      and input.liters.size == @flows[1 - side].shares.received.size
-      and every cell, liters in input.liters {
-        liters >= 0
-          and @flows[1 - side].shares.received[cell]
-            == old @flows[1 - side].shares.received[cell] + liters
-      }
-  }
-
-  claim if @flows.size == 2 and not (result is :input(input) and input.step < taken) {
-    @flows[1 - side].delivered()
-      == old @flows[1 - side].delivered()
-        + if result is :input(input) { input.liters.sum() } else { 0 }
-  }
-
-  // A model gets its next input if that has been reported, once it's been told of any circular
-  // wait.
-  claim if @flows.size == 2
-      and old @seats[side].untold_circle is none
-      and move is :take_input(step) {
-    if step == taken
-        and (old @seats[side]).may_take(step)
-        and (step + 1) * @seats[side].model.step_length
-          <= old @flows[1 - side].backlog.reported_until {
-      result is :input(_)
-    }
-  }
-
-  // **Levels move no water.**
-  claim if move is :gauge(_, _) | :look(_) { @flows == old @flows }
-
-  // A gauge is booked just as it was made, at the start of its step, unless it's a replay. Nothing
-  // else adds one.
-  claim every each, gauges in @gauges {
-    if each == side and not replays and result is :gauged(step) and move is :gauge(_, levels) {
-      (old @gauges[side]).accepts(step * gauges.sender.step_length, levels)
-        and gauges.all
-          == (old @gauges[side].all).with_entry(step * gauges.sender.step_length, levels)
-    } else {
-      gauges.all == old @gauges[each].all
-    }
-  }
-
-  // **Never from later.** A look shows the partner's latest gauge by the start of the step, or says
-  // that there's none, and only once that's settled.
-  claim if result is :levels(reading) { @gauges[1 - side].shows(reading) }
-  claim if move is :look(step)
-      and result is :levels(_) | :refused(Refusal { code: :no_levels, .. }) {
-    not lacks_levels(
-      @flows[1 - side],
-      @gauges[1 - side].value,
-      step * @seats[side].model.step_length,
-    )
-      and (result is :refused(_))
-        == @gauges[1 - side].has_none_by(step * @seats[side].model.step_length)
-  }
-
-  // **Settled for good.** Once a moment is settled it stays so, and no gauge up to it ever changes.
-  claim every each, gauges in @gauges {
-    every moment: Time {
-      if not lacks_levels(old @flows[each], old @gauges[each].value, moment) {
-        not lacks_levels(@flows[each], gauges.value, moment)
-          and every time in 0..=moment { gauges.all.get(time) == (old @gauges[each].all).get(time) }
-      }
-    }
-  }
-
-  claim if @flows.size == 2 and untold is none and move is :look(step) {
-    (result is :refused(Refusal { code: :limit, .. }))
-      == (step < oldest or step * @seats[side].model.step_length > max_time)
-  }
-
-  // **A replay leaves no trace.** It books no water and no levels, and it never waits.
-  claim if replays {
-    @flows == old @flows and @gauges == old @gauges and result is not :held(_)
-  }
-
-  claim if replays and untold is none { answers_replay(@flows[side], move, result) }
-
-  // **No water unaccounted for.** Whenever a model is told that a step is reported, just as many
-  // liters are booked for that step as it sent.
-  claim if result is :reported(step) and move is :report(_, liters) {
-    0 <= step < @flows[side].reports.size and @flows[side].reports[step].sum() == liters.sum()
-  }
-
-  // A step that's neither a replay nor the next one is a slip.
-  claim if @flows.size == 2 and untold is none and move is :gauge(step, _) | :report(step, _) {
-    if not replays and step != old @flows[side].reports.size and not @flows[side].is_finished {
-      result is :refused(Refusal { code: :out_of_step, .. })
-    }
-  }
-
-  // No move is refused or held back if it's in order and lacks nothing.
-  claim if untold is none
-      and lack is none
-      and is_in_order(old @seats[side], old @flows, old @gauges, side, move) {
-    result is :gauged(_) | :levels(_) | :reported(_) | :input(_) | :finished
-      or (move is :look(_) and result is :refused(Refusal { code: :no_levels, .. }))
-  }
-
-  // A model is held back only for something that it still lacks.
-  claim (result is :held(_)) == @is_held(side)
-  claim if result is :held(need) { lack == need and @seats[side].need == need }
-  claim (result is :held(_) | :refused(Refusal { code: :absent, .. }))
-    == (untold is none and lack is not none and not closes_circle)
-  claim if result is :held(_) { not has_absent_partner(@seats, side, now) }
-  claim if result is :refused(Refusal { code: :absent, .. }) {
-    has_absent_partner(@seats, side, now)
-  }
-
-  // **Both are told.** A circular wait is declared just when there is one. The partner is given the
-  // same words at its next attempt, and `status` shows them until a move is made.
-  claim (result is :refused(Refusal { code: :circular_wait, .. }))
-    == (closes_circle or untold is not none)
-  claim if untold is some(words) { result is :refused(refusal) and refusal.reason == words }
-  claim @seats[side].untold_circle is none and @seats[side].left_at == old @seats[side].left_at
-  claim if closes_circle {
-    result is :refused(refusal)
-      and @last_circle == refusal.reason
-      and @seats[1 - side]
-        == Seat { ..old @seats[1 - side], need: none, untold_circle: refusal.reason }
-  } else {
-    (@seats.size < 2 or @seats[1 - side] == old @seats[1 - side])
-      and @last_circle == if result is :refused(_) | :held(_) { old @last_circle } else { none }
-  }
+  spec taken = call.taken()
+  spec oldest = call.oldest_kept()
+  spec lack = call.lack()
 
   // The steps from here on tie the history to the flows, and say which paths lack nothing.
   prove @seats[side].history.steps == taken and @seats[side].history.oldest() == oldest
@@ -538,26 +351,12 @@ pub fn Run.growth(self, side: Side, move: Move) -> Growth? {
 }
 
 // How many of a model's steps have had their input, which is also the number of the next new one.
-spec fn steps_taken(flows: [Flow], side: Int) -> Int {
+pub spec fn steps_taken(flows: [Flow], side: Int) -> Int {
   if flows.get(1 - side) is some(inflow) { inflow.next_input() } else { 0 }
 }
 
 spec fn steps_reported(flows: [Flow], side: Int) -> Int {
   if flows.get(side) is some(outflow) { outflow.reports.size } else { 0 }
-}
-
-// Whether this is the right outcome for a replay by the flow's sender.
-spec fn answers_replay(flow: Flow, move: Move, outcome: Outcome) -> Bool {
-  cells = flow.sender.boundary.cells.size
-  oldest = flow.reports.size - kept_count(cells)
-  match move {
-    :gauge(step, _) | :report(step, _) if step < oldest =>
-      outcome is :refused(Refusal { code: :limit, .. })
-    :gauge(_, levels) if levels.size == cells => outcome is :gauged(_)
-    :report(step, liters) if liters.size == cells => outcome is :reported(_)
-      or (outcome is :refused(Refusal { code: :exists, .. }) and flow.reports.get(step) != liters)
-    else => outcome is :refused(Refusal { code: :bad_request, .. })
-  }
 }
 
 // ## Waiting
