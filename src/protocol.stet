@@ -3,8 +3,9 @@ import ./dike { Boundary, Stretch }
 import ./flow { Input }
 import ./gauges { Reading }
 import ./model { Model }
-import ./move { Move }
+import ./move { Move, Outcome }
 import ./refusal { Refusal, beyond_time_limit }
+import ./run { Progress }
 import ./surface { Level }
 import ./units {
   Height, Liters, Position, StepLength, max_liters, meters, parse_thousandths, seconds,
@@ -175,11 +176,30 @@ fn parse_stretch(word: Str) -> Stretch? {
 
 // ## Replies
 
+pub fn joined_line() -> Text { "joined\n" }
+
+pub fn resumed_line(progress: Progress) -> Text {
+  "resumed report={progress.next_report} take={progress.next_input}\n"
+}
+
+// Returns none if the model is held back, since it's told nothing until its wait ends.
+pub fn outcome_line(outcome: Outcome) -> Text? {
+  match outcome {
+    :gauged(step) => "gauged {step}\n"
+    :levels(reading) => levels_line(reading)
+    :reported(step) => "reported {step}\n"
+    :input(input) => input_line(input)
+    :finished => "finished\n"
+    :refused(refusal) => refusal_line(refusal)
+    :held(_) => none
+  }
+}
+
 spec fn spaced(volumes: [Int]) -> [u8] {
   volumes.flat_map(liters => [' '] + signed_decimal(liters))
 }
 
-pub fn input_line(input: Input) -> Text {
+fn input_line(input: Input) -> Text {
   // The line has each cell's volume, in order.
   claim result.bytes
     == "input ".bytes
@@ -202,7 +222,7 @@ pub fn input_line(input: Input) -> Text {
   line + "\n"
 }
 
-pub fn levels_line(reading: Reading) -> Text {
+fn levels_line(reading: Reading) -> Text {
   var line = "levels {reading.step} {seconds(reading.time)}"
   for level in reading.levels { line.add(" {level_word(level)}") }
   line + "\n"

@@ -5,7 +5,7 @@ import tasks
 import server/listener
 import ./memory { Shortage }
 import ./model { Model }
-import ./move { Move, Outcome }
+import ./move { Move }
 import ./protocol { Request, max_line_size }
 import ./refusal { Refusal }
 import ./state { Pass, Shared, model_resumed, run_changed }
@@ -149,7 +149,7 @@ fn answer(edit connection: listener.Connection, edit member: Member?, request: R
     :join(run_name, model) => {
       check_no_model(member)
       member = join(run_name, model)
-      "joined\n"
+      protocol.joined_line()
     }
     :resume(run_name, model_name, is_forced) => {
       check_no_model(member)
@@ -158,7 +158,7 @@ fn answer(edit connection: listener.Connection, edit member: Member?, request: R
         (state, tx) => state.resume(edit tx, run_name, model_name, is_forced),
       )
       member = Member { pass }
-      "resumed report={progress.next_report} take={progress.next_input}\n"
+      protocol.resumed_line(progress)
     }
     :move(move) => {
       if member is some(mover) { return make_move(edit connection, mover, move) }
@@ -205,22 +205,10 @@ fn attempt(pass: Pass, move: Move) -> Text? {
   room = memory.room()
   shared_state.change(Shared, (state, tx) => {
     outcome = state.attempt(edit tx, pass, move) else fail listener.EndReason.closed
-    reply = reply_to(outcome) else return none
+    reply = protocol.outcome_line(outcome) else return none
     if reply.size > room { fail Shortage {} }
     reply
   })
-}
-
-fn reply_to(outcome: Outcome) -> Text? {
-  match outcome {
-    :gauged(step) => "gauged {step}\n"
-    :levels(reading) => protocol.levels_line(reading)
-    :reported(step) => "reported {step}\n"
-    :input(input) => protocol.input_line(input)
-    :finished => "finished\n"
-    :refused(refusal) => protocol.refusal_line(refusal)
-    :held(_) => none
-  }
 }
 
 fn hold_back(edit connection: listener.Connection, member: Member) {
