@@ -29,6 +29,16 @@ pub fn Seat.new(take model: Model, serial: Int) -> Seat {
   Seat { history: History(model.boundary.cells.size), model, serial, first_serial: serial }
 }
 
+// ## Its connections
+// Each join and resume, in any run, gives its connection a higher serial than any before.
+
+// Whether this is the one connection that may act for the model.
+pub fn Seat.honors(self, serial: Int) -> Bool { serial == @serial and @left_at is none }
+
+// Whether this connection once had the seat, and a later one took it with `force`. A serial from
+// before the first belongs to an earlier run of the same name, which nothing here should disturb.
+pub fn Seat.was_forced_since(self, serial: Int) -> Bool { @first_serial <= serial < @forced_serial }
+
 // ## Going back to earlier steps
 
 pub spec fn Seat.may_take(self, step: Int) -> Bool { @next_take is none or @next_take == step }

@@ -44,15 +44,15 @@ pub fn model_resumed(run_name: Str) -> tasks.Notify { any_model_resumed.derive_f
 pub fn State.honors(self, pass: Pass) -> Bool {
   @runs.get(pass.run_name) is some(run)
     and run.seats.get(pass.side) is some(seat)
-    and seat.serial == pass.serial
-    and seat.left_at is none
+    and seat.honors(pass.serial)
 }
 
-// Whether the pass's model has since been resumed with `force`, even if it had already left.
-pub fn State.is_taken_over(self, pass: Pass) -> Bool {
+// Whether the pass's model has since been resumed with `force`. Unlike `honors`, this can still
+// change after the pass has lapsed.
+pub fn State.was_forced_since(self, pass: Pass) -> Bool {
   @runs.get(pass.run_name) is some(run)
     and run.seats.get(pass.side) is some(seat)
-    and seat.first_serial <= pass.serial < seat.forced_serial
+    and seat.was_forced_since(pass.serial)
 }
 
 // Every run that had two models is still there, with its water as it was.

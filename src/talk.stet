@@ -3,6 +3,7 @@ import net
 import shared_state
 import tasks
 import server/listener
+import ./member { Member, check_not_lapsed, wait_until_lapsed }
 import ./memory { Shortage }
 import ./model { Model }
 import ./move { Move }
@@ -21,31 +22,23 @@ pub const options: listener.Options = listener.Options {
 // How many bytes of later requests the relay takes in, while a connection waits on an earlier one.
 const max_read_ahead = max_line_size
 
-// The model that a connection speaks for. It leaves its run however the connection ends.
-unique type Member { pass: Pass } cleanup leave(pass)
-
-fn leave(pass: Pass) { shared_state.change(Shared, (state, _) => state.leave(pass)) }
-
-// Another connection has taken the model over. Each of this one's waits ends when that happens.
-fn is_replaced(member: Member) -> Bool {
-  not shared_state.read(Shared, state => state.honors(member.pass))
-}
-
 pub fn handle_connection(edit connection: listener.Connection) {
   var member: Member? = none
   answer_requests(edit connection, edit member) catch reason {
     if reason is not :aborted {
-      see_off(connection.socket, member, goodbye(reason) is not none)
+      see_off(connection.socket, member, has_goodbye: goodbye(reason) is not none)
     }
 
     fail reason
   }
 
-  see_off(connection.socket, member, false)
+  see_off(connection.socket, member, has_goodbye: false)
 }
 
 // The model leaves its run, but its socket stays open until its system has taken every reply. Ours
-// would give up on them a few minutes after a close. A goodbye is written after this returns.
+// would give up on them a few minutes after a close. Its pass has lapsed by then, and a plain
+// `resume` mustn't cost it those replies, so only one with `force` ends the wait.
+// A goodbye is written after this returns, so the sending side stays open if there's one.
 fn see_off(socket: net.ConnId, take member: Member?, has_goodbye: Bool) {
   pass = copy (member?.pass else return)
   member = none  // This runs its cleanup.
@@ -54,7 +47,7 @@ fn see_off(socket: net.ConnId, take member: Member?, has_goodbye: Bool) {
       and Net.peek(socket) is not :broken
       and not listener.is_draining()
       and not tasks.is_canceled()
-      and not shared_state.read(Shared, state => state.is_taken_over(pass)) {
+      and not shared_state.read(Shared, state => state.was_forced_since(pass)) {
     // Later requests are dropped, since the model may not read until it has sent them all.
     var dropped = List<u8>()
     outcome = tasks.limit_waits(1s, () => Net.read(socket, edit dropped, 64 << 10))
@@ -96,7 +89,7 @@ fn read_request(edit connection: listener.Connection, member: Member?) -> Reques
   line = read_line(edit connection, member)
   if line.size <= memory.small_size { return protocol.parse_request(line) }
   request = memory.if_it_lasts(() => protocol.parse_request(line))
-  check_not_replaced(member)  // Other connections may have had a turn meanwhile.
+  check_not_lapsed(member)  // Other connections may have had a turn meanwhile.
   request
 }
 
@@ -107,7 +100,7 @@ fn read_line(edit connection: listener.Connection, member: Member?) -> List<u8> 
     return read_line_up_to(edit connection, member, size) catch :too_long {
       size = min(size + size / 4, max_line_size)
       if memory.fits_buffer(size) { continue }
-      tasks.cancel_when(() => connection.skip_line(), () => wait_until_replaced(member))
+      tasks.cancel_when(() => connection.skip_line(), () => wait_until_lapsed(member))
       fail Shortage {}
     }
   }
@@ -118,30 +111,18 @@ fn read_line(edit connection: listener.Connection, member: Member?) -> List<u8> 
 fn read_line_up_to(edit connection: listener.Connection, member: Member?, size: Int) -> List<u8> {
   speaker = member else return connection.read_line(size)
   line =
-    connection.read_line_or(size, model_resumed(speaker.pass.run_name), () => is_replaced(speaker))
-  check_not_replaced(member)  // A line that had already arrived is returned even after a takeover.
+    connection.read_line_or(size, model_resumed(speaker.pass.run_name), () => speaker.has_lapsed())
+  check_not_lapsed(member)  // A line that had already arrived is returned even after a takeover.
   line else panic("only a takeover ends the read, and that's final")
 }
 
-fn check_not_replaced(member: Member?) {
-  if member is some(speaker) and is_replaced(speaker) { fail listener.EndReason.closed }
-}
-
 // A model may send its next report before it reads this reply, so the relay reads while it sends.
-// This fails with `:aborted` if the connection is replaced while it waits.
+// This fails with `:aborted` if the model is taken over while it waits.
 fn send(edit connection: listener.Connection, member: Member?, reply: Str) {
   tasks.cancel_when(
     () => connection.send_while_reading(reply, max_read_ahead),
-    () => wait_until_replaced(member),
+    () => wait_until_lapsed(member),
   )
-}
-
-fn wait_until_replaced(member: Member?) {
-  if member is some(speaker) {
-    _ = model_resumed(speaker.pass.run_name).wait_until(forever, () => is_replaced(speaker))
-  } else {
-    _ = tasks.sleep(forever)
-  }
 }
 
 fn answer(edit connection: listener.Connection, edit member: Member?, request: Request) -> Text {
@@ -157,7 +138,7 @@ fn answer(edit connection: listener.Connection, edit member: Member?, request: R
         Shared,
         (state, tx) => state.resume(edit tx, run_name, model_name, is_forced),
       )
-      member = Member { pass }
+      member = Member(pass)
       protocol.resumed_line(progress)
     }
     :move(move) => {
@@ -183,7 +164,7 @@ fn join(run_name: Str, model: Model) -> Member {
     shared_state.change(Shared, (state, tx) => state.join(edit tx, run_name, model))
   })
 
-  Member { pass }
+  Member(pass)
 }
 
 // Returns the reply, after holding the model back for as long as it has to.
