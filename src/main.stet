@@ -24,7 +24,7 @@ fn main() {
       port => Console.line("listening on {address.line_with_port(port)}"),
       connection => talk.handle_connection(edit connection),
       talk.send_goodbye,
-      background: talk.forget_old_runs,
+      background: state.sweep_old_runs,
     )
     if not has_listened { tasks.quit(1) }
   }

@@ -178,7 +178,18 @@ pub fn State.longest_left(self) -> Text? {
   longest.map(((_, run_name)) => run_name)
 }
 
-pub fn State.forget_old_runs(edit self, edit tx: Tx) {
+// This runs in the background for as long as the relay does.
+pub fn sweep_old_runs() {
+  while tasks.sleep(1m) is :woke {
+    tasks.isolated(
+      () => shared_state.change(Shared, (state, tx) => state.forget_old_runs(edit tx))
+    ) catch why {
+      Log.line("couldn't forget old runs: {why}")
+    }
+  }
+}
+
+fn State.forget_old_runs(edit self, edit tx: Tx) {
   now = Clock.monotonic()
   names = @runs.keys_where(
     (_, run) => run.empty_since() is some(since) and now - since >= empty_run_lifetime
