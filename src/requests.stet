@@ -2,7 +2,7 @@
 import shared_state
 import server/listener
 import ./member { Member }
-import ./memory { Shortage }
+import ./memory
 import ./model { Model }
 import ./move { Move }
 import ./protocol { Request }
@@ -50,7 +50,7 @@ fn check_no_model(member: Member?) {
 
 fn join(run_name: Str, model: Model) -> Member {
   pass = memory.if_it_lasts(() => {
-    if not memory.allows(:booking) { fail Shortage {} }
+    memory.check_join()
     shared_state.change(Shared, (state, tx) => state.join(edit tx, run_name, model))
   })
 
@@ -66,17 +66,14 @@ fn reply_when_ready(edit connection: listener.Connection, member: Member, move: 
 
 // Tries the move once, and returns none if the model is held back.
 fn reply_if_ready(pass: Pass, move: Move) -> Text? {
-  if shared_state.read(Shared, state => state.growth(pass, move)) is some(growth)
-      and not memory.allows(growth) {
-    fail Shortage {}
-  }
+  memory.check_move(pass, move)
 
   // The reply is written inside the change, so no move is made whose reply there's no room for.
   room = memory.room()
   shared_state.change(Shared, (state, tx) => {
     outcome = state.attempt(edit tx, pass, move) else fail listener.EndReason.closed
     reply = protocol.outcome_line(outcome) else return none
-    if reply.size > room { fail Shortage {} }
+    memory.check_reply(reply, room)
     reply
   })
 }

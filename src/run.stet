@@ -3,7 +3,6 @@ import ./circle { Wait, explain_circle }
 import ./flow { Flow }
 import ./gauges { Gauges }
 import ./history { kept_count }
-import ./memory { Growth }
 import ./model { Model }
 import ./move { Move, Outcome, make_move }
 import ./promises { Attempt }
@@ -331,23 +330,6 @@ pub fn Run.attempt(edit self, side: Side, move: Move, now: MonotonicTime) -> Out
 
   @seats[side].need = need
   outcome
-}
-
-// How the move's next attempt may add to the run, or none if it needs no room.
-pub fn Run.growth(self, side: Side, move: Move) -> Growth? {
-  seat = @seats[side]
-
-  // Its wait has ended in a circle or in its partner's absence, and only an attempt tells it so.
-  if seat.untold_circle is not none or @is_held(side) { return none }
-  match move {
-    :gauge(_, _) | :report(_, _) if not seat.is_replay(move) => :booking
-    :take_input(step) if step == seat.history.steps => if step < seat.history.limit {
-      :another_input
-    } else {
-      :newer_input
-    }
-    else => none
-  }
 }
 
 // How many of a model's steps have had their input, which is also the number of the next new one.

@@ -2,7 +2,6 @@
 // state stays as it was and the other connections carry on.
 import shared_state { SharedState, Table, Tx, Visitor }
 import tasks
-import ./memory { Growth }
 import ./model { Model }
 import ./move { Move, Outcome }
 import ./refusal { Refusal }
@@ -19,7 +18,7 @@ pub shared port Shared = SharedState<State>
 
 // A connection's right to act for a model. Each join and resume issues one. The serials count
 // across all runs, since a run can be forgotten and its name used again.
-pub type Pass { pub readonly run_name: Text, side: Side, serial: Int }
+pub type Pass { pub readonly run_name: Text, pub readonly side: Side, serial: Int }
 
 pub type State { runs: Table<Text, Run> = Table(), last_serial: Int = 0 }
   // **No way back.** A pass that has lapsed is never honored again.
@@ -105,9 +104,9 @@ pub fn State.is_due(self, pass: Pass) -> Bool {
   not @honors(pass) or @runs.at(pass.run_name).is_due(pass.side, Clock.monotonic())
 }
 
-pub fn State.growth(self, pass: Pass, move: Move) -> Growth? {
-  if not @honors(pass) { return none }
-  @runs.at(pass.run_name).growth(pass.side, move)
+// Returns none if the pass has lapsed.
+pub fn State.run_for(self, pass: Pass) -> read Run? {
+  if @honors(pass) { @runs.get(pass.run_name) } else { none }
 }
 
 pub fn State.leave(edit self, pass: Pass) {

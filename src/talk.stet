@@ -15,7 +15,7 @@ pub const options: listener.Options = listener.Options {
   shutdown_timeout: 4s,
   read_timeout: 60s,
   files_per_connection: 0,
-  memory_per_connection: 1 << 20,
+  memory_per_connection: memory.typical_connection,
   limits: tasks.Limits { cpu: :per_slice(10s), memory: memory.per_connection },
 }
 
@@ -66,7 +66,7 @@ fn answer_requests(edit connection: listener.Connection, edit member: Member?) {
     } catch failure {
       match failure {
         Refusal(refusal) => protocol.refusal_line(refusal)
-        Shortage(_) => protocol.refusal_line(short_of_memory())
+        Shortage(_) => protocol.refusal_line(memory.refusal())
         listener.EndReason(reason) => fail reason
       }
     }
@@ -79,12 +79,6 @@ fn answer_requests(edit connection: listener.Connection, edit member: Member?) {
 
     wire.send(edit connection, member, reply)
   }
-}
-
-fn short_of_memory() -> Refusal {
-  run_to_drop = shared_state.read(Shared, state => state.longest_left())
-  advice = if run_to_drop is some(run_name) { ", try: drop {run_name}" } else { "" }
-  Refusal(:limit, "the relay is short of memory{advice}")
 }
 
 fn goodbye(reason: listener.EndReason) -> Refusal? {

@@ -24,10 +24,12 @@ fn read_line(edit connection: listener.Connection, member: Member?) -> List<u8> 
   var size = memory.small_size
   while size < max_line_size {
     return read_line_up_to(edit connection, member, size) catch :too_long {
-      size = min(size + size / 4, max_line_size)
-      if memory.fits_buffer(size) { continue }
-      tasks.cancel_when(() => connection.skip_line(), () => wait_until_lapsed(member))
-      fail Shortage {}
+      size = memory.next_line_stage(size, max_line_size) else {
+        tasks.cancel_when(() => connection.skip_line(), () => wait_until_lapsed(member))
+        fail Shortage {}
+      }
+
+      continue
     }
   }
 
