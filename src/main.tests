@@ -27,13 +27,31 @@ fn exchange_quickly(connection: Str, text: Str) -> Text {
   write_bytes(connection, text, 50ms).bytes().utf8_lossy().trim_suffix("\n")
 }
 
-// The river has short steps and two cells, and the fields have long steps and three.
-fn with_rhine(scenario: fn()) {
+// Each model joins the run "r", on a connection of its own name. It's given as the words that
+// follow `join r`.
+fn with_run(models: [Text], scenario: fn()) {
   with_relay(() => {
-    expect ask("river", "join rhine river 60 0-100 100-200") == "joined"
-    expect ask("fields", "join rhine fields 150 0-50 50-150 150-200") == "joined"
+    for model in models { expect ask(model.cut(' ').0, "join r {model}") == "joined" }
     scenario()
   })
+}
+
+fn run_status() -> Text { ask("onlooker", "status r") }
+
+const one_cell_each: List<Text> = ["river 60 0-100", "fields 60 0-100"]
+const one_second_each: List<Text> = ["a 1 0-1", "b 1 0-1"]
+
+// The river has short steps and two cells, and the fields have long steps and three.
+const rhine: List<Text> = ["river 60 0-100 100-200", "fields 150 0-50 50-150 150-200"]
+
+// As on the Rhine, but the fields have a fourth cell, with no river beside it.
+const polder: List<Text> = ["river 60 0-100 100-200", "fields 150 0-50 50-150 150-200 200-250"]
+
+// The river has one cell, beside all of the fields'. With 40,000 of them, an input is more than the
+// network holds for a model that isn't reading.
+fn wide_fields(cell_count: Size) -> List<Text> {
+  cells = List.filled_by(cell_count, cell => "{cell}-{cell + 1}").join(" ")
+  ["river 1 0-{cell_count}", "fields 1 {cells}"]
 }
 
 // ## Joining
@@ -91,7 +109,7 @@ test "a bad declaration is refused, and can be corrected" with scenarios {
 // ## Exchanging water
 
 test "water goes both ways, across cells and steps" with scenarios {
-  with_rhine(() => {
+  with_run(rhine, () => {
     expect ask("river", "report 0 600 0\nreport 1 600 100\nreport 2 400 200")
       == "reported 0\nreported 1\nreported 2"
     expect ask("fields", "take 0") == "input 0 0 150 700 800 100"
@@ -102,7 +120,7 @@ test "water goes both ways, across cells and steps" with scenarios {
 
 test "a model is held back, however long it takes, until its whole step is reported"
     with scenarios {
-  with_rhine(() => {
+  with_run(rhine, () => {
     expect ask("fields", "report 0 0 0 0\ntake 0") == "reported 0"
     expect ask("river", "report 0 2 0\nreport 1 2 0") == "reported 0\nreported 1"
     wait(3h)
@@ -129,7 +147,7 @@ test "the first model goes on as soon as its partner joins" with scenarios {
 }
 
 test "a bad move is refused and changes nothing" with scenarios {
-  with_rhine(() => {
+  with_run(rhine, () => {
     expect ask("stranger", "take 0") == "error bad_request join a run first"
     expect ask("fields", "report 1 1 1 1") == "error out_of_step the next step to report is 0"
     expect ask("fields", "report 0 1 1")
@@ -182,7 +200,7 @@ test "models that run at once get the same inputs in any order, and runs don't m
 // ## Finishing
 
 test "the last input stops where the partner finished" with scenarios {
-  with_rhine(() => {
+  with_run(rhine, () => {
     expect ask("fields", "take 0") == ""
     expect ask("river", "report 0 10 20\nfinish 2")
       == "reported 0\nerror out_of_step the next step to report is 1"
@@ -194,20 +212,17 @@ test "the last input stops where the partner finished" with scenarios {
 }
 
 test "a model that has finished can take input, but can't report" with scenarios {
-  with_rhine(() => {
+  with_run(rhine, () => {
     expect ask("river", "finish 0\nreport 0 1 1")
       == "finished\nerror ended river has finished reporting"
     expect ask("fields", "report 0 5 0 0") == "reported 0"
     expect ask("river", "take 0") == "input 0 0 60 2 0"
-    expect ask("river", "status rhine")
-      .starts_with("model river reported=0 taken=60 state=finished")
+    expect ask("river", "status r").starts_with("model river reported=0 taken=60 state=finished")
   })
 }
 
 test "a finish can be repeated, and only the first step after the end is ended" with scenarios {
-  with_relay(() => {
-    expect ask("river", "join r river 90 0-100") == "joined"
-    expect ask("fields", "join r fields 60 0-100") == "joined"
+  with_run(["river 90 0-100", "fields 60 0-100"], () => {
     expect ask("river", "report 0 10\nfinish 1\nfinish 1") == "reported 0\nfinished\nfinished"
     expect ask("fields", "take 0\ntake 1") == "input 0 0 60 6\ninput 1 60 90 4"
     ended = "error ended river finished at 90 s, so there's no more input"
@@ -220,14 +235,13 @@ test "a finish can be repeated, and only the first step after the end is ended" 
 
 test "anyone can see where each model is, and where the water is" with scenarios {
   with_relay(() => {
-    expect ask("onlooker", "status r") == "error unknown there's no run named r"
+    expect run_status() == "error unknown there's no run named r"
     expect ask("a", "join r river 60 0-90 500-600\nreport 0 200 14") == "joined"
-    expect ask("onlooker", "status r")
-      == "model river reported=0 taken=0 state=waiting_for_partner\nend"
+    expect run_status() == "model river reported=0 taken=0 state=waiting_for_partner\nend"
 
     expect ask("b", "join r fields 30 0-30 30-60 60-90\ntake 0") == "joined\ninput 0 0 30 33 33 33"
     expect ask("a", "take 0") == "reported 0"
-    expect ask("onlooker", "status r") == """
+    expect run_status() == """
       model river reported=60 taken=0 state=waiting_for_input
       model fields reported=0 taken=30 state=running
       flow river fields sent=214 delivered=99 held=115 queued=107 rounding=1 stranded=7
@@ -239,9 +253,7 @@ test "anyone can see where each model is, and where the water is" with scenarios
 
 test "water from a cell that only touches its partner's is queued, and then stranded"
     with scenarios {
-  with_relay(() => {
-    expect ask("river", "join r river 60 0-100") == "joined"
-    expect ask("fields", "join r fields 60 100-200") == "joined"
+  with_run(["river 60 0-100", "fields 60 100-200"], () => {
     expect ask("river", "gauge 0 2\nreport 0 500") == "gauged 0\nreported 0"
     flow = "flow river fields sent=500 delivered=0 held=500"
     expect run_status().contains("\n{flow} queued=500 rounding=0 stranded=0\n")
@@ -257,21 +269,21 @@ const first_circle = "fields waits for input up to 150 s, but river has reported
   + "fields has to report 1 more step, or river has to report 3 more steps before taking input."
 
 test "a circular wait is explained to both models, and they can go on after it" with scenarios {
-  with_rhine(() => {
+  with_run(rhine, () => {
     expect ask("river", "take 0") == ""
     expect ask("fields", "take 0") == "error circular_wait {first_circle}"
     expect receive("river") == "error circular_wait {first_circle}"
-    expect ask("onlooker", "status rhine").ends_with("\ncircular_wait {first_circle}\nend")
+    expect run_status().ends_with("\ncircular_wait {first_circle}\nend")
 
     expect ask("river", "take 0") == ""
     expect ask("fields", "report 0 5 0 0") == "reported 0"
     expect receive("river") == "input 0 0 60 2 0"
-    expect not ask("onlooker", "status rhine").contains("circular_wait")
+    expect not run_status().contains("circular_wait")
   })
 }
 
 test "both are told of a circular wait, even if one of them breaks it at once" with scenarios {
-  with_rhine(() => {
+  with_run(rhine, () => {
     replies = simulate(only: [], () => tasks.map(["river", "fields"], name => {
       play(name, ["take 0", if name == "river" { "report 0 0 0" } else { "report 0 0 0 0" }])
     }))
@@ -298,9 +310,8 @@ test "a wait whose input has just been reported isn't part of a circle" with sce
 }
 
 test "reporting first in just one model isn't enough where the steps don't line up" with scenarios {
-  with_relay(() => {
-    expect ask("a", "join r a 2 0-1") == "joined"
-    expect ask("b", "join r b 3 0-1\nreport 0 0\ntake 0") == "joined\nreported 0"
+  with_run(["a 2 0-1", "b 3 0-1"], () => {
+    expect ask("b", "report 0 0\ntake 0") == "reported 0"
     expect ask("a", "take 0\nreport 0 0") == "input 0 0 2 0\nreported 0"
     expect ask("a", "take 1")
       == "error circular_wait a waits for input up to 4 s, but b has reported up to 3 s; "
@@ -317,8 +328,7 @@ fn report_ones(connection: Str, steps: Size) {
 }
 
 test "a model that's 1,000 of the longer steps ahead waits for its partner" with scenarios {
-  with_relay(() => {
-    expect ask("a", "join r a 1 0-1") == "joined" and ask("b", "join r b 2 0-1") == "joined"
+  with_run(["a 1 0-1", "b 2 0-1"], () => {
     report_ones("a", 2000)
     expect ask("a", "report 7 1") == "error out_of_step the next step to report is 2000"
     expect ask("a", "report 2000 1") == ""
@@ -329,8 +339,7 @@ test "a model that's 1,000 of the longer steps ahead waits for its partner" with
 }
 
 test "two models that only report end in a circular wait" with scenarios {
-  with_relay(() => {
-    expect ask("a", "join r a 1 0-1") == "joined" and ask("b", "join r b 1 0-1") == "joined"
+  with_run(one_second_each, () => {
     report_ones("a", 1000)
     report_ones("b", 1000)
     expect ask("a", "report 1000 1") == ""
@@ -368,7 +377,7 @@ test "a model that left before its partner came can't resume, but can join again
 }
 
 test "a model waits a minute for a partner that has disconnected" with scenarios {
-  with_rhine(() => {
+  with_run(rhine, () => {
     expect ask("fields", "report 0 5 0 0") == "reported 0"
     disconnect("fields")
     expect ask("river", "take 0\ntake 1\ntake 2") == "input 0 0 60 2 0\ninput 1 60 120 2 0"
@@ -381,7 +390,7 @@ test "a model waits a minute for a partner that has disconnected" with scenarios
 }
 
 test "a model that disconnects while it's held isn't part of a circle" with scenarios {
-  with_rhine(() => {
+  with_run(rhine, () => {
     expect ask("river", "take 0") == ""
     disconnect("river")
     expect ask("fields", "take 0") == ""
@@ -389,35 +398,35 @@ test "a model that disconnects while it's held isn't part of a circle" with scen
 }
 
 test "a run can be dropped once both models have left" with scenarios {
-  with_rhine(() => {
+  with_run(rhine, () => {
     expect ask("river", "report 0 3 4") == "reported 0"
     disconnect("river")
-    expect ask("owner", "drop rhine") == "error in_use a model is connected to rhine"
+    expect ask("owner", "drop r") == "error in_use a model is connected to r"
     disconnect("fields")
-    expect ask("owner", "join rhine river 1 0-1").starts_with("error exists")
-    expect ask("owner", "drop rhine") == """
+    expect ask("owner", "join r river 1 0-1").starts_with("error exists")
+    expect ask("owner", "drop r") == """
       model river reported=60 taken=0 state=disconnected
       model fields reported=0 taken=0 state=disconnected
       flow river fields sent=7 delivered=0 held=7 queued=7 rounding=0 stranded=0
       flow fields river sent=0 delivered=0 held=0 queued=0 rounding=0 stranded=0
       end
       """
-    expect ask("owner", "join rhine river 1 0-1") == "joined"
+    expect ask("owner", "join r river 1 0-1") == "joined"
   })
 }
 
 test "a run is forgotten an hour after its last model left, and its balances are logged"
     with scenarios {
-  with_rhine(() => {
+  with_run(rhine, () => {
     since = checkpoint()
     expect ask("river", "report 0 3 4") == "reported 0"
     disconnect("river")
     wait(2h)
     disconnect("fields")
     wait(58m)
-    expect ask("early", "status rhine").contains("held=7")
+    expect ask("early", "status r").contains("held=7")
     wait(4m)
-    expect ask("late", "status rhine").starts_with("error unknown")
+    expect ask("late", "status r").starts_with("error unknown")
     expect since.was_logged("flow river fields sent=7 delivered=0 held=7")
   })
 }
@@ -425,15 +434,15 @@ test "a run is forgotten an hour after its last model left, and its balances are
 // ## Resuming
 
 test "a model resumes where it was, and its partner goes on waiting" with scenarios {
-  with_rhine(() => {
+  with_run(rhine, () => {
     expect ask("new", "resume meuse river") == "error unknown there's no run named meuse"
-    expect ask("new", "resume rhine town") == "error unknown this run has no model named town"
-    expect ask("new", "resume rhine river") == "error in_use river is still connected"
+    expect ask("new", "resume r town") == "error unknown this run has no model named town"
+    expect ask("new", "resume r river") == "error in_use river is still connected"
     expect ask("fields", "take 0") == ""
     expect ask("river", "report 0 2 0\nreport 1 2 0") == "reported 0\nreported 1"
     expect exchange("river", "report 2 4 1") == ""  // This line never gets its end.
     disconnect("river")
-    expect ask("new", "resume rhine river") == "resumed report=2 take=0"
+    expect ask("new", "resume r river") == "resumed report=2 take=0"
     wait(5m)
     expect ask("new", "report 2 4 100") == "reported 2"
     expect receive("fields") == "input 0 0 150 3 28 25"
@@ -441,36 +450,36 @@ test "a model resumes where it was, and its partner goes on waiting" with scenar
 }
 
 test "an input that may have been lost is repeated once, and counted once" with scenarios {
-  with_rhine(() => {
+  with_run(rhine, () => {
     expect ask("fields", "report 0 50 0 0") == "reported 0"
     expect ask("river", "take 0\ntake 0")
       == "input 0 0 60 20 0\nerror out_of_step the next step to take is 1"
     disconnect("river")
-    expect ask("river", "resume rhine river\ntake 0\ntake 0")
+    expect ask("river", "resume r river\ntake 0\ntake 0")
       == "resumed report=0 take=1\ninput 0 0 60 20 0\nerror out_of_step the next step to take is 1"
-    expect ask("river", "status rhine").contains("fields river sent=50 delivered=20 held=30")
+    expect ask("river", "status r").contains("fields river sent=50 delivered=20 held=30")
 
     disconnect("river")
-    expect ask("river", "resume rhine river\ntake 1\ntake 1")
+    expect ask("river", "resume r river\ntake 1\ntake 1")
       == "resumed report=0 take=1\ninput 1 60 120 20 0\nerror out_of_step the next step to take is 2"
   })
 }
 
 test "a repeated input clears a circular wait from the status, like any other" with scenarios {
-  with_rhine(() => {
+  with_run(rhine, () => {
     expect ask("fields", "report 0 50 0 0\ntake 0") == "reported 0"
     expect ask("river", "take 0\ntake 1\ntake 2").contains("error circular_wait")
     disconnect("river")
-    expect ask("river", "resume rhine river\nstatus rhine").contains("circular_wait")
+    expect ask("river", "resume r river\nstatus r").contains("circular_wait")
     expect ask("river", "take 1") == "input 1 60 120 20 0"
-    expect not ask("river", "status rhine").contains("circular_wait")
+    expect not ask("river", "status r").contains("circular_wait")
   })
 }
 
 test "of two connections that resume a model at once, one gets it" with scenarios {
-  with_rhine(() => {
+  with_run(rhine, () => {
     disconnect("river")
-    replies = simulate(only: [], () => tasks.map_index(2, i => ask("{i}", "resume rhine river")))
+    replies = simulate(only: [], () => tasks.map_index(2, i => ask("{i}", "resume r river")))
     expect replies.sorted() == ["error in_use river is still connected", "resumed report=0 take=0"]
   })
 }
@@ -504,8 +513,7 @@ test "models that lose replies while they run at once still get each input once"
   first: [Loss; 3],
   second: [Loss; 3],
 ) with scenarios {
-  with_relay(() => {
-    expect ask("a", "join r a 1 0-1") == "joined" and ask("b", "join r b 1 0-1") == "joined"
+  with_run(one_second_each, () => {
     inputs = simulate(
       only: [],
       () => tasks.all(
@@ -523,33 +531,32 @@ test "models that lose replies while they run at once still get each input once"
 }
 
 test "a model that resumes keeps its run from being dropped or forgotten" with scenarios {
-  with_rhine(() => {
+  with_run(rhine, () => {
     expect ask("river", "report 0 3 4") == "reported 0"
     disconnect("river")
     disconnect("fields")
     wait(58m)
-    expect ask("fields", "resume rhine fields") == "resumed report=0 take=0"
+    expect ask("fields", "resume r fields") == "resumed report=0 take=0"
     wait(2h)
-    expect ask("owner", "drop rhine") == "error in_use a model is connected to rhine"
+    expect ask("owner", "drop r") == "error in_use a model is connected to r"
     disconnect("fields")
     wait(58m)
-    expect ask("late", "status rhine").contains("held=7")
+    expect ask("late", "status r").contains("held=7")
   })
 }
 
 test "a connection can't resume a second model" with scenarios {
-  with_rhine(() => {
+  with_run(rhine, () => {
     disconnect("river")
-    expect ask("fields", "resume rhine river")
+    expect ask("fields", "resume r river")
       == "error bad_request this connection already has a model"
-    expect ask("fields", "status rhine")
+    expect ask("fields", "status r")
       .starts_with("model river reported=0 taken=0 state=disconnected")
   })
 }
 
 test "a report that was held back is dropped with its connection" with scenarios {
-  with_relay(() => {
-    expect ask("a", "join r a 1 0-1") == "joined" and ask("b", "join r b 1 0-1") == "joined"
+  with_run(one_second_each, () => {
     report_ones("a", 1000)
     expect ask("a", "report 1000 1") == ""
     disconnect("a")
@@ -559,17 +566,6 @@ test "a report that was held back is dropped with its connection" with scenarios
 }
 
 // ## Taking inputs again
-
-// The river and the fields each have steps of 60 s and one cell.
-fn with_one_cell_each(scenario: fn()) {
-  with_relay(() => {
-    expect ask("river", "join r river 60 0-100") == "joined"
-    expect ask("fields", "join r fields 60 0-100") == "joined"
-    scenario()
-  })
-}
-
-fn run_status() -> Text { ask("onlooker", "status r") }
 
 // The river reports four steps. The fields ask for three, lose the replies, and resume.
 fn lose_three_inputs() {
@@ -585,7 +581,7 @@ fn lose_three_inputs() {
 
 test "a model gets back all the inputs that it never read, and they're counted once"
     with scenarios {
-  with_one_cell_each(() => {
+  with_run(one_cell_each, () => {
     lose_three_inputs()
     for step, line in ["input 0 0 60 100", "input 1 60 120 200", "input 2 120 180 300"] {
       expect ask("fields", "take {step}") == line
@@ -599,7 +595,7 @@ test "a model gets back all the inputs that it never read, and they're counted o
 }
 
 test "a model chooses a step once for each resume, and goes on in order from there" with scenarios {
-  with_one_cell_each(() => {
+  with_run(one_cell_each, () => {
     lose_three_inputs()
     expect ask("fields", "take 4") == "error out_of_step the next step to take is 3"
     expect ask("fields", "take 1") == "input 1 60 120 200"
@@ -615,7 +611,7 @@ test "a model chooses a step once for each resume, and goes on in order from the
 }
 
 test "only the latest 1,000 inputs are kept" with scenarios {
-  with_one_cell_each(() => {
+  with_run(one_cell_each, () => {
     report_ones("river", 1000)
     _ = play("fields", List.filled_by(1000, step => "take {step}"))
     _ = play("river", ["report 1000 1", "report 1001 1"])
@@ -629,9 +625,7 @@ test "only the latest 1,000 inputs are kept" with scenarios {
 }
 
 test "a repeated input has the same rounding, and stops where the partner finished" with scenarios {
-  with_relay(() => {
-    expect ask("river", "join r river 60 0-100") == "joined"
-    expect ask("fields", "join r fields 150 0-50 50-100") == "joined"
+  with_run(["river 60 0-100", "fields 150 0-50 50-100"], () => {
     expect ask("river", "report 0 601\nreport 1 600\nreport 2 402\nfinish 3").ends_with("finished")
     inputs = "input 0 0 150 701 701\ninput 1 150 180 100 100"
     expect ask("fields", "take 0\ntake 1") == inputs
@@ -664,8 +658,7 @@ test "however many replies two models lose, each reads just the water that count
   first: [Crash; 3],
   second: [Crash; 3],
 ) with scenarios {
-  with_relay(() => {
-    expect ask("a", "join r a 1 0-1") == "joined" and ask("b", "join r b 1 0-1") == "joined"
+  with_run(one_second_each, () => {
     inputs = simulate(
       only: [],
       () => tasks.all(
@@ -691,7 +684,7 @@ fn is_closed_silently(connection: Str) -> Bool {
 
 test "a model that looks connected can be taken over, and its old requests are dropped"
     with scenarios {
-  with_one_cell_each(() => {
+  with_run(one_cell_each, () => {
     expect ask("river", "take 0\nreport 0 999") == ""
     expect ask("new", "resume r river") == "error in_use river is still connected"
     expect ask("new", "resume r river force") == "resumed report=0 take=0"
@@ -722,7 +715,7 @@ test "a model can be taken over before its partner has joined" with scenarios {
 
 test "a partner goes on waiting through a takeover, and is never told that the model is absent"
     with scenarios {
-  with_one_cell_each(() => {
+  with_run(one_cell_each, () => {
     expect ask("fields", "take 0") == ""
     expect ask("new", "resume r river force") == "resumed report=0 take=0"
     wait(5m)
@@ -744,12 +737,10 @@ type Doing =
 // Returns the steps that they've reported and taken.
 fn get_fields_to(doing: Doing) -> (Int, Int) {
   cell_count = if doing is :not_reading { 40_000 } else { 1 }
-  cells = List.filled_by(cell_count, cell => "{cell}-{cell + 1}").join(" ")
+  models = wide_fields(cell_count)
   report = "report 0{" 7".repeat(cell_count)}"
-  expect ask("fields", "join r fields 1 {cells}") == "joined"
-  if doing is not :waiting_for_partner {
-    expect ask("river", "join r river 1 0-{cell_count}") == "joined"
-  }
+  expect ask("fields", "join r {models[1]}") == "joined"
+  if doing is not :waiting_for_partner { expect ask("river", "join r {models[0]}") == "joined" }
 
   match doing {
     :computing => {}
@@ -797,7 +788,7 @@ test "whatever a model's connection is doing, a takeover closes it and nothing m
 
 test "of a busy connection and two that take over at once, one is left, and its steps are right"
     with scenarios {
-  with_one_cell_each(() => {
+  with_run(one_cell_each, () => {
     reports = List.filled_by(20, step => "report {step} 1").join("\n")
     names = ["river", "second", "third"]
     replies = simulate(only: [], () => tasks.map(names, name => {
@@ -816,17 +807,8 @@ test "of a busy connection and two that take over at once, one is left, and its 
 
 // ## Giving levels
 
-// As on the Rhine, but the fields have a fourth cell, with no river beside it.
-fn with_polder(scenario: fn()) {
-  with_relay(() => {
-    expect ask("river", "join r river 60 0-100 100-200") == "joined"
-    expect ask("fields", "join r fields 150 0-50 50-150 150-200 200-250") == "joined"
-    scenario()
-  })
-}
-
 test "a model gauges its next step, and may repeat that but not change it" with scenarios {
-  with_polder(() => {
+  with_run(polder, () => {
     expect ask("river", "gauge 1 1 1") == "error out_of_step the next step to report is 0"
     expect ask("river", "gauge 0") == "error bad_request write: gauge STEP LEVEL ..."
     for levels in ["1", "1 1 1"] {
@@ -850,7 +832,7 @@ test "a model gauges its next step, and may repeat that but not change it" with 
 }
 
 test "a level is read by its value, however it's spelled" with scenarios {
-  with_one_cell_each(() => {
+  with_run(one_cell_each, () => {
     for level in ["1", "+1.0", "1.0000", "1e0"] {
       expect ask("river", "gauge 0 {level}") == "gauged 0"
     }
@@ -871,7 +853,7 @@ test "a gauge waits for the partner to join, but not for room" with scenarios {
 
 test "a relay that's short of memory takes no more levels, but shows those that it has"
     with scenarios {
-  with_polder(() => {
+  with_run(polder, () => {
     runtime.simulate_memory_shortage(true)
     expect ask("river", "gauge 0 1 1") == "error limit the relay is short of memory"
     runtime.simulate_memory_shortage(false)
@@ -889,7 +871,7 @@ fn report_zeros(from: Int, to: Int) {
 }
 
 test "each model sees its partner's levels on its own cells, and no water moves" with scenarios {
-  with_polder(() => {
+  with_run(polder, () => {
     expect ask("fields", "look 0") == ""
     expect run_status().contains("model fields reported=0 taken=0 state=waiting_for_levels")
     expect exchange_quickly("river", "gauge 0 3.2 2.9\n") == "gauged 0"
@@ -907,7 +889,7 @@ test "each model sees its partner's levels on its own cells, and no water moves"
 }
 
 test "a look waits until no gauge could change its answer" with scenarios {
-  with_polder(() => {
+  with_run(polder, () => {
     expect ask("fields", "look 1") == ""
     expect ask("river", "gauge 0 1 1\nreport 0 0 0\ngauge 1 2 2\nreport 1 0 0")
       == "gauged 0\nreported 0\ngauged 1\nreported 1"
@@ -932,7 +914,7 @@ test "halves go to the higher level, and dry cells don't count" with scenarios {
     ("-0.001 0", "-0.001 0 0"),
     ("dry 2", "dry 2 2"),
   )
-  with_polder(() => {
+  with_run(polder, () => {
     expect ask("fields", "look 0") == "" and ask("river", "gauge 0 {given}") == "gauged 0"
     expect receive("fields") == "levels 0 0 {seen} none"
   })
@@ -949,7 +931,7 @@ test "a look waits for the partner to join, and is weighted by overlap" with sce
 }
 
 test "a step from before the first gauge never has levels" with scenarios {
-  with_polder(() => {
+  with_run(polder, () => {
     refusal = "error no_levels river gave no levels at or before 0 s"
     report_zeros(0, 1)
     expect ask("fields", "look 0") == refusal
@@ -960,8 +942,7 @@ test "a step from before the first gauge never has levels" with scenarios {
 }
 
 test "a look that starts beyond the limit on a run's time is refused at once" with scenarios {
-  with_relay(() => {
-    expect ask("a", "join r a 1 0-1") == "joined" and ask("b", "join r b 1 0-1") == "joined"
+  with_run(one_second_each, () => {
     for step in ["1000000000000001", "9223372036854775807", "99999999999999999999"] {
       expect ask("a", "look {step}")
         == "error limit a run can last 1000000000000000 seconds at most"
@@ -974,7 +955,7 @@ test "a look that starts beyond the limit on a run's time is refused at once" wi
 }
 
 test "a look can be part of a circular wait, with a take, a look or a report" with scenarios {
-  with_polder(() => {
+  with_run(polder, () => {
     fields_wait = "fields waits for levels at 0 s, but river hasn't gauged or reported step 0"
     with_take = "error circular_wait {fields_wait}; "
       + "river waits for input up to 60 s, but fields has reported up to 0 s. "
@@ -1014,14 +995,14 @@ test "a circular wait offers no cure that would take a model too far ahead" with
     (1001, "look 0", "fields has to gauge step 0"),
     (1001, "look 1001", "they have to report and take more steps before looking that far ahead"),
   )
-  with_one_cell_each(() => {
+  with_run(one_cell_each, () => {
     expect ask("fields", "look {look}") == ""
     expect ask("river", request).ends_with(". To go on, {cure}.")
   })
 }
 
 test "a gauge or a look that goes through clears a circular wait from the status" with scenarios {
-  with_polder(() => {
+  with_run(polder, () => {
     report_zeros(0, 1)
     expect ask("fields", "look 1") == "" and ask("river", "look 0").contains("circular_wait")
     expect ask("fields", "look 0").contains("\nerror no_levels")
@@ -1036,7 +1017,7 @@ test "a gauge or a look that goes through clears a circular wait from the status
 }
 
 test "a look waits a minute for a partner that has disconnected" with scenarios {
-  with_polder(() => {
+  with_run(polder, () => {
     expect ask("river", "gauge 0 1 1") == "gauged 0"
     disconnect("river")
     expect ask("fields", "look 1") == ""
@@ -1050,7 +1031,7 @@ test "a look waits a minute for a partner that has disconnected" with scenarios 
 
 test "a model can look as far back as its inputs are kept, and still choose one to take"
     with scenarios {
-  with_one_cell_each(() => {
+  with_run(one_cell_each, () => {
     for (from, to) in [(0, 1000), (1000, 1002)] {
       steps = List.filled_by(to - from, i => from + i)
       _ = play("river", steps.flat_map(step => ["gauge {step} {step}", "report {step} 1"]))
@@ -1066,7 +1047,7 @@ test "a model can look as far back as its inputs are kept, and still choose one 
 }
 
 test "a takeover drops a held look, and the gauge behind it" with scenarios {
-  with_polder(() => {
+  with_run(polder, () => {
     expect ask("fields", "look 0\ngauge 0 1 1 1 1") == ""
     expect ask("new", "resume r fields force") == "resumed report=0 take=0"
     expect is_closed_silently("fields")
@@ -1101,16 +1082,16 @@ test "models that run at once see the same levels in any order" with scenarios {
 // ## Replaying steps
 
 // The river starts again, on the connection named "new".
-fn restart_river(run: Str) -> Text { ask("new", "resume {run} river force") }
+fn restart_river() -> Text { ask("new", "resume r river force") }
 
 test "a replayed report gets the usual reply, and isn't booked again" with scenarios {
-  with_rhine(() => {
+  with_run(rhine, () => {
     expect ask("river", "report 0 600 0\nreport 1 600 100\nreport 2 402 200")
       == "reported 0\nreported 1\nreported 2"
     expect ask("fields", "take 0") == "input 0 0 150 700 800 100"
-    expect restart_river("rhine") == "resumed report=3 take=0"
+    expect restart_river() == "resumed report=3 take=0"
     expect ask("new", "report 1 600 100\nreport 2 402 200") == "reported 1\nreported 2"
-    status = ask("new", "status rhine")
+    status = ask("new", "status r")
     expect status.contains("model river reported=180 ")
     expect status.contains(
       "flow river fields sent=1902 delivered=1600 held=302 queued=301 rounding=1 stranded=0"
@@ -1121,10 +1102,10 @@ test "a replayed report gets the usual reply, and isn't booked again" with scena
 }
 
 test "only the steps from before a resume can be replayed" with scenarios {
-  with_rhine(() => {
+  with_run(rhine, () => {
     expect ask("river", "report 0 600 0\nreport 0 600 0")
       == "reported 0\nerror out_of_step the next step to report is 1"
-    expect restart_river("rhine") == "resumed report=1 take=0"
+    expect restart_river() == "resumed report=1 take=0"
     expect ask("new", "report 1 5 5") == "reported 1"
     for line in ["report 1 5 5", "gauge 1 1 1", "report 3 0 0"] {
       expect ask("new", line) == "error out_of_step the next step to report is 2"
@@ -1138,20 +1119,20 @@ test "only the steps from before a resume can be replayed" with scenarios {
     // The partner hasn't resumed, and a second resume counts like the first.
     expect ask("fields", "report 0 0 0 0\nreport 0 0 0 0").contains("\nerror out_of_step")
     disconnect("new")
-    expect ask("river2", "resume rhine river\nreport 1 5 5\nreport 0 600 0")
+    expect ask("river2", "resume r river\nreport 1 5 5\nreport 0 600 0")
       == "resumed report=2 take=0\nreported 1\nreported 0"
   })
 }
 
 test "a restarted model catches up with its ordinary loop" with scenarios {
-  with_one_cell_each(() => {
+  with_run(one_cell_each, () => {
     for step in 0..3 {
       _ = play("river", ["gauge {step} 3", "report {step} 10"])
       _ = play("fields", ["gauge {step} {step}", "report {step} 4", "take {step}"])
       _ = play("river", ["take {step}"])
     }
 
-    expect restart_river("r") == "resumed report=3 take=3"
+    expect restart_river() == "resumed report=3 take=3"
     expect ask("new", "gauge 1 3\nlook 1\nreport 1 10\ntake 1")
       == "gauged 1\nlevels 1 60 1\nreported 1\ninput 1 60 120 4"
     expect ask("new", "gauge 2 3\nlook 2\nreport 2 10\ntake 2")
@@ -1170,10 +1151,10 @@ fn run_steps(connection: Str, from: Int, to: Int) {
 }
 
 test "only the latest 1,000 reported steps can be replayed" with scenarios {
-  with_one_cell_each(() => {
+  with_run(one_cell_each, () => {
     run_steps("river", 0, 1000)
     run_steps("river", 1000, 1002)
-    expect restart_river("r") == "resumed report=1002 take=0"
+    expect restart_river() == "resumed report=1002 take=0"
     too_old = "error limit the oldest step that can be replayed is"
     expect ask("new", "report 1 1\ngauge 1 3") == "{too_old} 2\n{too_old} 2"
     expect ask("new", "report 1001 1\nreport 2 1\ngauge 2 3")
@@ -1189,21 +1170,20 @@ test "only the latest 1,000 reported steps can be replayed" with scenarios {
 }
 
 test "a replay doesn't wait for room" with scenarios {
-  with_rhine(() => {
+  with_run(rhine, () => {
     report_zeros(0, 2500)
-    expect restart_river("rhine") == "resumed report=2500 take=0"
+    expect restart_river() == "resumed report=2500 take=0"
     expect exchange_quickly("new", "report 2499 0 0\n") == "reported 2499"
     expect ask("new", "report 2500 0 0") == ""
-    expect ask("onlooker", "status rhine")
-      .starts_with("model river reported=150000 taken=0 state=waiting_for_room")
+    expect run_status().starts_with("model river reported=150000 taken=0 state=waiting_for_room")
   })
 }
 
 test "a model can replay after its finish" with scenarios {
-  with_rhine(() => {
+  with_run(rhine, () => {
     lines = "gauge 0 1 1\nreport 0 600 0\nfinish 1"
     expect ask("river", lines) == "gauged 0\nreported 0\nfinished"
-    expect restart_river("rhine") == "resumed report=1 take=0"
+    expect restart_river() == "resumed report=1 take=0"
     expect ask("new", lines) == "gauged 0\nreported 0\nfinished"
     expect ask("new", "report 1 0 0") == "error ended river has finished reporting"
     expect ask("fields", "take 0") == "input 0 0 60 300 300 0"
@@ -1213,22 +1193,22 @@ test "a model can replay after its finish" with scenarios {
 test "a replay with other volumes is refused, since that water would be lost or made up"
     with scenarios {
   volumes = each("601 0", "599 0", "0 600", "1000000000000000000 1000000000000000000")
-  with_rhine(() => {
+  with_run(rhine, () => {
     expect ask("river", "report 0 600 0") == "reported 0"
-    expect restart_river("rhine") == "resumed report=1 take=0"
-    status = ask("onlooker", "status rhine")
+    expect restart_river() == "resumed report=1 take=0"
+    status = run_status()
     expect ask("new", "report 0 {volumes}")
       == "error exists this step was reported with other volumes, whose sum is 600"
-    expect ask("onlooker", "status rhine") == status
+    expect run_status() == status
     expect ask("new", "report 0 600 0\nfinish 1") == "reported 0\nfinished"
     expect ask("fields", "take 0") == "input 0 0 60 300 300 0"
   })
 }
 
 test "after a crash between a gauge and its report, the first gauge stands" with scenarios {
-  with_one_cell_each(() => {
+  with_run(one_cell_each, () => {
     expect ask("river", "gauge 0 3.001") == "gauged 0"
-    expect restart_river("r") == "resumed report=0 take=0"
+    expect restart_river() == "resumed report=0 take=0"
     expect ask("new", "gauge 0 3.002")
       == "error exists this step has already been gauged, with other levels"
     expect ask("new", "report 0 7") == "reported 0"
@@ -1237,21 +1217,21 @@ test "after a crash between a gauge and its report, the first gauge stands" with
 }
 
 test "a replay doesn't count toward the limit on all that a model sends" with scenarios {
-  with_one_cell_each(() => {
+  with_run(one_cell_each, () => {
     expect ask("river", "report 0 1000000000000000000") == "reported 0"
-    expect restart_river("r") == "resumed report=1 take=0"
+    expect restart_river() == "resumed report=1 take=0"
     expect ask("new", "report 0 1000000000000000000") == "reported 0"
   })
 }
 
 test "the partner never sees a replayed gauge, even if it differs or its step had none"
     with scenarios {
-  with_one_cell_each(() => {
+  with_run(one_cell_each, () => {
     _ = play("river", ["report 0 0", "gauge 1 3", "report 1 0", "report 2 0"])
     looks = "look 0\nlook 1\nlook 2"
     seen = "error no_levels river gave no levels at or before 0 s\nlevels 1 60 3\nlevels 2 60 3"
     expect ask("fields", "{looks}\nlook 3") == seen
-    expect restart_river("r") == "resumed report=3 take=0"
+    expect restart_river() == "resumed report=3 take=0"
     expect ask("new", "gauge 2 9\ngauge 0 9\ngauge 1 9") == "gauged 2\ngauged 0\ngauged 1"
     expect receive("fields") == ""
     expect ask("new", "gauge 3 4") == "gauged 3"
@@ -1260,10 +1240,10 @@ test "the partner never sees a replayed gauge, even if it differs or its step ha
 }
 
 test "a relay that's short of memory still answers replays" with scenarios {
-  with_one_cell_each(() => {
+  with_run(one_cell_each, () => {
     expect ask("river", "report 0 5") == "reported 0"
     runtime.simulate_memory_shortage(true)
-    expect restart_river("r") == "resumed report=1 take=0"
+    expect restart_river() == "resumed report=1 take=0"
     expect ask("new", "gauge 0 3\nreport 0 5") == "gauged 0\nreported 0"
     for line in ["gauge 1 3", "report 1 5"] {
       expect ask("new", line) == "error limit the relay is short of memory"
@@ -1272,10 +1252,10 @@ test "a relay that's short of memory still answers replays" with scenarios {
 }
 
 test "a replay clears a circular wait from the status, unless it's refused" with scenarios {
-  with_one_cell_each(() => {
+  with_run(one_cell_each, () => {
     expect ask("river", "report 0 5\ntake 0") == "reported 0"
     expect ask("fields", "take 0\ntake 1").contains("error circular_wait")
-    expect restart_river("r") == "resumed report=1 take=0"
+    expect restart_river() == "resumed report=1 take=0"
     expect ask("new", "report 0 6").starts_with("error exists")
     expect run_status().contains("circular_wait")
     expect ask("new", "report 0 5") == "reported 0" and not run_status().contains("circular_wait")
@@ -1307,8 +1287,7 @@ test "two models that restart as they run hear just what they would have without
   second: [Restart; 2],
 ) with scenarios {
   set_time_limit(120s)
-  with_relay(() => {
-    expect ask("a", "join r a 2 0-1") == "joined" and ask("b", "join r b 4 0-1") == "joined"
+  with_run(["a 2 0-1", "b 4 0-1"], () => {
     replies = simulate(
       only: [],
       () => tasks.all(
@@ -1337,9 +1316,9 @@ test "two models that restart as they run hear just what they would have without
 // ## Connections
 
 test "a silent connection is closed after a minute, unless it has a model" with scenarios {
-  with_rhine(() => {
+  with_run(rhine, () => {
     disconnect("river")
-    expect ask("river", "resume rhine river") == "resumed report=0 take=0"
+    expect ask("river", "resume r river") == "resumed report=0 take=0"
     expect ask("onlooker", "status meuse").starts_with("error unknown")
     wait(55s)
     expect not write_bytes("onlooker", "", 1s).is_closed()
@@ -1350,19 +1329,8 @@ test "a silent connection is closed after a minute, unless it has a model" with 
   })
 }
 
-// The river has one cell, beside all of the fields'. With 40,000 of them, an input is more than the
-// network holds for a model that isn't reading.
-fn with_wide_fields(cell_count: Size, scenario: fn()) {
-  cells = List.filled_by(cell_count, cell => "{cell}-{cell + 1}").join(" ")
-  with_relay(() => {
-    expect ask("river", "join r river 1 0-{cell_count}") == "joined"
-    expect ask("fields", "join r fields 1 {cells}") == "joined"
-    scenario()
-  })
-}
-
 test "a model may ask for its inputs, and compute for an hour before it reads them" with scenarios {
-  with_wide_fields(40_000, () => {
+  with_run(wide_fields(40_000), () => {
     expect ask("fields", "take 0\ntake 1") == ""
     expect ask("river", "report 0 40000\nreport 1 80000") == "reported 0\nreported 1"
     wait(1h)
@@ -1386,7 +1354,7 @@ test "however late a model reads, it stays connected and reads all that counts a
   set_time_limit(120s)
   cells = habits.cell_count
   steps = habits.steps_ahead
-  with_wide_fields(cells, () => {
+  with_run(wide_fields(cells), () => {
     if habits.has_resumed {
       disconnect("fields")
       expect ask("fields", "resume r fields") == "resumed report=0 take=0"
@@ -1466,7 +1434,7 @@ test "however far ahead a model sends, and however slowly it reads, it gets ever
       .join("")
     + "finished\n".repeat(2)
 
-  with_wide_fields(500, () => {
+  with_run(wide_fields(500), () => {
     disconnect("fields")
     for step in 0..steps {
       expect ask("river", "report {step} {500 * liters}") == "reported {step}"
@@ -1500,7 +1468,7 @@ fn read_slowly(connection: net.Conn, size: Int, pause: Duration) -> Text {
 }
 
 test "requests that arrive while a model is held back are answered in order" with scenarios {
-  with_wide_fields(40_000, () => {
+  with_run(wide_fields(40_000), () => {
     reports = List.filled_by(3, step => "report {step}{" 1000".repeat(40_000)}")
     expect ask("fields", "take 0\n{reports.join("\n")}") == ""
     wait(1h)
@@ -1514,26 +1482,26 @@ test "requests that arrive while a model is held back are answered in order" wit
 // Sends the line, and then more requests than the relay takes in, without reading any reply.
 fn flood_after(line: Str) -> net.Conn {
   connection = net.connect("127.0.0.1", 8090)
-  requests = "{line}\n" + "status rhine{" ".repeat(1000)}\n".repeat(10_000)
+  requests = "{line}\n" + "status r{" ".repeat(1000)}\n".repeat(10_000)
   expect net.write_counted(connection, requests, 1s).0 is :timed_out
   connection
 }
 
 test "a model that goes on sending and never reads stays connected until it's taken over"
     with scenarios {
-  with_rhine(() => {
+  with_run(rhine, () => {
     disconnect("fields")
-    fields = flood_after("resume rhine fields")
+    fields = flood_after("resume r fields")
     wait(24h)
-    expect not ask("river", "status rhine").contains("disconnected")
-    expect exchange_quickly("new", "resume rhine fields force\n") == "resumed report=0 take=0"
+    expect not ask("river", "status r").contains("disconnected")
+    expect exchange_quickly("new", "resume r fields force\n") == "resumed report=0 take=0"
     expect Net.peek(fields) is :broken
   })
 }
 
 test "a connection with no model is closed if it reads nothing for a minute" with scenarios {
-  with_rhine(() => {
-    onlooker = flood_after("status rhine")
+  with_run(rhine, () => {
+    onlooker = flood_after("status r")
     wait(50s)
     expect Net.peek(onlooker) is :has_input
     wait(80s)
@@ -1542,12 +1510,12 @@ test "a connection with no model is closed if it reads nothing for a minute" wit
 }
 
 test "a relay that's short of memory takes no more water" with scenarios {
-  with_rhine(() => {
+  with_run(rhine, () => {
     expect ask("fields", "report 0 5 0 0") == "reported 0"
     runtime.simulate_memory_shortage(true)
     refusal = "error limit the relay is short of memory"
     expect ask("river", "report 0 3 4") == refusal and ask("new", "join meuse m 1 0-1") == refusal
-    expect ask("river", "status rhine").contains("flow river fields sent=0 ")
+    expect ask("river", "status r").contains("flow river fields sent=0 ")
 
     runtime.simulate_memory_shortage(false)
     expect ask("river", "report 0 3 4") == "reported 0"
@@ -1557,7 +1525,7 @@ test "a relay that's short of memory takes no more water" with scenarios {
 
 test "a relay that's very short of memory keeps no more inputs, but repeats those that it has"
     with scenarios {
-  with_one_cell_each(() => {
+  with_run(one_cell_each, () => {
     lose_three_inputs()
     runtime.simulate_memory_shortage(true)
     expect ask("fields", "take 3") == "error limit the relay is short of memory"
@@ -1591,9 +1559,7 @@ test "no request makes a run larger on a relay that's very short of memory" with
     :take_past_kept => (1000, "take 1000")
   }
 
-  with_relay(() => {
-    expect ask("river", "join r river 1 0-1") == "joined"
-    expect ask("fields", "join r fields 2 0-1") == "joined"
+  with_run(["river 1 0-1", "fields 2 0-1"], () => {
     take_steps(taken)
     if adding is :held_take { expect ask("fields", request) == "" }
     runtime.simulate_memory_shortage(true)
@@ -1610,7 +1576,7 @@ test "no request makes a run larger on a relay that's very short of memory" with
 
 test "a wait that can't succeed is explained even if memory has run short meanwhile"
     with scenarios {
-  with_one_cell_each(() => {
+  with_run(one_cell_each, () => {
     expect ask("fields", "take 0") == ""
     runtime.simulate_memory_shortage(true)
     circle = ask("river", "look 0")
@@ -1626,14 +1592,18 @@ test "a wait that can't succeed is explained even if memory has run short meanwh
   })
 }
 
+// The runs are r0, r1 and so on, and their connections have names such as "r0 river".
+fn start_runs(count: Size) {
+  for run in 0..count {
+    for name in ["river", "fields"] {
+      expect ask("r{run} {name}", "join r{run} {name} 1 0-1") == "joined"
+    }
+  }
+}
+
 test "a refusal for memory names the run that has been left for longest" with scenarios {
   with_relay(() => {
-    for run in ["r0", "r1", "r2", "r3"] {
-      for name in ["river", "fields"] {
-        expect ask("{run} {name}", "join {run} {name} 1 0-1") == "joined"
-      }
-    }
-
+    start_runs(4)
     runtime.simulate_memory_shortage(true)
     refusal = "error limit the relay is short of memory"
     disconnect("r1 river")
@@ -1660,12 +1630,7 @@ test "whoever leaves and resumes, a refusal for memory names a run that drop acc
 ) with scenarios {
   set_time_limit(120s)
   with_relay(() => {
-    for run in 0..3 {
-      for name in ["river", "fields"] {
-        expect ask("r{run} {name}", "join r{run} {name} 1 0-1") == "joined"
-      }
-    }
-
+    start_runs(3)
     runtime.simulate_memory_shortage(true)
     var gone = List<Text>(), left_runs = List<Text>()
     for mover in movers {
@@ -1691,7 +1656,7 @@ test "whoever leaves and resumes, a refusal for memory names a run that drop acc
 }
 
 test "a command with too few or too many words is refused with its form" with scenarios {
-  with_rhine(() => {
+  with_run(rhine, () => {
     for form in [
       "resume RUN MODEL [force]",
       "look STEP",
@@ -1721,7 +1686,7 @@ test "a line that isn't a command closes the connection" with scenarios {
 
 test "spaces, tabs and CR LF are allowed in a line, but an empty one closes the connection"
     with scenarios {
-  with_one_cell_each(() => {
+  with_run(one_cell_each, () => {
     expect write_bytes("river", "  report\t0   5\r\n", 1s).bytes() == "reported 0\n"
     reply = write_bytes("river", "\n", 1s)
     expect reply.bytes() == "error bad_request no such command\n" and reply.is_closed()
@@ -1742,7 +1707,7 @@ test "a shutdown doesn't wait for a model that's computing" with scenarios {
 }
 
 test "a shutdown ends a wait" with scenarios {
-  with_rhine(() => {
+  with_run(rhine, () => {
     expect ask("fields", "take 0") == ""
     since = checkpoint()
     send_sigterm()
