@@ -168,11 +168,29 @@ test "a bad move is refused and changes nothing" with scenarios {
 fn play(connection: Str, lines: [Text]) -> List<Text> {
   reply = write_bytes_until(
     connection,
-    "{lines.join("\n")}\n",
+    lines.map(line => "{line}\n").join(""),
     10s,
     sofar => sofar.bytes().count(byte => byte == '\n') >= lines.size,
   )
   reply.bytes().utf8_lossy().lines().map(line => Text(line))
+}
+
+// Reports the same volumes for each step, from `from` up to but not including `to`.
+fn report_steps(connection: Str, from: Int, to: Int, liters: Str) {
+  replies = play(connection, List.filled_by(to - from, i => "report {from + i} {liters}"))
+  expect replies == List.filled_by(to - from, i => "reported {from + i}")
+}
+
+fn take_steps(connection: Str, from: Int, to: Int) {
+  replies = play(connection, List.filled_by(to - from, i => "take {from + i}"))
+  expect replies.size == to - from and replies.all(reply => reply.starts_with("input"))
+}
+
+// For a model of one cell. Each level is its step's number, and each report is a liter.
+fn gauge_and_report_steps(connection: Str, from: Int, to: Int) {
+  steps = List.filled_by(to - from, i => from + i)
+  replies = play(connection, steps.flat_map(step => ["gauge {step} {step}", "report {step} 1"]))
+  expect replies == steps.flat_map(step => ["gauged {step}", "reported {step}"])
 }
 
 test "models that run at once get the same inputs in any order, and runs don't mix" with scenarios {
@@ -322,14 +340,9 @@ test "reporting first in just one model isn't enough where the steps don't line 
 
 // ## Running ahead
 
-fn report_ones(connection: Str, steps: Size) {
-  replies = play(connection, List.filled_by(steps, step => "report {step} 1"))
-  expect replies == List.filled_by(steps, step => "reported {step}")
-}
-
 test "a model that's 1,000 of the longer steps ahead waits for its partner" with scenarios {
   with_run(["a 1 0-1", "b 2 0-1"], () => {
-    report_ones("a", 2000)
+    report_steps("a", 0, 2000, "1")
     expect ask("a", "report 7 1") == "error out_of_step the next step to report is 2000"
     expect ask("a", "report 2000 1") == ""
     expect ask("b", "status r").starts_with("model a reported=2000 taken=0 state=waiting_for_room")
@@ -340,8 +353,8 @@ test "a model that's 1,000 of the longer steps ahead waits for its partner" with
 
 test "two models that only report end in a circular wait" with scenarios {
   with_run(one_second_each, () => {
-    report_ones("a", 1000)
-    report_ones("b", 1000)
+    report_steps("a", 0, 1000, "1")
+    report_steps("b", 0, 1000, "1")
     expect ask("a", "report 1000 1") == ""
     told = "error circular_wait a waits for room to report past 1000 s, but b has taken up to 0 s; "
       + "b waits for room to report past 1000 s, but a has taken up to 0 s. "
@@ -368,8 +381,7 @@ test "a model that leaves before its partner comes frees the run" with scenarios
 }
 
 test "a model that left before its partner came can't resume, but can join again" with scenarios {
-  with_relay(() => {
-    expect ask("river", "join r river 60 0-100") == "joined"
+  with_run(["river 60 0-100"], () => {
     disconnect("river")
     expect ask("new", "resume r river force") == "error unknown there's no run named r"
     expect ask("new", "join r river 30 0-50") == "joined"
@@ -557,7 +569,7 @@ test "a connection can't resume a second model" with scenarios {
 
 test "a report that was held back is dropped with its connection" with scenarios {
   with_run(one_second_each, () => {
-    report_ones("a", 1000)
+    report_steps("a", 0, 1000, "1")
     expect ask("a", "report 1000 1") == ""
     disconnect("a")
     expect ask("b", "take 0") == "input 0 0 1 1"
@@ -612,10 +624,10 @@ test "a model chooses a step once for each resume, and goes on in order from the
 
 test "only the latest 1,000 inputs are kept" with scenarios {
   with_run(one_cell_each, () => {
-    report_ones("river", 1000)
-    _ = play("fields", List.filled_by(1000, step => "take {step}"))
-    _ = play("river", ["report 1000 1", "report 1001 1"])
-    _ = play("fields", ["take 1000", "take 1001"])
+    report_steps("river", 0, 1000, "1")
+    take_steps("fields", 0, 1000)
+    report_steps("river", 1000, 1002, "1")
+    take_steps("fields", 1000, 1002)
     disconnect("fields")
     expect ask("fields", "resume r fields") == "resumed report=0 take=1002"
     expect ask("fields", "take 1") == "error limit the oldest step that's still kept is 2"
@@ -698,8 +710,7 @@ test "a model that looks connected can be taken over, and its old requests are d
 }
 
 test "a model can be taken over before its partner has joined" with scenarios {
-  with_relay(() => {
-    expect ask("river", "join r river 60 0-100") == "joined"
+  with_run(["river 60 0-100"], () => {
     expect ask("new", "resume r river force") == "resumed report=0 take=0"
     expect is_closed_silently("river")
     expect ask("fields", "join r fields 60 0-100") == "joined"
@@ -748,7 +759,7 @@ fn get_fields_to(doing: Doing) -> (Int, Int) {
     :waiting_for_partner => expect ask("fields", report) == ""
     :waiting_for_input => expect ask("fields", "take 0\n{report}") == ""
     :waiting_for_room => {
-      report_ones("fields", 1000)
+      report_steps("fields", 0, 1000, "1")
       expect ask("fields", "report 1000 7\nfinish 1001") == ""
       return (1000, 0)
     }
@@ -846,7 +857,7 @@ test "a gauge waits for the partner to join, but not for room" with scenarios {
     expect ask("a", "join r a 1 0-1\ngauge 0 1") == "joined"
     expect run_status() == "model a reported=0 taken=0 state=waiting_for_partner\nend"
     expect ask("b", "join r b 1 0-1") == "joined" and receive("a") == "gauged 0"
-    report_ones("a", 1000)
+    report_steps("a", 0, 1000, "1")
     expect ask("a", "gauge 1000 1\nreport 1000 1") == "gauged 1000"
   })
 }
@@ -864,11 +875,6 @@ test "a relay that's short of memory takes no more levels, but shows those that 
 }
 
 // ## Looking at levels
-
-fn report_zeros(from: Int, to: Int) {
-  replies = play("river", List.filled_by(to - from, i => "report {from + i} 0 0"))
-  expect replies == List.filled_by(to - from, i => "reported {from + i}")
-}
 
 test "each model sees its partner's levels on its own cells, and no water moves" with scenarios {
   with_run(polder, () => {
@@ -898,9 +904,9 @@ test "a look waits until no gauge could change its answer" with scenarios {
     expect receive("fields") == "levels 1 120 3 3 3 none"
 
     expect ask("river", "report 2 0 0\ngauge 3 4 4") == "reported 2\ngauged 3"
-    report_zeros(3, 5)
+    report_steps("river", 3, 5, "0 0")
     expect ask("fields", "look 1\nlook 2") == "levels 1 120 3 3 3 none"
-    report_zeros(5, 6)
+    report_steps("river", 5, 6, "0 0")
     expect receive("fields") == "levels 2 180 4 4 4 none"
     expect ask("river", "finish 6") == "finished"
     expect ask("fields", "look 9") == "levels 9 180 4 4 4 none"
@@ -933,10 +939,10 @@ test "a look waits for the partner to join, and is weighted by overlap" with sce
 test "a step from before the first gauge never has levels" with scenarios {
   with_run(polder, () => {
     refusal = "error no_levels river gave no levels at or before 0 s"
-    report_zeros(0, 1)
+    report_steps("river", 0, 1, "0 0")
     expect ask("fields", "look 0") == refusal
     expect ask("river", "gauge 1 5 5") == "gauged 1"
-    report_zeros(1, 3)
+    report_steps("river", 1, 3, "0 0")
     expect ask("fields", "look 0\nlook 1") == "{refusal}\nlevels 1 60 5 5 5 none"
   })
 }
@@ -974,7 +980,7 @@ test "a look can be part of a circular wait, with a take, a look or a report" wi
       + "river waits for room to report past 150000 s, but fields has taken up to 0 s. "
       + "To go on, fields has to take more input before looking."
     expect ask("fields", "look 5000") == ""
-    report_zeros(0, 2500)
+    report_steps("river", 0, 2500, "0 0")
     expect ask("river", "report 2500 0 0") == with_report and receive("fields") == with_report
 
     // This look needs no more reports, so a gauge would do as well.
@@ -1003,7 +1009,7 @@ test "a circular wait offers no cure that would take a model too far ahead" with
 
 test "a gauge or a look that goes through clears a circular wait from the status" with scenarios {
   with_run(polder, () => {
-    report_zeros(0, 1)
+    report_steps("river", 0, 1, "0 0")
     expect ask("fields", "look 1") == "" and ask("river", "look 0").contains("circular_wait")
     expect ask("fields", "look 0").contains("\nerror no_levels")
     expect run_status().contains("circular_wait")
@@ -1033,9 +1039,8 @@ test "a model can look as far back as its inputs are kept, and still choose one 
     with scenarios {
   with_run(one_cell_each, () => {
     for (from, to) in [(0, 1000), (1000, 1002)] {
-      steps = List.filled_by(to - from, i => from + i)
-      _ = play("river", steps.flat_map(step => ["gauge {step} {step}", "report {step} 1"]))
-      _ = play("fields", steps.map(step => "take {step}"))
+      gauge_and_report_steps("river", from, to)
+      take_steps("fields", from, to)
     }
 
     disconnect("fields")
@@ -1143,27 +1148,23 @@ test "a restarted model catches up with its ordinary loop" with scenarios {
   })
 }
 
-// The river gauges and reports these steps on the named connection, and the fields take them.
-fn run_steps(connection: Str, from: Int, to: Int) {
-  steps = List.filled_by(to - from, i => from + i)
-  _ = play(connection, steps.flat_map(step => ["gauge {step} 3", "report {step} 1"]))
-  _ = play("fields", steps.map(step => "take {step}"))
-}
-
 test "only the latest 1,000 reported steps can be replayed" with scenarios {
   with_run(one_cell_each, () => {
-    run_steps("river", 0, 1000)
-    run_steps("river", 1000, 1002)
+    for (from, to) in [(0, 1000), (1000, 1002)] {
+      gauge_and_report_steps("river", from, to)
+      take_steps("fields", from, to)
+    }
+
     expect restart_river() == "resumed report=1002 take=0"
     too_old = "error limit the oldest step that can be replayed is"
-    expect ask("new", "report 1 1\ngauge 1 3") == "{too_old} 2\n{too_old} 2"
-    expect ask("new", "report 1001 1\nreport 2 1\ngauge 2 3")
+    expect ask("new", "report 1 1\ngauge 1 1") == "{too_old} 2\n{too_old} 2"
+    expect ask("new", "report 1001 1\nreport 2 1\ngauge 2 2")
       == "reported 1001\nreported 2\ngauged 2"
     expect ask("new", "report 1002 1\nreport 2 1") == "reported 1002\n{too_old} 3"
 
-    run_steps("new", 1003, 2001)
+    gauge_and_report_steps("new", 1003, 2001)
     expect ask("new", "report 1000 1\nreport 1001 1") == "{too_old} 1001\nreported 1001"
-    run_steps("new", 2001, 2002)
+    gauge_and_report_steps("new", 2001, 2002)
     expect ask("new", "report 1001 1") == "{too_old} 1002, after another resume"
     expect ask("new", "report 1002 1").starts_with("error out_of_step")
   })
@@ -1171,7 +1172,7 @@ test "only the latest 1,000 reported steps can be replayed" with scenarios {
 
 test "a replay doesn't wait for room" with scenarios {
   with_run(rhine, () => {
-    report_zeros(0, 2500)
+    report_steps("river", 0, 2500, "0 0")
     expect restart_river() == "resumed report=2500 take=0"
     expect exchange_quickly("new", "report 2499 0 0\n") == "reported 2499"
     expect ask("new", "report 2500 0 0") == ""
@@ -1391,8 +1392,7 @@ fn read_to_end(connection: net.Conn) -> Text {
 }
 
 test "a model that has closed its sending side isn't cut off while it reads slowly" with scenarios {
-  with_relay(() => {
-    expect ask("river", "join r river 3000 0-3") == "joined"
+  with_run(["river 3000 0-3"], () => {
     fields = net.connect("127.0.0.1", 8090)
     fields.add("join r fields 1 0-1 1-2 2-3\n")
     expect fields.next() is some(reply) and reply == "joined\n"
@@ -1538,16 +1538,6 @@ test "a relay that's very short of memory keeps no more inputs, but repeats thos
 // Each way for a model's request to make its run larger.
 type Adding = gauge | report | first_take | later_take | take_past_kept | held_take
 
-// The fields take this many steps of 2 s, and the river reports half of the next.
-fn take_steps(steps: Size) {
-  for step in 0..steps {
-    expect ask("river", "report {2 * step} 1\nreport {2 * step + 1} 1").starts_with("reported")
-    expect ask("fields", "take {step}").starts_with("input")
-  }
-
-  expect ask("river", "report {2 * steps} 1") == "reported {2 * steps}"
-}
-
 test "no request makes a run larger on a relay that's very short of memory" with scenarios {
   set_time_limit(120s)
   adding = each(Adding.all)
@@ -1560,7 +1550,9 @@ test "no request makes a run larger on a relay that's very short of memory" with
   }
 
   with_run(["river 1 0-1", "fields 2 0-1"], () => {
-    take_steps(taken)
+    report_steps("river", 0, 2 * taken, "1")
+    take_steps("fields", 0, taken)
+    report_steps("river", 2 * taken, 2 * taken + 1, "1")  // half of the fields' next step
     if adding is :held_take { expect ask("fields", request) == "" }
     runtime.simulate_memory_shortage(true)
     expect ask("river", "finish {2 * taken + 1}") == "finished"
@@ -1697,8 +1689,7 @@ test "spaces, tabs and CR LF are allowed in a line, but an empty one closes the 
 }
 
 test "a shutdown doesn't wait for a model that's computing" with scenarios {
-  with_relay(() => {
-    expect ask("a", "join r m 60 0-1") == "joined"
+  with_run(["m 60 0-1"], () => {
     since = checkpoint()
     send_sigterm()
     expect since.exit_codes() == [0]
