@@ -9,49 +9,106 @@ import ./plain { Layout, PlainRun, Player, plain_word }
 import ./surface { Level }
 import ./units { Liters }
 
-fn with_relay(scenario: fn()) {
+// ## Starting a run
+
+pub fn with_relay(scenario: fn()) {
   scenarios.run(main, settings: ["--listen", "127.0.0.1:8090"], scenario)
-}
-
-// Sends a line on the named connection, which stays open, and returns what arrives within a second.
-fn ask(connection: Str, line: Str) -> Text { exchange(connection, "{line}\n") }
-
-fn receive(connection: Str) -> Text { exchange(connection, "") }
-
-fn exchange(connection: Str, text: Str) -> Text {
-  write_bytes(connection, text, 1s).bytes().utf8_lossy().trim_suffix("\n")
-}
-
-// A reply has to come at once, and not when a wait next looks up by itself.
-fn exchange_quickly(connection: Str, text: Str) -> Text {
-  write_bytes(connection, text, 50ms).bytes().utf8_lossy().trim_suffix("\n")
 }
 
 // Each model joins the run "r", on a connection of its own name. It's given as the words that
 // follow `join r`.
-fn with_run(models: [Text], scenario: fn()) {
+pub fn with_run(models: [Text], scenario: fn()) {
   with_relay(() => {
     for model in models { expect ask(model.cut(' ').0, "join r {model}") == "joined" }
     scenario()
   })
 }
 
-fn run_status() -> Text { ask("onlooker", "status r") }
-
-const one_cell_each: List<Text> = ["river 60 0-100", "fields 60 0-100"]
-const one_second_each: List<Text> = ["a 1 0-1", "b 1 0-1"]
+pub const one_cell_each: List<Text> = ["river 60 0-100", "fields 60 0-100"]
+pub const one_second_each: List<Text> = ["a 1 0-1", "b 1 0-1"]
 
 // The river has short steps and two cells, and the fields have long steps and three.
-const rhine: List<Text> = ["river 60 0-100 100-200", "fields 150 0-50 50-150 150-200"]
+pub const rhine: List<Text> = ["river 60 0-100 100-200", "fields 150 0-50 50-150 150-200"]
 
 // As on the Rhine, but the fields have a fourth cell, with no river beside it.
-const polder: List<Text> = ["river 60 0-100 100-200", "fields 150 0-50 50-150 150-200 200-250"]
+pub const polder: List<Text> = ["river 60 0-100 100-200", "fields 150 0-50 50-150 150-200 200-250"]
 
 // The river has one cell, beside all of the fields'. With 40,000 of them, an input is more than the
 // network holds for a model that isn't reading.
-fn wide_fields(cell_count: Size) -> List<Text> {
+pub fn wide_fields(cell_count: Size) -> List<Text> {
   cells = List.filled_by(cell_count, cell => "{cell}-{cell + 1}").join(" ")
   ["river 1 0-{cell_count}", "fields 1 {cells}"]
+}
+
+// ## Talking to the relay
+
+// Sends a line on the named connection, which stays open, and returns what arrives within a second.
+pub fn ask(connection: Str, line: Str) -> Text { exchange(connection, "{line}\n") }
+
+pub fn receive(connection: Str) -> Text { exchange(connection, "") }
+
+pub fn exchange(connection: Str, text: Str) -> Text {
+  write_bytes(connection, text, 1s).bytes().utf8_lossy().trim_suffix("\n")
+}
+
+// A reply has to come at once, and not when a wait next looks up by itself.
+pub fn exchange_quickly(connection: Str, text: Str) -> Text {
+  write_bytes(connection, text, 50ms).bytes().utf8_lossy().trim_suffix("\n")
+}
+
+// Sends all the lines at once, and returns the replies to them.
+pub fn play(connection: Str, lines: [Text]) -> List<Text> {
+  reply = write_bytes_until(
+    connection,
+    lines.map(line => "{line}\n").join(""),
+    10s,
+    sofar => sofar.bytes().count(byte => byte == '\n') >= lines.size,
+  )
+  reply.bytes().utf8_lossy().lines().map(line => Text(line))
+}
+
+pub fn disconnect(connection: Str) {
+  close(connection)
+  wait(1s)
+}
+
+pub fn run_status() -> Text { ask("onlooker", "status r") }
+
+// ## Making many moves
+
+// Reports the same volumes for each step, from `from` up to but not including `to`.
+pub fn report_steps(connection: Str, from: Int, to: Int, liters: Str) {
+  replies = play(connection, List.filled_by(to - from, i => "report {from + i} {liters}"))
+  expect replies == List.filled_by(to - from, i => "reported {from + i}")
+}
+
+// For a model of one cell. Each level is its step's number, and each report is a liter.
+pub fn gauge_and_report_steps(connection: Str, from: Int, to: Int) {
+  steps = List.filled_by(to - from, i => from + i)
+  replies = play(connection, steps.flat_map(step => ["gauge {step} {step}", "report {step} 1"]))
+  expect replies == steps.flat_map(step => ["gauged {step}", "reported {step}"])
+}
+
+pub fn take_steps(connection: Str, from: Int, to: Int) {
+  replies = play(connection, List.filled_by(to - from, i => "take {from + i}"))
+  expect replies.size == to - from and replies.all(reply => reply.starts_with("input"))
+}
+
+// ## Coming back
+
+// The river starts again, on the connection named "new".
+pub fn restart_river() -> Text { ask("new", "resume r river force") }
+
+// The river reports four steps. The fields ask for three, lose the replies, and resume.
+pub fn lose_three_inputs() {
+  for step in 0..4 {
+    expect ask("river", "report {step} {100 * (step + 1)}") == "reported {step}"
+  }
+
+  _ = ask("fields", "take 0\ntake 1\ntake 2")
+  expect run_status().contains("model fields reported=0 taken=180 ")
+  disconnect("fields")
+  expect ask("fields", "resume r fields") == "resumed report=0 take=3"
 }
 
 // ## Joining
@@ -162,35 +219,6 @@ test "a bad move is refused and changes nothing" with scenarios {
     expect ask("fields", "report 0 5 0 0") == "error out_of_step the next step to report is 1"
     expect ask("river", "take 0") == "input 0 0 60 2 0"
   })
-}
-
-// Sends all the lines at once, and returns the replies to them.
-fn play(connection: Str, lines: [Text]) -> List<Text> {
-  reply = write_bytes_until(
-    connection,
-    lines.map(line => "{line}\n").join(""),
-    10s,
-    sofar => sofar.bytes().count(byte => byte == '\n') >= lines.size,
-  )
-  reply.bytes().utf8_lossy().lines().map(line => Text(line))
-}
-
-// Reports the same volumes for each step, from `from` up to but not including `to`.
-fn report_steps(connection: Str, from: Int, to: Int, liters: Str) {
-  replies = play(connection, List.filled_by(to - from, i => "report {from + i} {liters}"))
-  expect replies == List.filled_by(to - from, i => "reported {from + i}")
-}
-
-fn take_steps(connection: Str, from: Int, to: Int) {
-  replies = play(connection, List.filled_by(to - from, i => "take {from + i}"))
-  expect replies.size == to - from and replies.all(reply => reply.starts_with("input"))
-}
-
-// For a model of one cell. Each level is its step's number, and each report is a liter.
-fn gauge_and_report_steps(connection: Str, from: Int, to: Int) {
-  steps = List.filled_by(to - from, i => from + i)
-  replies = play(connection, steps.flat_map(step => ["gauge {step} {step}", "report {step} 1"]))
-  expect replies == steps.flat_map(step => ["gauged {step}", "reported {step}"])
 }
 
 test "models that run at once get the same inputs in any order, and runs don't mix" with scenarios {
@@ -366,11 +394,6 @@ test "two models that only report end in a circular wait" with scenarios {
 }
 
 // ## Leaving
-
-fn disconnect(connection: Str) {
-  close(connection)
-  wait(1s)
-}
 
 test "a model that leaves before its partner comes frees the run" with scenarios {
   with_relay(() => {
@@ -578,18 +601,6 @@ test "a report that was held back is dropped with its connection" with scenarios
 }
 
 // ## Taking inputs again
-
-// The river reports four steps. The fields ask for three, lose the replies, and resume.
-fn lose_three_inputs() {
-  for step in 0..4 {
-    expect ask("river", "report {step} {100 * (step + 1)}") == "reported {step}"
-  }
-
-  _ = ask("fields", "take 0\ntake 1\ntake 2")
-  expect run_status().contains("model fields reported=0 taken=180 ")
-  disconnect("fields")
-  expect ask("fields", "resume r fields") == "resumed report=0 take=3"
-}
 
 test "a model gets back all the inputs that it never read, and they're counted once"
     with scenarios {
@@ -1085,9 +1096,6 @@ test "models that run at once see the same levels in any order" with scenarios {
 }
 
 // ## Replaying steps
-
-// The river starts again, on the connection named "new".
-fn restart_river() -> Text { ask("new", "resume r river force") }
 
 test "a replayed report gets the usual reply, and isn't booked again" with scenarios {
   with_run(rhine, () => {
