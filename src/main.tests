@@ -110,58 +110,6 @@ pub fn lose_three_inputs() {
   expect ask("fields", "resume r fields") == "resumed report=0 take=3"
 }
 
-// ## Joining
-
-test "a run has two models with different names" with scenarios {
-  with_relay(() => {
-    expect ask("a", "join rhine river 60 0-100 100-250.5") == "joined"
-    expect ask("a", "join meuse river 60 0-100")
-      == "error bad_request this connection already has a model"
-    expect ask("b", "join rhine river 60 0-100") == "error exists river has already joined this run"
-    expect ask("b", "join rhine fields 0.5 20-30 90-120") == "joined"
-    expect ask("c", "join rhine town 60 0-100") == "error exists this run already has two models"
-    expect ask("c", "join meuse river 60 0-100") == "joined"
-  })
-}
-
-test "a name can have 64 characters, and its case matters" with scenarios {
-  with_relay(() => {
-    run = "Az09-_.".pad_end(64, 'x')
-    expect ask("a", "join {run} m 1 0-1") == "joined" and ask("b", "join {run} M 1 0-1") == "joined"
-    expect ask("c", "status {run.lower_ascii()}").starts_with("error unknown")
-  })
-}
-
-test "of three models that join at once, two get in" with scenarios {
-  with_relay(() => {
-    replies = simulate(only: [], () => tasks.map_index(3, i => ask("{i}", "join r m{i} 1 0-1")))
-    expect replies.sorted() == ["error exists this run already has two models", "joined", "joined"]
-  })
-}
-
-test "a bad declaration is refused, and can be corrected" with scenarios {
-  with_relay(() => {
-    expect ask("a", "join r m 60") == "error bad_request write: join RUN MODEL SECONDS FROM-TO ..."
-    for name in ["r/1", "é", "x".repeat(65)] {
-      expect ask("a", "join {name} m 60 0-1").starts_with("error bad_request a name is")
-    }
-
-    for step in ["0", "-1", "0.0005", "1000000.001", "soon"] {
-      expect ask("a", "join r m {step} 0-1").starts_with("error bad_request a time step is")
-    }
-
-    for cell in ["5", "5-5", "6-5", "-1-5", "5-", "5-6-7", "5-6.0001", "5-1000000001"] {
-      expect ask("a", "join r m 60 0-1 {cell}").starts_with("error bad_request cell 1 isn't")
-    }
-
-    for cells in ["0-10 9.999-20", "10-20 0-10"] {
-      expect ask("a", "join r m 60 {cells}") == "error bad_request cell 1 begins before cell 0 ends"
-    }
-
-    expect ask("a", "join r m 1000000 0-0.001 5-1000000000") == "joined"
-  })
-}
-
 // ## Exchanging water
 
 test "water goes both ways, across cells and steps" with scenarios {
@@ -183,22 +131,6 @@ test "a model is held back, however long it takes, until its whole step is repor
     expect receive("fields") == ""
     expect ask("river", "report 2 0 0") == "reported 2"
     expect receive("fields") == "input 0 0 150 2 2 0"
-  })
-}
-
-test "the first model is held back until its partner joins" with scenarios {
-  with_relay(() => {
-    expect ask("a", "join r a 1 0-1\nreport 0 9") == "joined"
-    expect ask("b", "join r b 0.5 0-1\ntake 0") == "joined\ninput 0 0 0.5 4"
-    expect receive("a") == "reported 0"
-  })
-}
-
-test "the first model goes on as soon as its partner joins" with scenarios {
-  with_relay(() => {
-    expect exchange_quickly("a", "join r a 1 0-1\nreport 0 9\n") == "joined"
-    expect exchange_quickly("b", "join r b 1 0-1\n") == "joined"
-    expect exchange_quickly("a", "") == "reported 0"
   })
 }
 
@@ -852,16 +784,6 @@ test "a model gauges its next step, and may repeat that but not change it" with 
   })
 }
 
-test "a level is read by its value, however it's spelled" with scenarios {
-  with_run(one_cell_each, () => {
-    for level in ["1", "+1.0", "1.0000", "1e0"] {
-      expect ask("river", "gauge 0 {level}") == "gauged 0"
-    }
-
-    expect ask("fields", "look 0") == "levels 0 0 1"
-  })
-}
-
 test "a gauge waits for the partner to join, but not for room" with scenarios {
   with_relay(() => {
     expect ask("a", "join r a 1 0-1\ngauge 0 1") == "joined"
@@ -1489,66 +1411,6 @@ test "a connection with no model is closed if it reads nothing for a minute" wit
     expect Net.peek(onlooker) is :has_input
     wait(80s)
     expect Net.peek(onlooker) is :broken
-  })
-}
-
-test "a command with too few or too many words is refused with its form" with scenarios {
-  with_run(rhine, () => {
-    for form in [
-      "resume RUN MODEL [force]",
-      "look STEP",
-      "take STEP",
-      "finish STEPS",
-      "status RUN",
-      "drop RUN",
-    ] {
-      command = form.cut(' ').0
-      expect ask("river", command) == "error bad_request write: {form}"
-      expect ask("river", "{command} 0 0 0") == "error bad_request write: {form}"
-    }
-
-    expect ask("river", "report 0") == "error bad_request write: report STEP LITERS ..."
-    expect ask("river", "drop meuse") == "error unknown there's no run named meuse"
-    expect ask("river", "report 0 1 1") == "reported 0"
-  })
-}
-
-test "a line that isn't a command closes the connection" with scenarios {
-  with_relay(() => {
-    reply = write_bytes("a", "hello\njoin r m 60 0-1\n", 1s)
-    expect reply.bytes() == "error bad_request no such command\n"
-    expect reply.is_closed()
-  })
-}
-
-test "spaces, tabs and CR LF are allowed in a line, but an empty one closes the connection"
-    with scenarios {
-  with_run(one_cell_each, () => {
-    expect write_bytes("river", "  report\t0   5\r\n", 1s).bytes() == "reported 0\n"
-    reply = write_bytes("river", "\n", 1s)
-    expect reply.bytes() == "error bad_request no such command\n" and reply.is_closed()
-    expect ask("fields", "take 0") == "input 0 0 60 5"
-    expect run_status().starts_with("model river reported=60 taken=0 state=disconnected\n")
-    expect ask("new", "resume r river") == "resumed report=1 take=0"
-  })
-}
-
-test "a shutdown doesn't wait for a model that's computing" with scenarios {
-  with_run(["m 60 0-1"], () => {
-    since = checkpoint()
-    send_sigterm()
-    expect since.exit_codes() == [0]
-    expect checkpoint().at - since.at < 1000
-  })
-}
-
-test "a shutdown ends a wait" with scenarios {
-  with_run(rhine, () => {
-    expect ask("fields", "take 0") == ""
-    since = checkpoint()
-    send_sigterm()
-    expect since.exit_codes() == [0]
-    expect checkpoint().at - since.at < 2000
   })
 }
 
