@@ -1,7 +1,6 @@
 // What the tests in scenes/ share. They run the real main on a simulated network and clock, so a
 // wait takes no time and a race can be repeated.
-import tasks
-import server/scenarios { checkpoint, close, send_sigterm, wait, write_bytes, write_bytes_until }
+import server/scenarios { close, wait, write_bytes, write_bytes_until }
 
 // ## Starting a run
 
