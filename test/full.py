@@ -1,7 +1,6 @@
 #!/usr/bin/env python3
 """Runs the built relay with as many runs as its memory holds."""
 import random
-import socket
 import time
 from concurrent.futures import ThreadPoolExecutor
 from itertools import count
@@ -28,10 +27,6 @@ class Run:
     def has_left(self, onlooker):
         return all(onlooker.state(self.name, name) == "disconnected" for name in ["river", "fields"])
 
-    def drop(self, onlooker):
-        assert onlooker.ask("drop", self.name)[0] == "model"
-        assert len(list(iter(onlooker.read, ["end"]))) == 3
-
 
 def fill(river_step=150, river_lines=("report 0 1000000",)):
     """Starts runs until the first refusal, and returns those before it and the one that got it."""
@@ -57,7 +52,7 @@ def leave_and_drop(runs):
     wait_until("every model has left", lambda: all(run.has_left(onlooker) for run in runs))
     assert time.monotonic() - start < 3
     for run in runs:
-        run.drop(onlooker)
+        onlooker.drop(run.name)
 
 
 def take_first_inputs(runs):
@@ -86,7 +81,7 @@ def leaving_after_first_takes():
     take_first_inputs(runs)
     run = runs[-1]
     run.fields.close()
-    wait_until("the fields have left", lambda: run.river.state(run.name, "fields") == "disconnected")
+    run.river.wait_for_state(run.name, "fields", "disconnected")
     run.fields = Client()
     assert run.fields.ask("resume", run.name, "fields")[0] == "resumed"
     assert run.fields.ask("take", 0) in [FIRST_INPUT, SHORT]
@@ -153,9 +148,7 @@ def ask_at_random(run):
 
     # Only what was answered has been carried out.
     assert run.fields.balance(run.name, "river")["delivered"] == taken * 10**17
-    run.fields.send("status", run.name)
-    lines = list(iter(run.fields.read, ["end"]))
-    assert lines[1][2] == f"reported={60 * has_reported}"
+    assert run.fields.listing("status", run.name)[1][2] == f"reported={60 * has_reported}"
 
 
 def fill_with_large_replies():
@@ -184,20 +177,17 @@ def replies_left_unread():
     leave_and_drop(runs[:-1])
 
 
-def leave_while_held(run, request, reports, closes_both_sides):
+def leave_behind_reports(run, request, reports, closes_both_sides):
     # A close arrives behind what was sent before it, so the relay has to read ahead to see it.
     run.river.send(request + "".join(f"\nreport {step} 7" for step in range(1, reports + 1)))
-    if closes_both_sides:
-        run.river.close()
-    else:
-        run.river.socket.shutdown(socket.SHUT_WR)
-    wait_until("the river has left", lambda: run.fields.state(run.name, "river") == "disconnected")
+    run.river.leave(closes_both_sides)
+    run.fields.wait_for_state(run.name, "river", "disconnected")
     assert run.fields.balance(run.name, "river")["sent"] == 1_000_000
 
 
 def one_leaving_while_held():
     runs, _last = fill()
-    leave_while_held(runs[0], "take 0", 50_000, True)
+    leave_behind_reports(runs[0], "take 0", 50_000, True)
 
 
 def all_leaving_while_held():
@@ -206,7 +196,7 @@ def all_leaving_while_held():
     def leave(run):
         rng = random.Random(run.name)
         request = rng.choice(["take 0", "look 0"])
-        leave_while_held(run, request, rng.randrange(100_000), rng.choice([True, False]))
+        leave_behind_reports(run, request, rng.randrange(100_000), rng.choice([True, False]))
 
     with ThreadPoolExecutor(len(runs)) as pool:
         list(pool.map(leave, runs))

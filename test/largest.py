@@ -1,7 +1,6 @@
 #!/usr/bin/env python3
 """Runs the built relay at its largest sizes, and with many runs at once."""
 import random
-import socket
 import time
 from concurrent.futures import ThreadPoolExecutor
 from contextlib import suppress
@@ -48,7 +47,7 @@ def the_most_kept_inputs():
             fields.take(step)
         balance = river.balance(run, "river")
         fields.close()
-        wait_until("the fields have left", lambda: river.state(run, "fields") == "disconnected")
+        river.wait_for_state(run, "fields", "disconnected")
 
         fields = Client()
         assert fields.ask("resume", run, "fields") == ["resumed", "report=0", f"take={steps}"]
@@ -145,14 +144,11 @@ def leave_while_held(need, steps_ahead, closes_both_sides):
         fields.send("take", 0)
     for step in range(reported, reported + 1 + steps_ahead):
         fields.send("report", step, *[1234567] * 1000)
-    wait_until(f"{run} is held", lambda: onlooker.state(run, "fields") == f"waiting_for_{need}")
+    onlooker.wait_for_state(run, "fields", f"waiting_for_{need}")
 
-    if closes_both_sides:
-        fields.close()
-    else:
-        fields.socket.shutdown(socket.SHUT_WR)
+    fields.leave(closes_both_sides)
     gone = "disconnected" if river else None  # A run with no partner is forgotten.
-    wait_until(f"{run} has left", lambda: onlooker.state(run, "fields") == gone)
+    onlooker.wait_for_state(run, "fields", gone)
     if river:
         river.report(0, [0] * 1000)
         assert onlooker.ask("resume", run, "fields") == ["resumed", f"report={reported}", "take=0"]
@@ -185,7 +181,7 @@ def taking_over_from_a_dead_model():
     assert time.monotonic() - start < 2
     assert fields.balance("dead", "river")["sent"] == 0
     fields.send("take", 0)
-    wait_until("the fields wait", lambda: river.state("dead", "fields") == "waiting_for_input")
+    river.wait_for_state("dead", "fields", "waiting_for_input")
     river.report(0, [1] * MAX_CELLS)
     assert fields.read() == ["input", "0", "0", "60", str(MAX_CELLS)]
 
@@ -300,9 +296,8 @@ def more_kept_than_memory_holds(cells):
     other = 1 if client is fields[0] else 0
     for name, leaver in [("river", rivers[other]), ("fields", fields[other])]:
         leaver.close()
-        wait_until(f"{name} has left", lambda: client.state(runs[other], name) == "disconnected")
-    client.send("drop", runs[other])
-    assert len(list(iter(client.read, ["end"]))) == 4
+        client.wait_for_state(runs[other], name, "disconnected")
+    client.drop(runs[other])
     wait_until("there's room", lambda: client.ask("take", step)[4:] == ["1"] * cells)
 
 

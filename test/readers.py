@@ -127,7 +127,7 @@ def end_with_inputs_unread(run, ending):
     fields.socket.sendall(rest.encode())
     if closes:
         fields.socket.shutdown(socket.SHUT_WR)
-    wait_until(f"{run} has left", lambda: river.state(run, "fields") == "disconnected")
+    river.wait_for_state(run, "fields", "disconnected")
     assert river.balance(run, "fields")["sent"] == 0
     return river, fields
 
@@ -140,9 +140,8 @@ def reading_after_the_end(ending, sequel):
         assert other.ask("resume", run, "fields") == ["resumed", "report=0", f"take={LAST_STEPS}"]
     if sequel == "run_replaced":
         river.close()
-        wait_until(f"{run} is empty", lambda: other.state(run, "river") == "disconnected")
-        other.send("drop", run)
-        assert len(list(iter(other.read, ["end"]))) == 4
+        other.wait_for_state(run, "river", "disconnected")
+        other.drop(run)
         namesakes = [join(run, name, 1, ["0-1"]) for name in ["river", "fields"]]
         assert other.ask("resume", run, "fields", "force") == ["resumed", "report=0", "take=0"]
 

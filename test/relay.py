@@ -48,18 +48,36 @@ class Client:
         self.replies.close()
         self.socket.close()
 
-    def state(self, run, name):
-        """Returns none if there's no such run."""
-        first = self.ask("status", run)
+    def leave(self, closes_both_sides):
+        if closes_both_sides:
+            self.close()
+        else:
+            self.socket.shutdown(socket.SHUT_WR)
+
+    def listing(self, command, run):
+        """Returns the lines of a `status` or a `drop`, or None if there's no such run."""
+        first = self.ask(command, run)
         if first[:2] == ["error", "unknown"]:
             return None
-        [line] = [line for line in [first, *iter(self.read, ["end"])] if line[:2] == ["model", name]]
+        assert first[0] == "model", first
+        return [first, *iter(self.read, ["end"])]
+
+    def drop(self, run):
+        assert len(self.listing("drop", run)) == 4
+
+    def state(self, run, name):
+        """Returns None if there's no such run."""
+        lines = self.listing("status", run)
+        if lines is None:
+            return None
+        [line] = [line for line in lines if line[:2] == ["model", name]]
         return line[-1].removeprefix("state=")
 
+    def wait_for_state(self, run, name, state):
+        wait_until(f"{name} of {run} is {state}", lambda: self.state(run, name) == state)
+
     def balance(self, run, sender):
-        self.send("status", run)
-        lines = list(iter(self.read, ["end"]))
-        [line] = [line for line in lines if line[:2] == ["flow", sender]]
+        [line] = [line for line in self.listing("status", run) if line[:2] == ["flow", sender]]
         return {key: int(value) for key, value in (word.split("=") for word in line[3:])}
 
 
