@@ -1,9 +1,9 @@
 #!/usr/bin/env python3
-"""Runs the built relay with as many runs as its memory holds."""
+"""Runs the built relay until its memory is full, and checks what it then answers and refuses."""
 import random
 import time
 from concurrent.futures import ThreadPoolExecutor
-from itertools import count
+from itertools import count, product
 
 from relay import MAX_CELLS, Client, join, longest_cells, run_checks, wait_until
 
@@ -203,6 +203,85 @@ def all_leaving_while_held():
     leave_and_drop(runs)
 
 
+def more_sent_ahead_than_memory_holds():
+    runs, steps = 30, 600
+    cells = longest_cells(1000, 0)
+    volumes = " 1234567" * 1000
+    requests = ("take 0\n" + "".join(f"report {step}{volumes}\n" for step in range(steps))).encode()
+    rivers = [join(f"run{run}", "river", 1, cells) for run in range(runs)]
+    fields = [join(f"run{run}", "fields", steps, cells) for run in range(runs)]
+    with ThreadPoolExecutor(runs) as pool:
+        sends = [pool.submit(river.socket.sendall, requests) for river in rivers]
+        time.sleep(6)  # The rivers are held back, and the relay reads ahead each second.
+        for client in fields:
+            client.report(0, [0] * 1000)
+            assert client.take(0) == [1234567 * steps] * 1000
+        for send in sends:
+            send.result()
+
+
+def more_kept_than_memory_holds(cells):
+    # One long report gives many inputs, so only those take up memory. Each run could keep 40 MB.
+    runs = [f"kept{number}" for number in range(4)]
+    rivers = [join(run, "river", 2000, [f"0-{2 * cells + 1}"]) for run in runs]
+    fields = [join(run, "fields", 1, longest_cells(cells, 0)) for run in runs]
+    for river in rivers:
+        river.report(0, [2000 * cells])
+    for step, client in product(range(1000), fields):
+        reply = client.ask("take", step)
+        if reply[:1] != ["input"]:
+            break
+    assert reply == SHORT
+
+    # Dropping another run makes room.
+    other = 1 if client is fields[0] else 0
+    for name, leaver in [("river", rivers[other]), ("fields", fields[other])]:
+        leaver.close()
+        client.wait_for_state(runs[other], name, "disconnected")
+    client.drop(runs[other])
+    wait_until("there's room", lambda: client.ask("take", step)[4:] == ["1"] * cells)
+
+
+def more_large_inputs_than_memory_holds():
+    more_kept_than_memory_holds(MAX_CELLS)
+
+
+def more_small_inputs_than_memory_holds():
+    more_kept_than_memory_holds(5000)
+
+
+def more_levels_than_memory_holds():
+    runs, cells = [f"levels{number}" for number in range(3)], longest_cells(MAX_CELLS, 0)
+    rivers = [join(run, "river", 1, cells) for run in runs]
+    fields = [join(run, "fields", 1, cells) for run in runs]
+    levels, zeros = "-9999.999 " * MAX_CELLS, "0 " * MAX_CELLS
+    for step, river in product(range(50), rivers):
+        reply = river.ask("gauge", step, levels)
+        if reply[:1] == ["gauged"]:
+            reply = river.ask("report", step, zeros)
+        if reply[:1] != ["reported"]:
+            break
+    assert reply == SHORT
+    for client in fields:
+        assert client.look(step - 1) == client.look(0) == ["-9999.999"] * MAX_CELLS
+
+    # A replay needs no room.
+    river = Client()
+    assert river.ask("resume", runs[0], "river", "force")[0] == "resumed"
+    river.gauge(0, [levels])
+    river.report(0, [zeros])
+
+
+def more_connections_than_fit():
+    # Half of 32 MiB has room for 16 connections.
+    models = [join(f"run{number // 2}", f"model{number}", 1, ["0-1"]) for number in range(16)]
+    refusal = Client().ask("join", "late", "river", 1, "0-1")
+    assert " ".join(refusal) == "error limit the relay has no room for this connection"
+    for model in models:
+        model.report(0, [5])
+    assert [model.take(0) for model in models] == [[5]] * 16
+
+
 run_checks([first_takes], STET_MEMORY="256M")
 run_checks([leaving_after_first_takes], STET_MEMORY="256M")
 run_checks([leaving_after_first_takes], STET_MEMORY="512M")
@@ -214,3 +293,8 @@ run_checks([all_leaving_while_held], STET_MEMORY="256M")
 for memory in ["32M", "64M", "256M"]:
     run_checks([any_requests_at_once], STET_MEMORY=memory)
     run_checks([replies_left_unread], STET_MEMORY=memory)
+run_checks([more_sent_ahead_than_memory_holds], STET_MEMORY="128M")
+run_checks([more_large_inputs_than_memory_holds], STET_MEMORY="128M")
+run_checks([more_small_inputs_than_memory_holds], STET_MEMORY="128M")
+run_checks([more_levels_than_memory_holds], STET_MEMORY="128M")
+run_checks([more_connections_than_fit], STET_MEMORY="32M")

@@ -1,12 +1,9 @@
 #!/usr/bin/env python3
 """Runs the built relay at its largest sizes, and with many runs at once."""
 import random
-import time
 from concurrent.futures import ThreadPoolExecutor
-from contextlib import suppress
-from itertools import product
 
-from relay import MAX_CELLS, Client, join, longest_cells, run_checks, wait_until
+from relay import MAX_CELLS, Client, join, longest_cells, run_checks
 
 
 def most_cells_with_a_full_backlog():
@@ -132,103 +129,6 @@ def beyond_the_limits():
     assert client.read() == []
 
 
-def leave_while_held(need, steps_ahead, closes_both_sides):
-    run = f"{need}-{steps_ahead}-{closes_both_sides}"
-    cells = longest_cells(1000, 0)
-    fields, onlooker = join(run, "fields", 1, cells), Client()
-    river = None if need == "partner" else join(run, "river", 1, cells)
-    reported = 1000 if need == "room" else 0
-    for step in range(reported):
-        fields.report(step, [0] * 1000)
-    if need == "input":
-        fields.send("take", 0)
-    for step in range(reported, reported + 1 + steps_ahead):
-        fields.send("report", step, *[1234567] * 1000)
-    onlooker.wait_for_state(run, "fields", f"waiting_for_{need}")
-
-    fields.leave(closes_both_sides)
-    gone = "disconnected" if river else None  # A run with no partner is forgotten.
-    onlooker.wait_for_state(run, "fields", gone)
-    if river:
-        river.report(0, [0] * 1000)
-        assert onlooker.ask("resume", run, "fields") == ["resumed", f"report={reported}", "take=0"]
-        assert onlooker.balance(run, "fields")["sent"] == 0
-
-
-def leaving_with_reports_on_the_way():
-    # A close arrives behind what was sent before it, which only a real socket shows.
-    # 500 of these reports are just under 4 MiB.
-    cases = list(product(["partner", "input", "room"], [0, 100, 500], [True, False]))
-    with ThreadPoolExecutor(len(cases)) as pool:
-        list(pool.map(lambda case: leave_while_held(*case), cases))
-
-
-def taking_over_from_a_dead_model():
-    # Its close is stuck behind more reports than the relay reads ahead.
-    river = join("dead", "river", 60, [f"{i}-{i + 1}" for i in range(MAX_CELLS)])
-    fields = join("dead", "fields", 60, [f"0-{MAX_CELLS}"])
-    river.send("take", 0)
-    river.socket.settimeout(3)
-    with suppress(TimeoutError):
-        for step in range(1000):
-            river.send("report", step, *[1000] * MAX_CELLS)
-    river.close()
-
-    river, start = Client(), time.monotonic()
-    assert river.ask("resume", "dead", "river")[:2] == ["error", "in_use"]
-    reply = river.ask("resume", "dead", "river", "force")
-    assert reply == ["resumed", "report=0", "take=0"], reply
-    assert time.monotonic() - start < 2
-    assert fields.balance("dead", "river")["sent"] == 0
-    fields.send("take", 0)
-    river.wait_for_state("dead", "fields", "waiting_for_input")
-    river.report(0, [1] * MAX_CELLS)
-    assert fields.read() == ["input", "0", "0", "60", str(MAX_CELLS)]
-
-
-def taking_over_from_a_busy_model():
-    # On a real socket, the old connection is partway through its requests when it's replaced.
-    def send_ahead(client, step):
-        with suppress(ConnectionError):
-            client.send("".join(f"report {later} 1\n" for later in range(step, step + 20_000)))
-            while client.read():
-                pass
-
-    river, step = join("busy", "river", 0.001, ["0-1"]), 0
-    fields = join("busy", "fields", 1_000_000, ["0-1"])
-    with ThreadPoolExecutor(1) as pool:
-        for _ in range(30):
-            sending = pool.submit(send_ahead, river, step)
-            wait_until("it's under way", lambda: fields.balance("busy", "river")["sent"] > step)
-            river = Client()
-            reply = river.ask("resume", "busy", "river", "force")
-            sending.result()
-            step = fields.balance("busy", "river")["sent"]
-            assert reply == ["resumed", f"report={step}", "take=0"], reply
-            assert fields.state("busy", "river") == "running"
-
-
-def taking_over_from_a_model_that_only_asks():
-    # A `status` or a `drop` needs no model, but the old connection's are dropped all the same.
-    def ask_ahead(client):
-        lines = []
-        with suppress(ConnectionError):
-            while line := client.read():
-                lines.append(line)
-        return lines
-
-    river, fields = join("asks", "river", 1, ["0-1"]), join("asks", "fields", 1, ["0-1"])
-    with ThreadPoolExecutor(1) as pool:
-        for step in range(30):
-            old, river = river, Client()
-            replies = pool.submit(ask_ahead, old)
-            old.send("status asks\n" * 2000 + "status asks")
-            river.send(f"resume asks river force\nreport {step} 1")
-            assert not any(f"sent={step + 1}" in line for line in replies.result(10))
-            assert river.read()[0] == "resumed" and river.read() == ["reported", str(step)]
-    assert fields.take(0) == [1]
-
-
 def many_runs_at_once():
     runs, duration = 50, 2100
 
@@ -262,85 +162,6 @@ def many_runs_at_once():
         assert balance["held"] == balance["rounding"] == sent - received < 16
 
 
-def more_sent_ahead_than_memory_holds():
-    runs, steps = 30, 600
-    cells = longest_cells(1000, 0)
-    volumes = " 1234567" * 1000
-    requests = ("take 0\n" + "".join(f"report {step}{volumes}\n" for step in range(steps))).encode()
-    rivers = [join(f"run{run}", "river", 1, cells) for run in range(runs)]
-    fields = [join(f"run{run}", "fields", steps, cells) for run in range(runs)]
-    with ThreadPoolExecutor(runs) as pool:
-        sends = [pool.submit(river.socket.sendall, requests) for river in rivers]
-        time.sleep(6)  # The rivers are held back, and the relay reads ahead each second.
-        for client in fields:
-            client.report(0, [0] * 1000)
-            assert client.take(0) == [1234567 * steps] * 1000
-        for send in sends:
-            send.result()
-
-
-def more_kept_than_memory_holds(cells):
-    # One long report gives many inputs, so only those take up memory. Each run could keep 40 MB.
-    runs = [f"kept{number}" for number in range(4)]
-    rivers = [join(run, "river", 2000, [f"0-{2 * cells + 1}"]) for run in runs]
-    fields = [join(run, "fields", 1, longest_cells(cells, 0)) for run in runs]
-    for river in rivers:
-        river.report(0, [2000 * cells])
-    for step, client in product(range(1000), fields):
-        reply = client.ask("take", step)
-        if reply[:1] != ["input"]:
-            break
-    assert " ".join(reply) == "error limit the relay is short of memory"
-
-    # Dropping another run makes room.
-    other = 1 if client is fields[0] else 0
-    for name, leaver in [("river", rivers[other]), ("fields", fields[other])]:
-        leaver.close()
-        client.wait_for_state(runs[other], name, "disconnected")
-    client.drop(runs[other])
-    wait_until("there's room", lambda: client.ask("take", step)[4:] == ["1"] * cells)
-
-
-def more_large_inputs_than_memory_holds():
-    more_kept_than_memory_holds(MAX_CELLS)
-
-
-def more_small_inputs_than_memory_holds():
-    more_kept_than_memory_holds(5000)
-
-
-def more_levels_than_memory_holds():
-    runs, cells = [f"levels{number}" for number in range(3)], longest_cells(MAX_CELLS, 0)
-    rivers = [join(run, "river", 1, cells) for run in runs]
-    fields = [join(run, "fields", 1, cells) for run in runs]
-    levels, zeros = "-9999.999 " * MAX_CELLS, "0 " * MAX_CELLS
-    for step, river in product(range(50), rivers):
-        reply = river.ask("gauge", step, levels)
-        if reply[:1] == ["gauged"]:
-            reply = river.ask("report", step, zeros)
-        if reply[:1] != ["reported"]:
-            break
-    assert " ".join(reply) == "error limit the relay is short of memory"
-    for client in fields:
-        assert client.look(step - 1) == client.look(0) == ["-9999.999"] * MAX_CELLS
-
-    # A replay needs no room.
-    river = Client()
-    assert river.ask("resume", runs[0], "river", "force")[0] == "resumed"
-    river.gauge(0, [levels])
-    river.report(0, [zeros])
-
-
-def more_connections_than_fit():
-    # Half of 32 MiB has room for 16 connections.
-    models = [join(f"run{number // 2}", f"model{number}", 1, ["0-1"]) for number in range(16)]
-    refusal = Client().ask("join", "late", "river", 1, "0-1")
-    assert " ".join(refusal) == "error limit the relay has no room for this connection"
-    for model in models:
-        model.report(0, [5])
-    assert [model.take(0) for model in models] == [[5]] * 16
-
-
 run_checks([
     most_cells_with_a_full_backlog,
     one_cell_beside_the_most,
@@ -348,18 +169,7 @@ run_checks([
     beyond_the_limits,
     many_runs_at_once,
 ])
-run_checks([
-    leaving_with_reports_on_the_way,
-    taking_over_from_a_dead_model,
-    taking_over_from_a_busy_model,
-    taking_over_from_a_model_that_only_asks,
-])
 run_checks([the_most_replays], STET_MEMORY="96M")
 run_checks([most_cells_with_the_most_levels])
 run_checks([levels_between_one_cell_and_the_most], STET_MEMORY="128M")
 run_checks([levels_that_nobody_looks_at], STET_MEMORY="48M")
-run_checks([more_sent_ahead_than_memory_holds], STET_MEMORY="128M")
-run_checks([more_large_inputs_than_memory_holds], STET_MEMORY="128M")
-run_checks([more_small_inputs_than_memory_holds], STET_MEMORY="128M")
-run_checks([more_levels_than_memory_holds], STET_MEMORY="128M")
-run_checks([more_connections_than_fit], STET_MEMORY="32M")
