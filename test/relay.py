@@ -3,6 +3,7 @@ import os
 import socket
 import subprocess
 import time
+from contextlib import contextmanager
 
 PORT = int(os.environ["PORT"])
 MAX_CELLS = 100_000
@@ -98,15 +99,23 @@ def wait_until(what, is_true):
         time.sleep(0.05)
 
 
-def run_checks(checks, **settings):
+@contextmanager
+def running_relay(**settings):
+    """Starts the relay, and at the end checks that it stops cleanly within ten seconds."""
     command = [os.environ["PROGRAM"], "--listen", f"127.0.0.1:{PORT}"]
     with subprocess.Popen(command, stdout=subprocess.PIPE, env=os.environ | settings) as relay:
         try:
             assert relay.stdout.readline().startswith(b"listening")
-            for check in checks:
-                start = time.monotonic()
-                check()
-                print(f"{check.__name__}: {time.monotonic() - start:.1f} s")
-        finally:
+            yield
             relay.terminate()
-    assert relay.returncode == 0
+            assert relay.wait(10) == 0
+        finally:
+            relay.kill()
+
+
+def run_checks(checks, **settings):
+    with running_relay(**settings):
+        for check in checks:
+            start = time.monotonic()
+            check()
+            print(f"{check.__name__}: {time.monotonic() - start:.1f} s")
