@@ -89,8 +89,21 @@ def leaving_after_first_takes():
     leave_and_drop(runs)
 
 
-def the_run_to_drop():
+def reports_are_refused_before_takes():
     runs, _last = fill()
+    zeros = "0 " * MAX_CELLS
+    for step in range(50):
+        reply = runs[0].fields.ask("report", step, zeros)
+        if reply[0] != "reported":
+            break
+    assert reply == SHORT
+    assert runs[0].fields.ask("take", 0) == FIRST_INPUT
+
+
+def the_run_to_drop():
+    # A refused join gives its cells back, which may leave room for a report. Refused takes don't.
+    runs, _last = fill()
+    assert take_first_inputs(runs)
     river = runs[0].river
     assert river.ask("report 1 0") == SHORT
     for run in [runs[3], runs[1]]:
@@ -285,7 +298,9 @@ def more_connections_than_fit():
 run_checks([first_takes], STET_MEMORY="256M")
 run_checks([leaving_after_first_takes], STET_MEMORY="256M")
 run_checks([leaving_after_first_takes], STET_MEMORY="512M")
-run_checks([the_run_to_drop], STET_MEMORY="256M")
+for memory in ["128M", "256M", "512M"]:
+    run_checks([the_run_to_drop], STET_MEMORY=memory)
+run_checks([reports_are_refused_before_takes], STET_MEMORY="256M")
 run_checks([takes_that_keep_no_more], STET_MEMORY="128M")
 run_checks([the_longest_join], STET_MEMORY="256M")
 run_checks([one_leaving_while_held], STET_MEMORY="256M")
