@@ -107,7 +107,7 @@ The relay keeps each model's **latest 1,000 steps.** For a model with over 5,000
 ### Memory
 A model's kept inputs take up to about 40 MB. Its gauges take about as much if it keeps pace with its partner, and twice that if it runs as far ahead as it may. The relay keeps at most one gauge for each step that can still be looked at, on the cells of whichever model has fewer.
 
-A run keeps its memory for an hour after both models have left, so `drop` it when you're done. If there's such a run when memory is short, the refusal names the one that has been left for longest, as in `error limit the relay is short of memory, try: drop rhine`. Drop it, and ask again.
+A run keeps its memory until it's forgotten, an hour after both models have left, so `drop` it when you're done. If there's such a run when memory is short, the refusal names the one that has been left for longest, as in `error limit the relay is short of memory, try: drop rhine`. Drop it, and ask again.
 
 ## How water and levels are shared
 A report's water flows evenly through its step. It goes to the cells that overlap its stretch, in proportion to the overlap. They get all of it, even if they cover only a millimeter of the stretch. Shares are taken of each cell's total since the run began, and rounded down, so rounding errors don't add up. What isn't delivered is held:

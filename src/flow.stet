@@ -146,7 +146,8 @@ pub fn Flow.has_room_at(self, time: Int) -> Bool {
   time - @backlog.released_until < steps * max(@sender.step_length, @receiver.step_length)
 }
 
-// The numbers are those of NOTES.md, so that a slip in the constants is caught.
+// NOTES.md allows a lead of as many steps as are kept. The numbers are README.md's for those, so
+// that a slip in the constants is caught.
 pub spec fn Flow.is_too_far_ahead(self) -> Bool {
   cells = @sender.boundary.cells.size
   steps = if cells > 5000 { max(5_000_000 / cells, 1) } else { 1000 }

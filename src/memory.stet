@@ -14,7 +14,7 @@ import ./seat { Side }
 import ./state { Pass, Shared }
 
 // ## The levels
-// Each percentage is of the relay's whole memory. README.md gives the same numbers.
+// Each percentage is of the relay's whole memory. NOTES.md gives the same numbers.
 
 // How a request adds to a run, and how much the runs may fill before that's refused. Taking may
 // free the memory that reports took, so it goes on after they're refused.
