@@ -102,7 +102,7 @@ A refused request changes no balance, and gets `error CODE explanation`:
 | `limit` | It's beyond a limit in NOTES.md, the step is no longer kept, or the relay is short of memory. |
 
 ### Kept steps
-The relay keeps each model's **latest 1,000 steps.** For a model with over 5,000 cells, it keeps 5,000,000 divided by the number of cells, rounded down. You can take an input again, or look at its step, if it's among that many of the latest that you've taken. You can replay a step if it's among that many of the latest that you've reported. The refusal of an older step names the oldest that's allowed.
+The relay keeps each model's **latest 1,000 steps.** For a model with over 5,000 cells, it keeps 5,000,000 divided by the number of cells, rounded down. That's how far back you can take an input again or look, counting the steps that you've taken. It's also how far back you can replay, counting the steps that you've reported. An older step is refused as `limit`, with the oldest that's allowed.
 
 ### Memory
 A model's kept inputs take up to about 40 MB. Its gauges take about as much if it keeps pace with its partner, and twice that if it runs as far ahead as it may. The relay keeps at most one gauge for each step that can still be looked at, on the cells of whichever model has fewer.
@@ -162,7 +162,7 @@ Stet's compiler proves these promises for all steps, cells, volumes and levels, 
 4. **Levels are right.** A look shows the partner's latest gauge by the start of the step, and each level follows the rule above. It lies between the lowest and the highest of the wet cells beside it.
 5. **It doesn't matter which model is faster.** The same reports give the same inputs, and the same gauges give the same levels.
 6. **Going back counts nothing twice.** A model that has resumed can have its kept inputs again, unchanged. A replay changes no balance, input or level, and a replayed report is accepted only if it has the same total as the first. The model's earlier connections can no longer gauge, report, take or finish for it.
-7. **The two models are never both held back.** A circular wait is declared just when each would wait for the other. Otherwise a gauge, report, take or finish that's in turn and within the limits goes through, unless it has to wait for the partner.
+7. **The two models are never both held back.** A circular wait is declared just when each would wait for the other. A model is held back only until its partner joins, or for an input or a level that isn't known yet, or while it's too far ahead.
 
 It's also proved that the `flow` lines of `status` show the true balances, and that one run's requests move no water in another. The volumes of a `report` and the levels of a `gauge` are read in order, and the volumes of an `input` are written in order. `stet prove --list-claims` lists every claim, and src/promises.stet spells out those about a model's requests.
 
@@ -170,7 +170,7 @@ The proofs are about the code that keeps a run. They assume that the relay has e
 
 ## What's only tested
 - **Everything about connections is only tested.** That includes that each one acts for its own model, is woken at once, gets every reply, and is closed when it's taken over.
-- **So is the path between a line and its run.** The tests check that lines are split into words, that the other requests are read and the other replies are written, and that seconds and meters are converted. They also check that a request reaches the right run just as it was sent, and that its change is kept.
+- **So is the path between a line and its run.** Apart from the order of volumes and levels and the `flow` lines, only the tests check how requests are read and replies are written, and how seconds and meters are converted. They also check that a request reaches the right run just as it was sent, and that its change is kept.
 - **So are memory and the limits.** The tests check what a full relay answers and refuses, that the memory for levels doesn't keep growing, and when a run is forgotten. They try the largest sizes, and the limits on runs, connections, cells and lines.
 - **So is the advice that the relay gives.** That means the step or the run that a refusal names, and the words that explain a circular wait. It's also only tested that the order of gauge, look, report and take avoids one.
 - **A replay with the same total in other cells is caught by a checksum.** It has 64 bits, so it catches a slip, but a model that set out to fool it could.
