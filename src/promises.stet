@@ -1,5 +1,4 @@
 // Spells out what `Run.attempt` claims, by topic. It's for claims, and never runs.
-import ./flow { Flow }
 import ./history { kept_count }
 import ./move { Move, Outcome }
 import ./refusal { Refusal }

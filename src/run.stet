@@ -8,10 +8,7 @@ import ./move { Move, Outcome, make_move }
 import ./promises { Attempt }
 import ./refusal { Refusal }
 import ./seat { Seat, Side, other }
-import ./waiting {
-  has_absent_partner, is_in_order, is_lacking, is_partner_absent, is_waiting, lack_for,
-  lacks_levels,
-}
+import ./waiting { has_absent_partner, is_lacking, is_partner_absent, is_waiting }
 
 pub type Run {
   pub readonly seats: List<Seat> = [],

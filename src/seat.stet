@@ -46,7 +46,8 @@ pub spec fn Seat.may_take(self, step: Int) -> Bool { @next_take is none or @next
 // A model can go back only once for each resume. Otherwise one that forgot to count its steps would
 // pour in the same water again.
 pub fn Seat.check_next_take(self, step: Int) {
-  next = @next_take else if 0 <= step < @history.steps { step } else { @history.steps }
+  choice = if 0 <= step < @history.steps { step } else { @history.steps }
+  next = @next_take else choice
   if step != next {
     fail Refusal(:out_of_step, "the next step to take is {next}")
   }
